@@ -1,0 +1,87 @@
+// An account's access, day by day, as spans that follow one another from the calendar's first day.
+import time
+
+// Days are counted as in `time.DayNumber`, and the calendar has the years 0 to 9999.
+pub const calendar_start = -719_528
+pub const calendar_end = 2_932_897
+
+// The midnight that begins a day, or that ends the calendar.
+pub type Midnight = Int where calendar_start <= it <= calendar_end
+
+// What holds on a day, and why. An `entry` is the number of the history's entry that caused it.
+pub type Status =
+  | access(grant: Size)  // a day of the grant at this position in the ledger
+  | paused(entry: Size)
+  | unpaid  // a renewal is due
+  | canceled(entry: Size)
+  | not_subscribed
+
+// The days from `start` up to, but not including, `end`.
+pub data Span { start: Midnight, end: Midnight, status: Status } where start < end
+
+pub fn Span.days(self) -> Int { @end - @start }
+pub fn Span.has(self, day: Int) -> Bool { @start <= day < @end }
+pub fn Span.first_date(self) -> time.Date { time.Date.from_day_number(@start) }
+pub fn Span.last_date(self) -> time.Date { time.Date.from_day_number(@end - 1) }
+
+pub type Timeline {
+  pub readonly spans: List<Span> = [],
+  pub readonly end: Midnight = calendar_start,
+}
+  // There are no gaps and no overlaps.
+  claim if @spans.is_empty() {
+    @end == calendar_start
+  } else {
+    @spans[0].start == calendar_start and @spans[@spans.size - 1].end == @end
+  }
+  claim every i in 1..@spans.size { @spans[i - 1].end == @spans[i].start }
+
+// Counts the days on which a grant gives access.
+pub spec fn days_delivered(spans: [Span], grant: Int) -> Int {
+  spans.sum(span => if span.status is :access(given) and given == grant {
+    span.end - span.start
+  } else {
+    0
+  })
+}
+
+pub fn Timeline.new() -> Timeline { Timeline {} }
+
+// Gives a status to the days from the timeline's end up to `end`.
+pub fn Timeline.extend(edit self, end: Midnight, status: Status) {
+  require @end < end
+
+  claim @end == end
+  claim @spans.last() is some(last) and last.status == status
+  claim every grant: Int {
+    days_delivered(@spans, grant)
+      == days_delivered(old @spans, grant)
+        + if status is :access(given) and given == grant { end - old @end } else { 0 }
+  }
+
+  if @spans.last() is some(last) and last.status == status {
+    @spans[@spans.size - 1] = Span { start: last.start, end, status }
+  } else {
+    @spans.push(Span { start: @end, end, status })
+  }
+
+  @end = end
+}
+
+// Returns the span that a day is in.
+pub fn Timeline.span_on(self, day: Midnight) -> Span {
+  require day < @end
+
+  claim result.has(day) and @spans.has(result)
+
+  var low = 0, high = @spans.size - 1
+  while low < high {
+    invariant 0 <= low <= high < @spans.size
+    invariant @spans[low].start <= day < @spans[high].end
+
+    middle = (low + high) / 2
+    if day < @spans[middle].end { high = middle } else { low = middle + 1 }
+  }
+
+  @spans[low]
+}
