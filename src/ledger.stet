@@ -1,0 +1,89 @@
+// The days that an account has been granted, and the timeline on which they're delivered.
+// Grants are delivered one at a time, oldest first, so two of them never share a day.
+import ./timeline { Midnight, Status, Timeline, calendar_end, calendar_start, days_delivered }
+
+pub type Source = trial | payment | gift
+pub type Days = Int where 1 <= it <= calendar_end - calendar_start
+
+// Days of a plan, which the history's entry with this number bought or gave.
+pub data Grant { entry: Size, source: Source, plan: Text, days: Days }
+
+pub type Ledger {
+  pub readonly timeline: Timeline = Timeline.new(),
+  pub readonly grants: List<Grant> = [],
+  pub readonly days_left: Int = 0,
+  current: Size = 0,  // the position of the first grant that has days left
+  used: Size = 0,     // how many of that grant's days have been delivered
+}
+  claim @current <= @grants.size
+  claim if @current < @grants.size { @used < @grants[@current].days } else { @used == 0 }
+  claim @days_left == @grants[@current..].sum(grant => grant.days) - @used
+  claim @days_left >= 0 and (@days_left == 0) == (@current == @grants.size)
+
+  // Each granted day is on the timeline once or is still owed, and no other day gives access.
+  claim every at: Int {
+    days_delivered(@timeline.spans, at)
+      == if 0 <= at < @current { @grants[at].days } else if at == @current { @used } else { 0 }
+  }
+
+pub fn Ledger.new() -> Ledger { Ledger {} }
+
+// The first day that the timeline doesn't have yet.
+pub fn Ledger.today(self) -> Midnight { @timeline.end }
+
+// Returns how many of a grant's days haven't been delivered yet.
+pub fn Ledger.days_owed(self, at: Size) -> Int {
+  require at < @grants.size
+
+  claim days_delivered(@timeline.spans, at) + result == @grants[at].days
+  claim result >= 0
+  claim if @days_left == 0 { result == 0 }
+
+  if at < @current {
+    0
+  } else if at == @current {
+    @grants[at].days - @used
+  } else {
+    @grants[at].days
+  }
+}
+
+pub fn Ledger.add(edit self, take grant: Grant) {
+  claim @grants == old @grants + [old grant]
+  claim @days_left == old @days_left + (old grant).days
+  claim @timeline == old @timeline
+
+  @days_left += grant.days
+  @grants.push(grant)
+}
+
+// Delivers the oldest grant's days, until they run out or `limit` is reached.
+pub fn Ledger.deliver(edit self, limit: Midnight) {
+  require @days_left > 0, @today() < limit
+
+  claim old @today() < @today() <= limit
+  claim old @days_left - @days_left == @today() - old @today()
+  claim @grants == old @grants
+
+  owed = @grants[@current].days - @used
+  days = min(owed, limit - @today())
+  @timeline.extend(@today() + days, :access(@current))
+  @days_left -= days
+  if days == owed {
+    @current += 1
+    @used = 0
+  } else {
+    @used += days
+  }
+}
+
+// Lets the days up to `end` pass without access. This uses up nothing.
+pub fn Ledger.wait(edit self, end: Midnight, status: Status) {
+  require @today() < end, status is not :access(_)
+
+  claim @today() == end
+  claim @timeline.spans.last() is some(last) and last.status == status
+  claim @days_left == old @days_left and @grants == old @grants
+
+  @timeline.extend(end, status)
+}
