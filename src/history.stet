@@ -1,0 +1,27 @@
+// What has happened to an account, as its billing system recorded it.
+import format
+import json { Json }
+import time
+import ./plans { Months }
+
+pub type Event =
+  | trial(OfPlan)
+  | subscribe(OfPlan)  // the customer paid for a first period
+  | renew              // the subscription was charged for another period
+  | gift(Gift)
+
+pub data OfPlan { plan: Text }
+pub data Gift { plan: Text, months: Months }
+pub Event is Json { tag = :member("type") }
+
+// `id` is the billing system's own, if it has one. It tells a repeated record from a second event.
+pub data Entry { date: time.Date, event: Event, id: Text? = none }
+
+data JsonEntry is Json { date: time.Date, id: Text?, event: format.Flat<Event> }
+
+// Reads a JSON list of entries. An unknown field is refused, since ignoring a misspelled one would
+// give a wrong timeline.
+pub fn parse(source: [u8]) -> List<Entry> {
+  json.decode_strict<List<JsonEntry>>(source)
+    .map(entry => Entry { date: entry.date, event: entry.event.value, id: entry.id })
+}

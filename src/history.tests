@@ -1,0 +1,29 @@
+test "each kind of entry is read" {
+  entries = parse(`
+    [
+      {"date": "2027-01-01", "type": "trial", "plan": "pro"},
+      {"date": "2027-01-02", "type": "subscribe", "plan": "basic"},
+      {"type": "renew", "date": "2027-01-03", "id": "invoice-7"},
+      {"date": "2027-01-04", "type": "gift", "plan": "pro", "months": 3}
+    ]
+    `)
+  expect entries.map(entry => entry.event) == [
+    :trial(OfPlan { plan: "pro" }),
+    :subscribe(OfPlan { plan: "basic" }),
+    :renew,
+    :gift(Gift { plan: "pro", months: 3 }),
+  ]
+  expect "{entries[2].date}" == "2027-01-03" and entries[2].id == "invoice-7"
+}
+
+test "an entry that could be misread is refused" {
+  source = each(
+    `[{"date": "2027-02-30", "type": "renew"}]`,
+    `[{"type": "renew"}]`,
+    `[{"date": "2027-01-01", "type": "refund"}]`,
+    `[{"date": "2027-01-01", "type": "renew", "plan": "pro"}]`,
+    `[{"date": "2027-01-01", "type": "trial", "plan": "pro", "days": 3}]`,
+    `[{"date": "2027-01-01", "type": "gift", "plan": "pro", "months": 0}]`,
+  )
+  expect parse(source) fails json.Error { .. }
+}
