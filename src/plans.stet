@@ -31,6 +31,14 @@ pub fn Catalog.new(plans: [Plan]) -> Catalog {
   Catalog { plans: by_id }
 }
 
+pub data UnknownPlan { id: Text }
+
+UnknownPlan is Shown {
+  fn text(self) -> LogLine { "there's no plan with the id {@id}" }
+}
+
+pub fn Catalog.find(self, id: Str) -> read Plan { @plans.get(id) else fail UnknownPlan { id } }
+
 // Reads a JSON list of plans. An unknown field is refused, since a misspelled `months` would
 // silently turn a yearly plan into a monthly one.
 pub fn parse(source: [u8]) -> Catalog { Catalog.new(json.decode_strict<List<Plan>>(source)) }

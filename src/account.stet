@@ -1,0 +1,119 @@
+// The rules: what each event does to an account, and what the passing days do.
+import time
+import ./history { Event }
+import ./ledger { Days, Grant, Ledger, Source }
+import ./period { Period }
+import ./plans { Catalog, Months }
+import ./timeline { Midnight, Status, calendar_end }
+
+pub type Subscription =
+  | never_started
+  | live(plan: Text)  // the plan that it renews on
+
+pub table Refusal   | message: Str {
+  second_trial      | "the account has already had its trial"
+  not_new           | "trials are for customers who have never subscribed"
+  plan_has_no_trial | "the plan has no trial"
+  not_subscribed    | "the account has no subscription"
+}
+
+pub data PastCalendar {}
+
+PastCalendar is Shown {
+  fn text(self) -> LogLine { "the account's days would run past the year 9999" }
+}
+
+pub type Account {
+  pub readonly catalog: Catalog,
+  pub readonly ledger: Ledger = Ledger.new(),
+  pub readonly subscription: Subscription = :never_started,
+  has_had_trial: Bool = false,
+  last_period: Period? = none,
+}
+  // No account gets a second trial.
+  claim @ledger.grants.count(grant => grant.source is :trial) == if @has_had_trial { 1 } else { 0 }
+
+pub fn Account.new(take catalog: Catalog) -> Account { Account { catalog } }
+
+pub fn Account.today(self) -> Midnight { @ledger.today() }
+
+// Returns the first day that the days left don't cover.
+pub fn Account.period_end(self) -> Int { @today() + @ledger.days_left }
+
+// Says why an event can't happen today, or returns none if it can.
+pub fn Account.refusal(self, event: Event) -> Refusal? {
+  match event {
+    :trial(trial) => @trial_refusal(trial.plan)
+    :renew => if @subscription is :never_started { :not_subscribed } else { none }
+    // Someone has paid for these days, so they're always delivered.
+    :subscribe(_) | :gift(_) => none
+  }
+}
+
+fn Account.trial_refusal(self, plan: Str) -> Refusal? {
+  if @has_had_trial { return :second_trial }
+  if @subscription is not :never_started { return :not_new }
+  if @catalog.find(plan).trial_days is none { return :plan_has_no_trial }
+  none
+}
+
+// Makes an event happen at the start of today. `entry` is its number in the history.
+pub fn Account.apply(edit self, entry: Size, event: Event) {
+  if @refusal(event) is some(reason) { fail reason }
+
+  match event {
+    :trial(trial) => {
+      days = @catalog.find(trial.plan).trial_days else panic("a plan with no trial was refused")
+      @ledger.add(Grant { entry, source: :trial, plan: trial.plan, days })
+      @has_had_trial = true
+      @subscription = :live(trial.plan)
+    }
+    :subscribe(first) => @charge(entry, first.plan)
+    :renew => {
+      :live(plan) = @subscription else panic("a renewal with no subscription was refused")
+      @charge(entry, plan)
+    }
+    :gift(gift) => @add_months(entry, :gift, @catalog.find(gift.plan).id, gift.months)
+  }
+}
+
+// Adds a paid period of a plan, which the subscription is on from then on.
+fn Account.charge(edit self, entry: Size, plan: Str) {
+  @add_months(entry, :payment, plan, @catalog.find(plan).months)
+  @subscription = :live(plan)
+}
+
+// The months are counted from the day on which they're due to start. From then on they're a fixed
+// number of days, so nothing that delays them can make them shorter.
+fn Account.add_months(edit self, entry: Size, source: Source, plan: Str, months: Months) {
+  require source is not :trial
+
+  start = time.DayNumber.of(@period_end()) else fail PastCalendar {}
+  added = period.starting(time.Date.from_day_number(start), months, @last_period)
+    else fail PastCalendar {}
+  @ledger.add(Grant { entry, source, plan, days: Days(added.days()) })
+  @last_period = added
+}
+
+// Lets the days before `day` pass, and records them on the timeline.
+pub fn Account.advance(edit self, day: Midnight) {
+  require @today() <= day
+
+  claim @today() == day
+  claim @ledger.grants == old @ledger.grants
+
+  while @today() < day {
+    if @ledger.days_left > 0 {
+      @ledger.deliver(day)
+    } else {
+      @ledger.wait(day, @status_without_days())
+    }
+  }
+}
+
+fn Account.status_without_days(self) -> Status {
+  match @subscription {
+    :never_started => :not_subscribed
+    :live(_) => :unpaid
+  }
+}

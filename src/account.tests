@@ -1,0 +1,90 @@
+import ./helpers { catalog, date, gift, subscribe, trial }
+
+// Plays events that are all accepted, and stops on the last one's day.
+fn after(events: [(Str, Event)]) -> Account {
+  var account = Account.new(catalog())
+  for index, (day, event) in events {
+    account.advance(date(day).day_number())
+    account.apply(index + 1, event)
+  }
+
+  account
+}
+
+// Returns the first day and the status of each span after the first, if nothing more happens.
+fn outlook(take account: Account) -> List<Text> {
+  account.advance(calendar_end)
+  account.ledger.timeline.spans[1..].map(span => {
+    status = match span.status {
+      :access(at) => "{account.ledger.grants[at].source} {account.ledger.grants[at].plan}"
+      :paused(entry) => "paused by {entry}"
+      :canceled(entry) => "canceled by {entry}"
+      :unpaid | :not_subscribed => "{span.status}"
+    }
+
+    "{span.first_date()} {status}"
+  })
+}
+
+test "a trial turns into a subscription when its renewal is paid" {
+  expect outlook(after([("2027-01-01", trial("pro")), ("2027-01-15", :renew)]))
+    == ["2027-01-01 trial pro", "2027-01-15 payment pro", "2027-02-15 unpaid"]
+}
+
+test "subscribing during a trial loses none of it" {
+  expect outlook(after([("2027-01-01", trial("pro")), ("2027-01-03", subscribe("yearly"))]))
+    == ["2027-01-01 trial pro", "2027-01-15 payment yearly", "2028-01-15 unpaid"]
+}
+
+test "an early renewal waits its turn, and a late one buys a whole period" {
+  account =
+    after([("2027-01-31", subscribe("basic")), ("2027-02-20", :renew), ("2027-04-05", :renew)])
+  expect outlook(account) == [
+    "2027-01-31 payment basic",
+    "2027-02-28 payment basic",
+    "2027-03-31 unpaid",
+    "2027-04-05 payment basic",
+    "2027-05-05 unpaid",
+  ]
+}
+
+test "a gift follows the paid days, and leaves the subscription's plan alone" {
+  account = after([
+    ("2027-01-01", subscribe("basic")),
+    ("2027-01-10", gift("pro", 2)),
+    ("2027-04-01", :renew),
+  ])
+  expect outlook(account) == [
+    "2027-01-01 payment basic",
+    "2027-02-01 gift pro",
+    "2027-04-01 payment basic",
+    "2027-05-01 unpaid",
+  ]
+}
+
+test "a gift alone doesn't start a subscription" {
+  account = after([("2027-01-01", gift("pro", 1))])
+  expect account.refusal(:renew) == :not_subscribed
+  expect outlook(account) == ["2027-01-01 gift pro", "2027-02-01 not_subscribed"]
+}
+
+test "a trial is given once, to a new customer, on a plan that has one" {
+  expect after([
+    ("2027-01-01", trial("pro")),
+    ("2030-01-01", trial("yearly")),
+  ]) fails Refusal.second_trial
+  expect after([
+    ("2027-01-01", subscribe("basic")),
+    ("2030-01-01", trial("pro")),
+  ]) fails Refusal.not_new
+  expect after([("2027-01-01", trial("basic"))]) fails Refusal.plan_has_no_trial
+  expect outlook(after([("2027-01-01", gift("basic", 1)), ("2027-01-02", trial("pro"))]))
+    == ["2027-01-01 gift basic", "2027-02-01 trial pro", "2027-02-15 unpaid"]
+}
+
+test "a plan has to exist, and its days have to fit in the calendar" {
+  expect after([
+    ("2027-01-01", each(trial("gold"), subscribe("gold"), gift("gold", 1))),
+  ]) fails plans.UnknownPlan { id: "gold" }
+  expect after([("2027-01-01", gift("pro", 120_000))]) fails PastCalendar {}
+}

@@ -1,0 +1,20 @@
+// Plans, events and dates for the tests.
+import time
+import ./history { Event, Gift, OfPlan }
+import ./plans { Catalog, Months, Plan }
+
+pub fn date(text: Str) -> time.Date { time.Date.parse(text) else panic("not a date") }
+
+pub fn catalog() -> Catalog {
+  Catalog.new([
+    Plan { id: "basic", features: ["read"] },
+    Plan { id: "pro", features: ["read", "export"], trial_days: 14 },
+    Plan { id: "yearly", features: ["read", "export"], months: 12, trial_days: 30 },
+  ]) catch _ {
+    panic("the ids are different")
+  }
+}
+
+pub fn trial(plan: Str) -> Event { :trial(OfPlan { plan }) }
+pub fn subscribe(plan: Str) -> Event { :subscribe(OfPlan { plan }) }
+pub fn gift(plan: Str, months: Months) -> Event { :gift(Gift { plan, months }) }

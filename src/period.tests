@@ -1,0 +1,25 @@
+import ./helpers { date }
+
+fn period(start: Str, months: Months, previous: Period? = none) -> Period {
+  starting(date(start), months, previous) else panic("it ends before the year 10000")
+}
+
+test "a short month doesn't move the billing day" {
+  february = period("2027-01-31", 1)
+  march = period("2027-02-28", 1, february)
+  expect (february.end, february.days()) == (date("2027-02-28"), 28)
+  expect (march.end, march.days()) == (date("2027-03-31"), 31)
+}
+
+test "a period that doesn't follow the last one has a new billing day" {
+  expect period("2027-04-30", 1, period("2027-01-31", 1)).end == date("2027-05-30")
+}
+
+test "a year from a leap day ends on February 28" {
+  expect period("2028-02-29", 12).end == date("2029-02-28")
+}
+
+test "a period can't end after the calendar does" {
+  expect period("9999-11-30", 1).end == date("9999-12-30")
+  expect starting(date("9999-12-01"), 1, none) is none
+}
