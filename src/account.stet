@@ -10,11 +10,17 @@ pub type Subscription =
   | never_started
   | live(plan: Text)  // the plan that it renews on
 
+// `end` is the first day back. Without one, the pause lasts until the customer resumes.
+pub data Pause { entry: Size, end: Int? }
+
 pub table Refusal   | message: Str {
   second_trial      | "the account has already had its trial"
   not_new           | "trials are for customers who have never subscribed"
   plan_has_no_trial | "the plan has no trial"
   not_subscribed    | "the account has no subscription"
+  no_days_left      | "the account has no days left"
+  pause_is_over     | "the pause has to end after the day that it starts"
+  not_paused        | "the account isn't paused"
 }
 
 pub data PastCalendar {}
@@ -27,18 +33,21 @@ pub type Account {
   pub readonly catalog: Catalog,
   pub readonly ledger: Ledger = Ledger.new(),
   pub readonly subscription: Subscription = :never_started,
+  pub readonly pause: Pause? = none,
   has_had_trial: Bool = false,
   last_period: Period? = none,
 }
   // No account gets a second trial.
   claim @ledger.grants.count(grant => grant.source is :trial) == if @has_had_trial { 1 } else { 0 }
+  claim if @pause?.end is some(end) { end > @ledger.today() }
 
 pub fn Account.new(take catalog: Catalog) -> Account { Account { catalog } }
 
 pub fn Account.today(self) -> Midnight { @ledger.today() }
 
-// Returns the first day that the days left don't cover.
-pub fn Account.period_end(self) -> Int { @today() + @ledger.days_left }
+// Returns the day on which the days left run out. If the account is paused with no end, that's
+// supposing that it resumes today.
+fn Account.period_end(self) -> Int { (@pause?.end else @today()) + @ledger.days_left }
 
 // Says why an event can't happen today, or returns none if it can.
 pub fn Account.refusal(self, event: Event) -> Refusal? {
@@ -47,6 +56,8 @@ pub fn Account.refusal(self, event: Event) -> Refusal? {
     :renew => if @subscription is :never_started { :not_subscribed } else { none }
     // Someone has paid for these days, so they're always delivered.
     :subscribe(_) | :gift(_) => none
+    :pause(pause) => @pause_refusal(pause.until)
+    :resume => if @pause is none { :not_paused } else { none }
   }
 }
 
@@ -57,8 +68,17 @@ fn Account.trial_refusal(self, plan: Str) -> Refusal? {
   none
 }
 
+fn Account.pause_refusal(self, until: time.Date?) -> Refusal? {
+  if @ledger.days_left == 0 and @pause is none { return :no_days_left }
+  if until is some(date) and date.day_number() <= @today() { return :pause_is_over }
+  none
+}
+
 // Makes an event happen at the start of today. `entry` is its number in the history.
 pub fn Account.apply(edit self, entry: Size, event: Event) {
+  // Pausing and resuming leave the days as they are.
+  claim if event is :pause(_) | :resume { @ledger == old @ledger }
+
   if @refusal(event) is some(reason) { fail reason }
 
   match event {
@@ -68,12 +88,17 @@ pub fn Account.apply(edit self, entry: Size, event: Event) {
       @has_had_trial = true
       @subscription = :live(trial.plan)
     }
-    :subscribe(first) => @charge(entry, first.plan)
+    :subscribe(first) => {
+      @pause = none
+      @charge(entry, first.plan)
+    }
     :renew => {
       :live(plan) = @subscription else panic("a renewal with no subscription was refused")
       @charge(entry, plan)
     }
     :gift(gift) => @add_months(entry, :gift, @catalog.find(gift.plan).id, gift.months)
+    :pause(pause) => @pause = Pause { entry, end: pause.until.map(date => date.day_number()) }
+    :resume => @pause = none
   }
 }
 
@@ -102,8 +127,17 @@ pub fn Account.advance(edit self, day: Midnight) {
   claim @today() == day
   claim @ledger.grants == old @ledger.grants
 
+  // No day is used while the account is paused.
+  claim if old @pause is some(pause) and (pause.end else day) >= day {
+    @ledger.days_left == old @ledger.days_left
+  }
+
   while @today() < day {
-    if @ledger.days_left > 0 {
+    if @pause is some(pause) {
+      end = min(pause.end else day, day)
+      @ledger.wait(end, :paused(pause.entry))
+      if pause.end == end { @pause = none }
+    } else if @ledger.days_left > 0 {
       @ledger.deliver(day)
     } else {
       @ledger.wait(day, @status_without_days())

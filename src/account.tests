@@ -1,4 +1,4 @@
-import ./helpers { catalog, date, gift, subscribe, trial }
+import ./helpers { catalog, date, gift, pause, pause_until, subscribe, trial }
 
 // Plays events that are all accepted, and stops on the last one's day.
 fn after(events: [(Str, Event)]) -> Account {
@@ -87,4 +87,65 @@ test "a plan has to exist, and its days have to fit in the calendar" {
     ("2027-01-01", each(trial("gold"), subscribe("gold"), gift("gold", 1))),
   ]) fails plans.UnknownPlan { id: "gold" }
   expect after([("2027-01-01", gift("pro", 120_000))]) fails PastCalendar {}
+}
+
+test "a pause holds the days left, and gives them back afterward" {
+  account = after([("2027-01-01", subscribe("basic")), ("2027-01-11", pause_until("2027-03-01"))])
+  expect outlook(account) == [
+    "2027-01-01 payment basic",
+    "2027-01-11 paused by 2",
+    "2027-03-01 payment basic",
+    "2027-03-22 unpaid",
+  ]
+}
+
+test "a second pause replaces the first one's end, and resuming cuts it short" {
+  account = after([
+    ("2027-01-01", subscribe("basic")),
+    ("2027-01-11", pause_until("2027-02-01")),
+    ("2027-01-20", pause()),
+    ("2027-06-01", :resume),
+  ])
+  expect outlook(account)[1..] == [
+    "2027-01-11 paused by 2",
+    "2027-01-20 paused by 3",
+    "2027-06-01 payment basic",
+    "2027-06-22 unpaid",
+  ]
+}
+
+test "a gift or a renewal that comes during a pause waits for it" {
+  account = after([
+    ("2027-01-01", subscribe("basic")),
+    ("2027-01-31", pause_until("2027-03-31")),
+    ("2027-02-01", :renew),
+    ("2027-02-02", gift("pro", 1)),
+  ])
+  expect outlook(account)[2..] == [
+    "2027-03-31 payment basic",
+    "2027-04-01 payment basic",
+    "2027-05-01 gift pro",
+    "2027-06-01 unpaid",
+  ]
+}
+
+test "subscribing ends a pause" {
+  account = after([
+    ("2027-01-01", trial("pro")),
+    ("2027-01-14", pause()),
+    ("2027-03-01", subscribe("basic")),
+  ])
+  expect outlook(account)[2..]
+    == ["2027-03-01 trial pro", "2027-03-02 payment basic", "2027-04-02 unpaid"]
+}
+
+test "a pause needs days to hold and an end that's still to come" {
+  start = ("2027-01-01", subscribe("basic"))
+  expect after([start, ("2027-02-01", pause())]) fails Refusal.no_days_left
+  expect after([start, ("2027-01-10", pause_until("2027-01-10"))]) fails Refusal.pause_is_over
+  expect after([
+    start,
+    ("2027-01-10", pause_until("2027-01-12")),
+    ("2027-01-12", :resume),
+  ]) fails Refusal.not_paused
 }

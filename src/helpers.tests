@@ -1,6 +1,6 @@
 // Plans, events and dates for the tests.
 import time
-import ./history { Event, Gift, OfPlan }
+import ./history { Event, Gift, OfPlan, Pause }
 import ./plans { Catalog, Months, Plan }
 
 pub fn date(text: Str) -> time.Date { time.Date.parse(text) else panic("not a date") }
@@ -18,3 +18,6 @@ pub fn catalog() -> Catalog {
 pub fn trial(plan: Str) -> Event { :trial(OfPlan { plan }) }
 pub fn subscribe(plan: Str) -> Event { :subscribe(OfPlan { plan }) }
 pub fn gift(plan: Str, months: Months) -> Event { :gift(Gift { plan, months }) }
+
+pub fn pause() -> Event { :pause(Pause {}) }
+pub fn pause_until(day: Str) -> Event { :pause(Pause { until: date(day) }) }

@@ -9,9 +9,12 @@ pub type Event =
   | subscribe(OfPlan)  // the customer paid for a first period
   | renew              // the subscription was charged for another period
   | gift(Gift)
+  | pause(Pause)  // starts at once, and holds the days left
+  | resume
 
 pub data OfPlan { plan: Text }
 pub data Gift { plan: Text, months: Months }
+pub data Pause { until: time.Date? = none }  // the first day back, if it's known
 pub Event is Json { tag = :member("type") }
 
 // `id` is the billing system's own, if it has one. It tells a repeated record from a second event.

@@ -4,7 +4,10 @@ test "each kind of entry is read" {
       {"date": "2027-01-01", "type": "trial", "plan": "pro"},
       {"date": "2027-01-02", "type": "subscribe", "plan": "basic"},
       {"type": "renew", "date": "2027-01-03", "id": "invoice-7"},
-      {"date": "2027-01-04", "type": "gift", "plan": "pro", "months": 3}
+      {"date": "2027-01-04", "type": "gift", "plan": "pro", "months": 3},
+      {"date": "2027-01-05", "type": "pause"},
+      {"date": "2027-01-06", "type": "pause", "until": "2027-02-01"},
+      {"date": "2027-01-07", "type": "resume"}
     ]
     `)
   expect entries.map(entry => entry.event) == [
@@ -12,6 +15,9 @@ test "each kind of entry is read" {
     :subscribe(OfPlan { plan: "basic" }),
     :renew,
     :gift(Gift { plan: "pro", months: 3 }),
+    :pause(Pause {}),
+    :pause(Pause { until: time.Date.of(2027, 2, 1) }),
+    :resume,
   ]
   expect "{entries[2].date}" == "2027-01-03" and entries[2].id == "invoice-7"
 }
@@ -20,6 +26,7 @@ test "an entry that could be misread is refused" {
   source = each(
     `[{"date": "2027-02-30", "type": "renew"}]`,
     `[{"type": "renew"}]`,
+    `[{"date": "2027-01-01", "type": "pause", "untill": "2027-02-01"}]`,
     `[{"date": "2027-01-01", "type": "refund"}]`,
     `[{"date": "2027-01-01", "type": "renew", "plan": "pro"}]`,
     `[{"date": "2027-01-01", "type": "trial", "plan": "pro", "days": 3}]`,
