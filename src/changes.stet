@@ -1,0 +1,86 @@
+// The queue of changes that wait for the period's end, and which of them replace others.
+import ./ledger { Days }
+import ./timeline { Midnight }
+
+pub type Change = switch(plan: Text) | pause(days: Days) | cancel
+pub type Kind = switch | pause | cancel
+
+pub fn Change.kind(self) -> Kind {
+  match self {
+    :switch(_) => :switch
+    :pause(_) => :pause
+    :cancel => :cancel
+  }
+}
+
+// The customer's latest wish wins wherever two can't both be met.
+table replaces(newer: Kind, older: Kind) -> Bool {
+  :cancel | _       => true
+  _       | :cancel => true
+  :switch | :switch => true
+  :pause  | :pause  => true
+  _       | _       => false
+}
+
+// A change, and the number of the history's entry that asked for it.
+pub data Request { entry: Size, change: Change }
+
+// How a request left the queue. `by` is the number of a later entry.
+pub type Fate = took_effect(day: Midnight) | replaced(by: Size) | withdrawn(by: Size)
+
+pub type Queue {
+  pub readonly waiting: List<Request> = [],
+  pub readonly fates: Map<Size, Fate> = Map(),  // by the request's entry
+}
+  // No two waiting changes contradict each other.
+  claim every i in 0..@waiting.size {
+    every j in 0..i {
+      not replaces(@waiting[i].change.kind(), @waiting[j].change.kind())
+    }
+  }
+
+  // No request vanishes.
+  claim every method {
+    every request in old @waiting { @waiting.has(request) or @fates.has(request.entry) }
+  }
+  claim every method {
+    every entry, _ in old @fates { @fates.has(entry) }
+  }
+
+pub fn Queue.new() -> Queue { Queue {} }
+
+pub fn Queue.has(self, kind: Kind) -> Bool {
+  @waiting.any(request => request.change.kind() == kind)
+}
+
+pub fn Queue.find(self, kind: Kind) -> Request? {
+  claim (result is not none) == @has(kind)
+  claim if result is some(request) { request.change.kind() == kind and @waiting.has(request) }
+
+  @waiting.first_where(request => request.change.kind() == kind)
+}
+
+// Takes the waiting change of this kind, if there is one, out of the queue.
+pub fn Queue.settle(edit self, kind: Kind, fate: Fate) -> Request? {
+  claim result == (old self).find(kind)
+  claim every other: Kind { @has(other) == (other != kind and (old self).has(other)) }
+
+  at = try @waiting.find_where(request => request.change.kind() == kind)
+  @fates[@waiting[at].entry] = fate
+  @waiting.remove(at)
+}
+
+pub fn Queue.add(edit self, request: Request) {
+  claim @waiting.has(request)
+  claim every kind: Kind {
+    @has(kind)
+      == (kind == request.change.kind()
+        or ((old self).has(kind) and not replaces(request.change.kind(), kind)))
+  }
+
+  for older in Kind.all {
+    if replaces(request.change.kind(), older) { _ = @settle(older, :replaced(request.entry)) }
+  }
+
+  @waiting.push(request)
+}
