@@ -1,5 +1,6 @@
 // The rules: what each event does to an account, and what the passing days do.
 import time
+import ./changes { Change, Kind, Queue, Request }
 import ./history { Event }
 import ./ledger { Days, Grant, Ledger, Source }
 import ./period { Period }
@@ -21,6 +22,7 @@ pub table Refusal   | message: Str {
   no_days_left      | "the account has no days left"
   pause_is_over     | "the pause has to end after the day that it starts"
   not_paused        | "the account isn't paused"
+  same_plan         | "the subscription already renews on that plan"
 }
 
 pub data PastCalendar {}
@@ -34,6 +36,7 @@ pub type Account {
   pub readonly ledger: Ledger = Ledger.new(),
   pub readonly subscription: Subscription = :never_started,
   pub readonly pause: Pause? = none,
+  pub readonly queue: Queue = Queue.new(),
   has_had_trial: Bool = false,
   last_period: Period? = none,
 }
@@ -49,16 +52,31 @@ pub fn Account.today(self) -> Midnight { @ledger.today() }
 // supposing that it resumes today.
 fn Account.period_end(self) -> Int { (@pause?.end else @today()) + @ledger.days_left }
 
+// Returns the plan that the next renewal would buy, or none if there's to be no renewal.
+pub fn Account.renewal_plan(self) -> Text? {
+  :live(plan) = @subscription else return none
+  if @queue.find(:switch)?.change is some(:switch(next)) { next } else { plan }
+}
+
 // Says why an event can't happen today, or returns none if it can.
 pub fn Account.refusal(self, event: Event) -> Refusal? {
   match event {
     :trial(trial) => @trial_refusal(trial.plan)
-    :renew => if @subscription is :never_started { :not_subscribed } else { none }
+    :renew => @subscription_refusal()
     // Someone has paid for these days, so they're always delivered.
     :subscribe(_) | :gift(_) => none
     :pause(pause) => @pause_refusal(pause.until)
-    :resume => if @pause is none { :not_paused } else { none }
+    :resume => if @pause is none and not @queue.has(:pause) { :not_paused } else { none }
+    :pause_at_period_end(_) => @subscription_refusal()
+      else if @ledger.days_left == 0 { :no_days_left } else { none }
+    :change_plan(next) => @subscription_refusal()
+      else if @renewal_plan() == next.plan { :same_plan } else { none }
   }
+}
+
+// The rule for every event that needs a subscription that's going to renew.
+fn Account.subscription_refusal(self) -> Refusal? {
+  if @subscription is :never_started { :not_subscribed } else { none }
 }
 
 fn Account.trial_refusal(self, plan: Str) -> Refusal? {
@@ -77,7 +95,7 @@ fn Account.pause_refusal(self, until: time.Date?) -> Refusal? {
 // Makes an event happen at the start of today. `entry` is its number in the history.
 pub fn Account.apply(edit self, entry: Size, event: Event) {
   // Pausing and resuming leave the days as they are.
-  claim if event is :pause(_) | :resume { @ledger == old @ledger }
+  claim if event is :pause(_) | :pause_at_period_end(_) | :resume { @ledger == old @ledger }
 
   if @refusal(event) is some(reason) { fail reason }
 
@@ -90,15 +108,46 @@ pub fn Account.apply(edit self, entry: Size, event: Event) {
     }
     :subscribe(first) => {
       @pause = none
+      for kind in Kind.all { _ = @queue.settle(kind, :replaced(entry)) }
       @charge(entry, first.plan)
     }
     :renew => {
-      :live(plan) = @subscription else panic("a renewal with no subscription was refused")
-      @charge(entry, plan)
+      @charge(entry, @renewal_plan() else panic("a renewal with no subscription was refused"))
+
+      // If the renewal came early, it has bought the next period on the new plan.
+      _ = @queue.settle(:switch, :took_effect(@today()))
     }
     :gift(gift) => @add_months(entry, :gift, @catalog.find(gift.plan).id, gift.months)
     :pause(pause) => @pause = Pause { entry, end: pause.until.map(date => date.day_number()) }
-    :resume => @pause = none
+    :resume => if @pause is none {
+      _ = @queue.settle(:pause, :withdrawn(entry))
+    } else {
+      @pause = none
+    }
+    :pause_at_period_end(pause) => @schedule(entry, :pause(pause.days))
+    :change_plan(next) => if @subscription == :live(next.plan) {
+      _ = @queue.settle(:switch, :withdrawn(entry))
+    } else {
+      @schedule(entry, :switch(@catalog.find(next.plan).id))
+    }
+  }
+}
+
+// Queues a change, which takes effect at once if the period has already ended.
+fn Account.schedule(edit self, entry: Size, take change: Change) {
+  @queue.add(Request { entry, change })
+  if @ledger.days_left == 0 { @end_period() }
+}
+
+// Makes the waiting changes take effect.
+fn Account.end_period(edit self) {
+  for kind in Kind.all {
+    request = @queue.settle(kind, :took_effect(@today())) else continue
+    match request.change {
+      :switch(plan) => @subscription = :live(plan)
+      :pause(days) => @pause = Pause { entry: request.entry, end: @today() + days }
+      :cancel => {}
+    }
   }
 }
 
@@ -139,6 +188,7 @@ pub fn Account.advance(edit self, day: Midnight) {
       if pause.end == end { @pause = none }
     } else if @ledger.days_left > 0 {
       @ledger.deliver(day)
+      if @ledger.days_left == 0 { @end_period() }
     } else {
       @ledger.wait(day, @status_without_days())
     }

@@ -1,4 +1,6 @@
-import ./helpers { catalog, date, gift, pause, pause_until, subscribe, trial }
+import ./helpers {
+  catalog, change_plan, date, gift, pause, pause_later, pause_until, subscribe, trial,
+}
 
 // Plays events that are all accepted, and stops on the last one's day.
 fn after(events: [(Str, Event)]) -> Account {
@@ -148,4 +150,68 @@ test "a pause needs days to hold and an end that's still to come" {
     ("2027-01-10", pause_until("2027-01-12")),
     ("2027-01-12", :resume),
   ]) fails Refusal.not_paused
+}
+
+test "a downgrade waits for the period's end, which a gift puts off" {
+  account = after([
+    ("2027-01-01", subscribe("pro")),
+    ("2027-01-10", change_plan("basic")),
+    ("2027-01-20", gift("pro", 1)),
+    ("2027-03-01", :renew),
+  ])
+  expect account.queue.fates.get(2) == :took_effect(date("2027-03-01").day_number())
+  expect outlook(account) == [
+    "2027-01-01 payment pro",
+    "2027-02-01 gift pro",
+    "2027-03-01 payment basic",
+    "2027-04-01 unpaid",
+  ]
+}
+
+test "an early renewal buys the plan that's waiting" {
+  account = after([
+    ("2027-01-01", subscribe("pro")),
+    ("2027-01-10", change_plan("yearly")),
+    ("2027-01-29", :renew),
+  ])
+  expect account.queue.waiting.is_empty()
+  expect outlook(account)
+    == ["2027-01-01 payment pro", "2027-02-01 payment yearly", "2028-02-01 unpaid"]
+}
+
+test "a change on the day of a renewal counts if it comes first" {
+  start = ("2027-01-01", subscribe("pro"))
+  change = ("2027-02-01", change_plan("basic"))
+  renewal = ("2027-02-01", Event.renew)
+  expect outlook(after([start, change, renewal]))[1] == "2027-02-01 payment basic"
+  expect outlook(after([start, renewal, change]))[1] == "2027-02-01 payment pro"
+}
+
+test "changing back withdraws a change, and changing to the same plan is refused" {
+  start = ("2027-01-01", subscribe("pro"))
+  downgrade = ("2027-01-10", change_plan("basic"))
+  account = after([start, downgrade, ("2027-01-11", change_plan("pro"))])
+  expect account.renewal_plan() == "pro" and account.queue.fates.get(2) == :withdrawn(3)
+  expect after([start, downgrade, downgrade]) fails Refusal.same_plan
+  expect after([start, ("2027-01-10", change_plan("pro"))]) fails Refusal.same_plan
+  expect after([downgrade]) fails Refusal.not_subscribed
+}
+
+test "a pause at the period's end puts off the renewal, unless it's withdrawn" {
+  start = ("2027-01-01", subscribe("pro"))
+  request = ("2027-01-10", pause_later(10))
+  expect outlook(after([start, request]))[1..] == ["2027-02-01 paused by 2", "2027-02-11 unpaid"]
+  expect outlook(after([start, request, ("2027-01-31", :resume)]))[1..] == ["2027-02-01 unpaid"]
+  expect after([start, ("2027-02-01", pause_later(10))]) fails Refusal.no_days_left
+}
+
+test "subscribing again replaces whatever was waiting" {
+  account = after([
+    ("2027-01-01", subscribe("pro")),
+    ("2027-01-10", change_plan("basic")),
+    ("2027-01-11", pause_later(10)),
+    ("2027-01-12", subscribe("yearly")),
+  ])
+  expect account.queue.fates.values() == [:replaced(4), :replaced(4)]
+  expect account.renewal_plan() == "yearly"
 }

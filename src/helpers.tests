@@ -1,6 +1,7 @@
 // Plans, events and dates for the tests.
 import time
-import ./history { Event, Gift, OfPlan, Pause }
+import ./history { Break, Event, Gift, OfPlan, Pause }
+import ./ledger { Days }
 import ./plans { Catalog, Months, Plan }
 
 pub fn date(text: Str) -> time.Date { time.Date.parse(text) else panic("not a date") }
@@ -21,3 +22,5 @@ pub fn gift(plan: Str, months: Months) -> Event { :gift(Gift { plan, months }) }
 
 pub fn pause() -> Event { :pause(Pause {}) }
 pub fn pause_until(day: Str) -> Event { :pause(Pause { until: date(day) }) }
+pub fn pause_later(days: Days) -> Event { :pause_at_period_end(Break { days }) }
+pub fn change_plan(plan: Str) -> Event { :change_plan(OfPlan { plan }) }

@@ -2,6 +2,7 @@
 import format
 import json { Json }
 import time
+import ./ledger { Days }
 import ./plans { Months }
 
 pub type Event =
@@ -11,10 +12,13 @@ pub type Event =
   | gift(Gift)
   | pause(Pause)  // starts at once, and holds the days left
   | resume
+  | pause_at_period_end(Break)
+  | change_plan(OfPlan)
 
 pub data OfPlan { plan: Text }
 pub data Gift { plan: Text, months: Months }
 pub data Pause { until: time.Date? = none }  // the first day back, if it's known
+pub data Break { days: Days }
 pub Event is Json { tag = :member("type") }
 
 // `id` is the billing system's own, if it has one. It tells a repeated record from a second event.

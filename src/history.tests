@@ -7,7 +7,9 @@ test "each kind of entry is read" {
       {"date": "2027-01-04", "type": "gift", "plan": "pro", "months": 3},
       {"date": "2027-01-05", "type": "pause"},
       {"date": "2027-01-06", "type": "pause", "until": "2027-02-01"},
-      {"date": "2027-01-07", "type": "resume"}
+      {"date": "2027-01-07", "type": "resume"},
+      {"date": "2027-01-08", "type": "pause_at_period_end", "days": 30},
+      {"date": "2027-01-09", "type": "change_plan", "plan": "basic"}
     ]
     `)
   expect entries.map(entry => entry.event) == [
@@ -18,6 +20,8 @@ test "each kind of entry is read" {
     :pause(Pause {}),
     :pause(Pause { until: time.Date.of(2027, 2, 1) }),
     :resume,
+    :pause_at_period_end(Break { days: 30 }),
+    :change_plan(OfPlan { plan: "basic" }),
   ]
   expect "{entries[2].date}" == "2027-01-03" and entries[2].id == "invoice-7"
 }
