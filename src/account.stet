@@ -9,7 +9,8 @@ import ./timeline { Midnight, Status, calendar_end }
 
 pub type Subscription =
   | never_started
-  | live(plan: Text)  // the plan that it renews on
+  | live(plan: Text)
+  | ended(plan: Text, entry: Size)  // by the cancellation in this entry
 
 // `end` is the first day back. Without one, the pause lasts until the customer resumes.
 pub data Pause { entry: Size, end: Int? }
@@ -23,6 +24,8 @@ pub table Refusal   | message: Str {
   pause_is_over     | "the pause has to end after the day that it starts"
   not_paused        | "the account isn't paused"
   same_plan         | "the subscription already renews on that plan"
+  canceled          | "the subscription is canceled"
+  not_canceled      | "the subscription isn't canceled"
 }
 
 pub data PastCalendar {}
@@ -43,6 +46,7 @@ pub type Account {
   // No account gets a second trial.
   claim @ledger.grants.count(grant => grant.source is :trial) == if @has_had_trial { 1 } else { 0 }
   claim if @pause?.end is some(end) { end > @ledger.today() }
+  claim @subscription is :live(_) or every kind: Kind { not @queue.has(kind) }
 
 pub fn Account.new(take catalog: Catalog) -> Account { Account { catalog } }
 
@@ -52,9 +56,15 @@ pub fn Account.today(self) -> Midnight { @ledger.today() }
 // supposing that it resumes today.
 fn Account.period_end(self) -> Int { (@pause?.end else @today()) + @ledger.days_left }
 
+// This is true from the moment that the customer cancels, even if they have days left.
+pub fn Account.is_canceled(self) -> Bool { @subscription is :ended(_, _) or @queue.has(:cancel) }
+
 // Returns the plan that the next renewal would buy, or none if there's to be no renewal.
 pub fn Account.renewal_plan(self) -> Text? {
+  claim (result is none) == (@subscription is :never_started or @is_canceled())
+
   :live(plan) = @subscription else return none
+  if @is_canceled() { return none }
   if @queue.find(:switch)?.change is some(:switch(next)) { next } else { plan }
 }
 
@@ -62,7 +72,8 @@ pub fn Account.renewal_plan(self) -> Text? {
 pub fn Account.refusal(self, event: Event) -> Refusal? {
   match event {
     :trial(trial) => @trial_refusal(trial.plan)
-    :renew => @subscription_refusal()
+    :renew | :cancel => @subscription_refusal()
+    :reactivate => if @is_canceled() { none } else { :not_canceled }
     // Someone has paid for these days, so they're always delivered.
     :subscribe(_) | :gift(_) => none
     :pause(pause) => @pause_refusal(pause.until)
@@ -76,7 +87,9 @@ pub fn Account.refusal(self, event: Event) -> Refusal? {
 
 // The rule for every event that needs a subscription that's going to renew.
 fn Account.subscription_refusal(self) -> Refusal? {
-  if @subscription is :never_started { :not_subscribed } else { none }
+  if @subscription is :never_started { return :not_subscribed }
+  if @is_canceled() { return :canceled }
+  none
 }
 
 fn Account.trial_refusal(self, plan: Str) -> Refusal? {
@@ -96,6 +109,16 @@ fn Account.pause_refusal(self, until: time.Date?) -> Refusal? {
 pub fn Account.apply(edit self, entry: Size, event: Event) {
   // Pausing and resuming leave the days as they are.
   claim if event is :pause(_) | :pause_at_period_end(_) | :resume { @ledger == old @ledger }
+
+  // A subscriber can always cancel, and keeps every day that they have.
+  claim if event is :cancel and old @subscription is not :never_started {
+    @is_canceled() and @ledger == old @ledger
+  }
+
+  // Only the customer can undo that. Until then, nothing but a gift adds days.
+  claim if (old self).is_canceled() and event is not (:reactivate | :subscribe(_)) {
+    @is_canceled() and (event is :gift(_) or @ledger == old @ledger)
+  }
 
   if @refusal(event) is some(reason) { fail reason }
 
@@ -130,11 +153,19 @@ pub fn Account.apply(edit self, entry: Size, event: Event) {
     } else {
       @schedule(entry, :switch(@catalog.find(next.plan).id))
     }
+    :cancel => @schedule(entry, :cancel)
+    :reactivate => if @subscription is :ended(plan, _) {
+      @subscription = :live(plan)
+    } else {
+      _ = @queue.settle(:cancel, :withdrawn(entry))
+    }
   }
 }
 
 // Queues a change, which takes effect at once if the period has already ended.
 fn Account.schedule(edit self, entry: Size, take change: Change) {
+  require @subscription is :live(_)
+
   @queue.add(Request { entry, change })
   if @ledger.days_left == 0 { @end_period() }
 }
@@ -146,7 +177,11 @@ fn Account.end_period(edit self) {
     match request.change {
       :switch(plan) => @subscription = :live(plan)
       :pause(days) => @pause = Pause { entry: request.entry, end: @today() + days }
-      :cancel => {}
+      :cancel => {
+        :live(plan) = @subscription else panic("only a live subscription has a queue")
+        @subscription = :ended(plan, request.entry)
+        @pause = none  // There are no days to hold, and no renewal to put off.
+      }
     }
   }
 }
@@ -174,6 +209,7 @@ pub fn Account.advance(edit self, day: Midnight) {
   require @today() <= day
 
   claim @today() == day
+  claim @is_canceled() == (old self).is_canceled()
   claim @ledger.grants == old @ledger.grants
 
   // No day is used while the account is paused.
@@ -199,5 +235,6 @@ fn Account.status_without_days(self) -> Status {
   match @subscription {
     :never_started => :not_subscribed
     :live(_) => :unpaid
+    :ended(_, entry) => :canceled(entry)
   }
 }

@@ -215,3 +215,68 @@ test "subscribing again replaces whatever was waiting" {
   expect account.queue.fates.values() == [:replaced(4), :replaced(4)]
   expect account.renewal_plan() == "yearly"
 }
+
+test "a cancellation leaves the paid and gifted days, and then ends access" {
+  account = after([
+    ("2027-01-01", subscribe("pro")),
+    ("2027-01-10", :cancel),
+    ("2027-01-20", gift("basic", 1)),
+    ("2027-06-01", gift("basic", 1)),
+  ])
+  expect outlook(account) == [
+    "2027-01-01 payment pro",
+    "2027-02-01 gift basic",
+    "2027-03-01 canceled by 2",
+    "2027-06-01 gift basic",
+    "2027-07-01 canceled by 2",
+  ]
+}
+
+test "a canceled subscription can't be renewed or changed, before or after it ends" {
+  day = each("2027-01-10", "2027-02-01", "2030-01-01")
+  event = each(Event.renew, :cancel, change_plan("basic"), pause_later(5))
+  expect after([
+    ("2027-01-01", subscribe("pro")),
+    ("2027-01-10", :cancel),
+    (day, event),
+  ]) fails Refusal.canceled
+}
+
+test "reactivating doesn't bring back the changes that the cancellation replaced" {
+  account = after([
+    ("2027-01-01", subscribe("pro")),
+    ("2027-01-05", change_plan("basic")),
+    ("2027-01-10", :cancel),
+    ("2027-01-15", :reactivate),
+  ])
+  expect account.queue.fates.values() == [:replaced(3), :withdrawn(4)]
+  expect account.renewal_plan() == "pro"
+  expect account.refusal(:reactivate) == :not_canceled
+}
+
+test "reactivating an ended subscription makes a renewal due at once" {
+  account =
+    after([("2027-01-01", trial("pro")), ("2027-01-02", :cancel), ("2027-03-01", :reactivate)])
+  expect outlook(account)
+    == ["2027-01-01 trial pro", "2027-01-15 canceled by 2", "2027-03-01 unpaid"]
+}
+
+test "canceling during a pause keeps the days that it holds" {
+  account = after([
+    ("2027-01-01", subscribe("pro")),
+    ("2027-01-22", pause()),
+    ("2027-02-10", :cancel),
+    ("2028-01-01", :resume),
+  ])
+  expect outlook(account)[1..]
+    == ["2027-01-22 paused by 2", "2028-01-01 payment pro", "2028-01-11 canceled by 3"]
+}
+
+test "canceling ends a pause that holds no days" {
+  account = after([
+    ("2027-01-01", subscribe("pro")),
+    ("2027-01-02", pause_later(60)),
+    ("2027-02-10", :cancel),
+  ])
+  expect outlook(account)[1..] == ["2027-02-01 paused by 2", "2027-02-10 canceled by 3"]
+}

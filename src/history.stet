@@ -14,6 +14,8 @@ pub type Event =
   | resume
   | pause_at_period_end(Break)
   | change_plan(OfPlan)
+  | cancel
+  | reactivate
 
 pub data OfPlan { plan: Text }
 pub data Gift { plan: Text, months: Months }

@@ -9,7 +9,9 @@ test "each kind of entry is read" {
       {"date": "2027-01-06", "type": "pause", "until": "2027-02-01"},
       {"date": "2027-01-07", "type": "resume"},
       {"date": "2027-01-08", "type": "pause_at_period_end", "days": 30},
-      {"date": "2027-01-09", "type": "change_plan", "plan": "basic"}
+      {"date": "2027-01-09", "type": "change_plan", "plan": "basic"},
+      {"date": "2027-01-10", "type": "cancel"},
+      {"date": "2027-01-11", "type": "reactivate"}
     ]
     `)
   expect entries.map(entry => entry.event) == [
@@ -22,6 +24,8 @@ test "each kind of entry is read" {
     :resume,
     :pause_at_period_end(Break { days: 30 }),
     :change_plan(OfPlan { plan: "basic" }),
+    :cancel,
+    :reactivate,
   ]
   expect "{entries[2].date}" == "2027-01-03" and entries[2].id == "invoice-7"
 }
