@@ -95,7 +95,7 @@ fn Account.subscription_refusal(self) -> Refusal? {
 fn Account.trial_refusal(self, plan: Str) -> Refusal? {
   if @has_had_trial { return :second_trial }
   if @subscription is not :never_started { return :not_new }
-  if @catalog.find(plan).trial_days is none { return :plan_has_no_trial }
+  if @catalog.plans.get(plan)?.trial_days is none { return :plan_has_no_trial }
   none
 }
 
@@ -105,8 +105,41 @@ fn Account.pause_refusal(self, until: time.Date?) -> Refusal? {
   none
 }
 
+pub spec fn source_of(event: Event) -> Source? {
+  match event {
+    :trial(_) => :trial
+    :subscribe(_) | :renew => :payment
+    :gift(_) => :gift
+    else => none
+  }
+}
+
 // Makes an event happen at the start of today. `entry` is its number in the history.
 pub fn Account.apply(edit self, entry: Size, event: Event) {
+  // An event is refused just when `refusal` says so, and then it changes nothing.
+  claim if succeeds { (old self).refusal(event) is none }
+  claim if fails Refusal {
+    (old self).refusal(event) is not none and identical(self, old self)
+  }
+
+  // A trial, a payment or a gift adds one grant, for the plan that it names or renews.
+  claim @ledger.timeline == old @ledger.timeline
+  claim if succeeds {
+    if source_of(event) is some(source) {
+      @ledger.grants.last() is some(grant)
+        and @ledger.grants == old @ledger.grants + [grant]
+        and grant.entry == entry
+        and grant.source == source
+        and if event is :renew {
+          (old self).renewal_plan() == grant.plan
+        } else {
+          event.plan() == grant.plan
+        }
+    } else {
+      @ledger == old @ledger
+    }
+  }
+
   // Pausing and resuming leave the days as they are.
   claim if event is :pause(_) | :pause_at_period_end(_) | :resume { @ledger == old @ledger }
 
@@ -120,6 +153,7 @@ pub fn Account.apply(edit self, entry: Size, event: Event) {
     @is_canceled() and (event is :gift(_) or @ledger == old @ledger)
   }
 
+  if event.plan() is some(id) { _ = @catalog.find(id) }
   if @refusal(event) is some(reason) { fail reason }
 
   match event {
@@ -140,7 +174,7 @@ pub fn Account.apply(edit self, entry: Size, event: Event) {
       // If the renewal came early, it has bought the next period on the new plan.
       _ = @queue.settle(:switch, :took_effect(@today()))
     }
-    :gift(gift) => @add_months(entry, :gift, @catalog.find(gift.plan).id, gift.months)
+    :gift(gift) => @add_months(entry, :gift, gift.plan, gift.months)
     :pause(pause) => @pause = Pause { entry, end: pause.until.map(date => date.day_number()) }
     :resume => if @pause is none {
       _ = @queue.settle(:pause, :withdrawn(entry))
@@ -151,7 +185,7 @@ pub fn Account.apply(edit self, entry: Size, event: Event) {
     :change_plan(next) => if @subscription == :live(next.plan) {
       _ = @queue.settle(:switch, :withdrawn(entry))
     } else {
-      @schedule(entry, :switch(@catalog.find(next.plan).id))
+      @schedule(entry, :switch(next.plan))
     }
     :cancel => @schedule(entry, :cancel)
     :reactivate => if @subscription is :ended(plan, _) {
@@ -204,6 +238,11 @@ fn Account.add_months(edit self, entry: Size, source: Source, plan: Str, months:
   @last_period = added
 }
 
+spec fn Account.days_left_on(self, day: Int) -> Int {
+  first_day_back = if @pause is some(pause) { pause.end else day } else { @today() }
+  max(@ledger.days_left - max(day - first_day_back, 0), 0)
+}
+
 // Lets the days before `day` pass, and records them on the timeline.
 pub fn Account.advance(edit self, day: Midnight) {
   require @today() <= day
@@ -212,12 +251,13 @@ pub fn Account.advance(edit self, day: Midnight) {
   claim @is_canceled() == (old self).is_canceled()
   claim @ledger.grants == old @ledger.grants
 
-  // No day is used while the account is paused.
-  claim if old @pause is some(pause) and (pause.end else day) >= day {
-    @ledger.days_left == old @ledger.days_left
-  }
+  // No day is used while the account is paused, and one is used on every other day while any last.
+  claim @ledger.days_left == (old self).days_left_on(day)
 
+  spec expected = @days_left_on(day)
   while @today() < day {
+    invariant @days_left_on(day) == expected
+
     if @pause is some(pause) {
       end = min(pause.end else day, day)
       @ledger.wait(end, :paused(pause.entry))

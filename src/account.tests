@@ -86,7 +86,7 @@ test "a trial is given once, to a new customer, on a plan that has one" {
 
 test "a plan has to exist, and its days have to fit in the calendar" {
   expect after([
-    ("2027-01-01", each(trial("gold"), subscribe("gold"), gift("gold", 1))),
+    ("2027-01-01", each(trial("gold"), subscribe("gold"), gift("gold", 1), change_plan("gold"))),
   ]) fails plans.UnknownPlan { id: "gold" }
   expect after([("2027-01-01", gift("pro", 120_000))]) fails PastCalendar {}
 }

@@ -23,6 +23,15 @@ pub data Pause { until: time.Date? = none }  // the first day back, if it's know
 pub data Break { days: Days }
 pub Event is Json { tag = :member("type") }
 
+// Returns the id of the plan that the event names, if it names one.
+pub fn Event.plan(self) -> Str? {
+  match self {
+    :trial(named) | :subscribe(named) | :change_plan(named) => named.plan
+    :gift(gift) => gift.plan
+    :renew | :pause(_) | :resume | :pause_at_period_end(_) | :cancel | :reactivate => none
+  }
+}
+
 // `id` is the billing system's own, if it has one. It tells a repeated record from a second event.
 pub data Entry { date: time.Date, event: Event, id: Text? = none }
 
