@@ -56,6 +56,9 @@ pub fn Account.today(self) -> Midnight { @ledger.today() }
 // supposing that it resumes today.
 fn Account.period_end(self) -> Int { (@pause?.end else @today()) + @ledger.days_left }
 
+// This is true during a pause that lasts until the customer resumes.
+pub fn Account.is_held(self) -> Bool { @pause is some(pause) and pause.end is none }
+
 // This is true from the moment that the customer cancels, even if they have days left.
 pub fn Account.is_canceled(self) -> Bool { @subscription is :ended(_, _) or @queue.has(:cancel) }
 
@@ -269,6 +272,22 @@ pub fn Account.advance(edit self, day: Midnight) {
       @ledger.wait(day, @status_without_days())
     }
   }
+}
+
+// Returns the account as it would be at the calendar's end, if nothing more happened to it.
+pub fn Account.left_alone(self) -> Account {
+  claim if succeeds {
+    result.today() == calendar_end
+      and result.ledger.grants == @ledger.grants
+      and result.ledger.days_left == if @is_held() { @ledger.days_left } else { 0 }
+  }
+
+  later_pause = if @queue.find(:pause)?.change is some(:pause(days)) { days } else { 0 }
+  if @period_end() + later_pause >= calendar_end { fail PastCalendar {} }
+
+  var future = copy self
+  future.advance(calendar_end)
+  future
 }
 
 fn Account.status_without_days(self) -> Status {

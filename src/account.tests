@@ -14,11 +14,11 @@ fn after(events: [(Str, Event)]) -> Account {
 }
 
 // Returns the first day and the status of each span after the first, if nothing more happens.
-fn outlook(take account: Account) -> List<Text> {
-  account.advance(calendar_end)
-  account.ledger.timeline.spans[1..].map(span => {
+fn outlook(account: Account) -> List<Text> {
+  future = account.left_alone().ledger
+  future.timeline.spans[1..].map(span => {
     status = match span.status {
-      :access(at) => "{account.ledger.grants[at].source} {account.ledger.grants[at].plan}"
+      :access(at) => "{future.grants[at].source} {future.grants[at].plan}"
       :paused(entry) => "paused by {entry}"
       :canceled(entry) => "canceled by {entry}"
       :unpaid | :not_subscribed => "{span.status}"

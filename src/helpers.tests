@@ -1,6 +1,6 @@
 // Plans, events and dates for the tests.
 import time
-import ./history { Break, Event, Gift, OfPlan, Pause }
+import ./history { Break, Entry, Event, Gift, OfPlan, Pause }
 import ./ledger { Days }
 import ./plans { Catalog, Months, Plan }
 
@@ -24,3 +24,7 @@ pub fn pause() -> Event { :pause(Pause {}) }
 pub fn pause_until(day: Str) -> Event { :pause(Pause { until: date(day) }) }
 pub fn pause_later(days: Days) -> Event { :pause_at_period_end(Break { days }) }
 pub fn change_plan(plan: Str) -> Event { :change_plan(OfPlan { plan }) }
+
+pub fn entries(events: [(Str, Event)]) -> List<Entry> {
+  events.map(((day, event)) => Entry { date: date(day), event })
+}

@@ -1,0 +1,128 @@
+// The library's way in: `explain` replays an account's history, and reports on it.
+import time { Date }
+import ./account { Account, Refusal }
+import ./history { Entry }
+import ./ledger { Grant, Ledger }
+import ./plans { Catalog, Plan }
+import ./timeline { Span, calendar_end, days_delivered }
+
+pub type Outcome = accepted | refused(Refusal) | repeat(of_entry: Size)
+
+// An entry, its position in the history, counted from 1, and what came of it.
+pub data Record { number: Size, entry: Entry, outcome: Outcome }
+
+// This is true of a charge that gave no days.
+pub fn Record.needs_refund(self) -> Bool { @entry.event is :renew and @outcome is :refused(_) }
+
+pub type Report {
+  pub readonly date: Date,
+  pub readonly records: List<Record>,  // the entries up to `date`, in the order that they happened
+  pub readonly account: Account,       // as it stands after them, on `date`
+  pub readonly ledger: Ledger,         // to the calendar's end, if nothing more happens
+}
+  // The timeline covers every date.
+  claim @ledger.timeline.end == calendar_end
+
+  // It delivers each granted day exactly once, apart from those that wait for the customer to
+  // resume.
+  claim @ledger.grants == @account.ledger.grants
+  claim @ledger.days_left == if @account.is_held() { @account.ledger.days_left } else { 0 }
+
+pub proof fn every_day_is_delivered(report: Report, at: Size) {
+  require at < report.ledger.grants.size, not report.account.is_held()
+
+  claim days_delivered(report.ledger.timeline.spans, at) == report.ledger.grants[at].days
+}
+
+pub data BadEntry { number: Size, problem: Problem }
+pub type Problem = unknown_plan(id: Text) | reused_id(first_entry: Size) | past_calendar
+
+BadEntry is Shown {
+  fn text(self) -> LogLine {
+    match @problem {
+      :unknown_plan(id) => "entry {@number}: there's no plan with the id {id}"
+      :reused_id(first) => "entry {@number}: it has the id of entry {first}, but isn't the same"
+      :past_calendar => "entry {@number}: its days would run past the year 9999"
+    }
+  }
+}
+
+// Reports on an account as it stood on `date`, leaving out any later entries. The history may be in
+// any order, but entries with the same date happen in the order that they're listed.
+pub fn explain(catalog: Catalog, entries: [Entry], date: Date) -> Report {
+  // Every trial, payment and gift that was accepted has its one grant, and nothing else has any.
+  claim if succeeds {
+    result.ledger.grants.map(grant => grant.entry)
+      == result.records.filter(record => gives_days(record)).map(record => record.number)
+  }
+
+  var state = Account.new(catalog), records = List<Record>(), first_with_id = Map<Text, Size>()
+  for at in in_date_order(entries, date) {
+    invariant state.ledger.grants.map(grant => grant.entry)
+      == records.filter(record => gives_days(record)).map(record => record.number)
+
+    entry = entries[at]
+    number = at + 1
+    state.advance(entry.date.day_number())
+    first = if entry.id is some(id) { first_with_id.get_or_insert(id, number) } else { number }
+    outcome = if first == number {
+      play(edit state, number, entry)
+    } else if entries[first - 1] == entry {
+      Outcome.repeat(first)
+    } else {
+      // Ignoring it might drop a payment, and accepting it might deliver one twice.
+      fail BadEntry { number, problem: :reused_id(first) }
+    }
+
+    records.push(Record { number, entry, outcome })
+  }
+
+  state.advance(date.day_number())
+  Report { date, records, ledger: state.left_alone().ledger, account: state }
+}
+
+spec fn gives_days(record: Record) -> Bool {
+  record.outcome is :accepted and account.source_of(record.entry.event) is not none
+}
+
+// Returns the positions of the entries up to `last`.
+fn in_date_order(entries: [Entry], last: Date) -> List<Size> {
+  var positions = List<Size>()
+  for at, entry in entries {
+    if entry.date <= last { positions.push(at) }
+  }
+
+  positions.sort_by_int(at => entries[at].date.day_number())
+  positions
+}
+
+fn play(edit state: Account, number: Size, entry: Entry) -> Outcome {
+  state.apply(number, entry.event) catch e {
+    match e {
+      Refusal(reason) => return :refused(reason)
+      plans.UnknownPlan(plan) => fail BadEntry { number, problem: :unknown_plan(plan.id) }
+      account.PastCalendar(_) => fail BadEntry { number, problem: :past_calendar }
+    }
+  }
+
+  :accepted
+}
+
+// Returns the whole timeline, from the calendar's first day to its last.
+pub fn Report.spans(self) -> [Span] { @ledger.timeline.spans }
+
+pub fn Report.span_on(self, date: Date) -> Span {
+  claim result.has(date.day_number()) and @ledger.timeline.spans.has(result)
+
+  @ledger.timeline.span_on(date.day_number())
+}
+
+// Returns the plan that the customer has on a date, or none if they have no access then.
+pub fn Report.plan_on(self, date: Date) -> read Plan? {
+  :access(at) = @span_on(date).status else return none
+  @account.catalog.plans.get(@ledger.grants[at].plan) else panic("only known plans are granted")
+}
+
+pub fn Report.may_use(self, feature: Str, date: Date) -> Bool {
+  @plan_on(date) is some(plan) and plan.features.has(feature)
+}
