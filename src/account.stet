@@ -54,7 +54,7 @@ pub fn Account.today(self) -> Midnight { @ledger.today() }
 
 // Returns the day on which the days left run out. If the account is paused with no end, that's
 // supposing that it resumes today.
-fn Account.period_end(self) -> Int { (@pause?.end else @today()) + @ledger.days_left }
+pub fn Account.period_end(self) -> Int { (@pause?.end else @today()) + @ledger.days_left }
 
 // This is true during a pause that lasts until the customer resumes.
 pub fn Account.is_held(self) -> Bool { @pause is some(pause) and pause.end is none }

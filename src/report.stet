@@ -1,6 +1,7 @@
 // The library's way in: `explain` replays an account's history, and reports on it.
 import time { Date }
 import ./account { Account, Refusal }
+import ./actions { Action }
 import ./history { Entry }
 import ./ledger { Grant, Ledger }
 import ./plans { Catalog, Plan }
@@ -126,3 +127,28 @@ pub fn Report.plan_on(self, date: Date) -> read Plan? {
 pub fn Report.may_use(self, feature: Str, date: Date) -> Bool {
   @plan_on(date) is some(plan) and plan.features.has(feature)
 }
+
+// `due` is before the report's date if the renewal is overdue. It's none during a pause with no
+// end.
+pub data Renewal { plan: Text, due: Date? }
+
+// Returns none if the account has no subscription, or has canceled it.
+pub fn Report.next_renewal(self) -> Renewal? {
+  claim (result is none) == (@account.subscription is :never_started or @account.is_canceled())
+
+  plan = try @account.renewal_plan()
+  if @account.is_held() { return Renewal { plan, due: none } }
+
+  // Left alone, a live subscription ends up waiting for its renewal.
+  last = @spans().last() else panic("a timeline covers the calendar")
+  Renewal { plan, due: last.first_date() }
+}
+
+// Returns the date on which the waiting changes take effect. It's none if there are no days left to
+// wait for, or during a pause with no end.
+pub fn Report.period_end(self) -> Date? {
+  if @account.is_held() or @account.ledger.days_left == 0 { return none }
+  Date.from_day_number(@account.period_end())
+}
+
+pub fn Report.actions(self) -> List<Action> { actions.available(@account) }

@@ -69,3 +69,31 @@ test "no day is dropped at the calendar's end" {
   late = each(pause_until("9999-12-03"), pause_later(31))
   expect report_on("9999-11-02", [start, ("9999-11-02", late)]) fails account.PastCalendar {}
 }
+
+test "gifts and pauses put off the next renewal, which is on the plan that's waiting" {
+  report = report_on("2027-01-20", [
+    ("2027-01-01", subscribe("pro")),
+    ("2027-01-05", change_plan("basic")),
+    ("2027-01-06", gift("pro", 1)),
+    ("2027-01-10", pause_until("2027-01-25")),
+    ("2027-01-11", pause_later(10)),
+  ])
+  expect report.period_end() == date("2027-03-16")
+  expect report.next_renewal() == Renewal { plan: "basic", due: date("2027-03-26") }
+}
+
+test "a missed renewal stays due from the day that it was missed" {
+  report = report_on("2027-06-01", [
+    ("2027-01-01", subscribe("pro")),
+    ("2027-05-01", change_plan("basic")),
+  ])
+  expect report.next_renewal() == Renewal { plan: "basic", due: date("2027-02-01") }
+  expect report.period_end() is none
+}
+
+test "a pause with no end leaves the renewal without a date, and a cancellation removes it" {
+  start = ("2027-01-01", subscribe("pro"))
+  expect report_on("2027-01-20", [start, ("2027-01-10", pause())]).next_renewal()
+    == Renewal { plan: "pro", due: none }
+  expect report_on("2027-01-20", [start, ("2027-01-10", :cancel)]).next_renewal() is none
+}

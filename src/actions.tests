@@ -1,0 +1,35 @@
+import ./helpers { catalog, change_plan, date, entries, pause, subscribe, trial }
+import ./report
+
+fn actions_on(day: Str, events: [(Str, Event)]) -> List<Action> {
+  available(report.explain(catalog(), entries(events), date(day)).account)
+}
+
+const subscribing: List<Action> = [:subscribe("basic"), :subscribe("pro"), :subscribe("yearly")]
+
+test "a new customer may take a trial or subscribe" {
+  expect actions_on("2027-01-01", [])
+    == [Action.start_trial("pro"), :start_trial("yearly")] + subscribing
+}
+
+test "a subscriber may change plan, or change back" {
+  expect actions_on("2027-01-20", [
+    ("2027-01-01", subscribe("pro")),
+    ("2027-01-10", change_plan("basic")),
+  ]) == [:change_plan("pro"), :change_plan("yearly"), :pause, :pause_at_period_end, :cancel]
+}
+
+test "a renewal is offered once it's due" {
+  expect actions_on("2027-01-15", [("2027-01-01", trial("pro"))])
+    == [:pay_renewal, :change_plan("basic"), :change_plan("yearly"), :cancel]
+}
+
+test "a customer who canceled may come back, but not to another trial" {
+  expect actions_on("2027-06-01", [("2027-01-01", trial("pro")), ("2027-01-02", :cancel)])
+    == subscribing + [Action.reactivate]
+}
+
+test "a paused customer may resume" {
+  expect actions_on("2027-06-01", [("2027-01-01", subscribe("pro")), ("2027-01-02", pause())])
+    == [:change_plan("basic"), :change_plan("yearly"), :pause_at_period_end, :resume, :cancel]
+}
