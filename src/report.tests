@@ -2,6 +2,7 @@ import ./helpers {
   catalog, change_plan, date, entries, gift, pause, pause_later, pause_until, subscribe, trial,
 }
 import ./history { Event }
+import ./model { Model }
 
 fn report_on(day: Str, events: [(Str, Event)]) -> Report {
   explain(catalog(), entries(events), date(day))
@@ -96,4 +97,133 @@ test "a pause with no end leaves the renewal without a date, and a cancellation 
   expect report_on("2027-01-20", [start, ("2027-01-10", pause())]).next_renewal()
     == Renewal { plan: "pro", due: none }
   expect report_on("2027-01-20", [start, ("2027-01-10", :cancel)]).next_renewal() is none
+}
+
+// Generated histories. Their waits and lengths are chosen so that events often fall on the same
+// day, on a period's last day or on a month's.
+type PlanId = basic | pro | yearly
+type Length = Int where 0 <= it <= 40
+type Wait = same_day | next_day | days(Length) | to_last_day | to_period_end
+type Step { wait: Wait, move: Move }
+
+type Move =
+  | trial(PlanId)
+  | subscribe(PlanId)
+  | renew
+  | gift(PlanId, is_long: Bool)
+  | pause(Length?)
+  | resume
+  | pause_later(Length)
+  | change_plan(PlanId)
+  | cancel
+  | reactivate
+
+fn Wait.days_for(self, model: Model) -> Int {
+  match self {
+    :same_day => 0
+    :next_day => 1
+    :days(days) => days
+    :to_last_day => max(model.tickets.size - 1, 0)
+    :to_period_end => model.tickets.size
+  }
+}
+
+fn Move.event(self, today: Date) -> Event {
+  match self {
+    :trial(plan) => trial(plan.name)
+    :subscribe(plan) => subscribe(plan.name)
+    :renew => :renew
+    :gift(plan, is_long) => gift(plan.name, if is_long { 3 } else { 1 })
+    :pause(days) =>
+      :pause(history.Pause { until: if days is some(n) { today.plus_days(n) } else { none } })
+    :resume => :resume
+    :pause_later(days) => pause_later(days + 1)
+    :change_plan(plan) => change_plan(plan.name)
+    :cancel => :cancel
+    :reactivate => :reactivate
+  }
+}
+
+const first_day = "2027-12-31"
+
+data Lived { model: Model, entries: List<Entry> = [], accepted: List<Bool> = [] }
+
+fn live(steps: [Step]) -> Lived {
+  var lived = Lived { model: Model { today: date(first_day) } }
+  for index, step in steps {
+    for _ in 0..step.wait.days_for(lived.model) { lived.model.live_a_day() }
+    event = step.move.event(lived.model.today)
+    lived.entries.push(Entry { date: lived.model.today, event })
+    lived.accepted.push(lived.model.play(index + 1, event))
+  }
+
+  lived
+}
+
+fn Report.diary(self, last: Date) -> List<Text> {
+  date(first_day).through(last).map(day => match @span_on(day).status {
+    :access(at) => "{@plan_on(day)?.id else "no plan"} from {@ledger.grants[at].entry}"
+    :paused(entry) => "paused by {entry}"
+    :canceled(entry) => "canceled by {entry}"
+    :unpaid => "unpaid"
+    :not_subscribed => "not_subscribed"
+  })
+}
+
+test "agrees with a model that lives one day at a time" (steps: List<Step>) {
+  lived = live(steps)
+  var model = copy lived.model
+  report = explain(catalog(), lived.entries, model.today)
+  expect report.records.map(record => record.outcome is :accepted) == lived.accepted
+  expect report.account.queue.waiting
+      .filter(request => request.change is not :cancel)
+      .map(request => Int(request.entry))
+    == model.waiting_entries()
+  expect report.next_renewal()?.plan == model.renewal_plan()
+
+  is_held = model.pause is some(pause) and pause.days is none
+  while not is_held and (model.pause is not none or not model.tickets.is_empty()) {
+    model.live_a_day()
+  }
+
+  days_overdue =
+    model.diary.size - 1 - (model.diary.find_last_where(line => line != "unpaid") else -1)
+  due = if is_held or model.renewal_plan() is none {
+    none
+  } else {
+    model.today.plus_days(-days_overdue)
+  }
+
+  expect report.next_renewal()?.due == due
+  expect report.ledger.days_left == model.tickets.size
+
+  last = model.today
+  model.live_a_day()
+  expect report.diary(last) == model.diary
+}
+
+test "a later entry never changes an earlier day" (steps: List<Step>, days: u8) {
+  lived = live(steps)
+  day = date(first_day).plus_days(days) else panic("that's near today")
+  expect explain(catalog(), lived.entries, day).diary(day)
+    == explain(catalog(), lived.entries, lived.model.today).diary(day)
+}
+
+test "every action that's offered is then accepted" (steps: List<Step>) {
+  lived = live(steps)
+  today = lived.model.today
+  for action in explain(catalog(), lived.entries, today).actions() {
+    report =
+      explain(catalog(), lived.entries + [Entry { date: today, event: action.event() }], today)
+    expect report.records.last()?.outcome == :accepted
+  }
+}
+
+test "a renewal that's paid when it's due leaves no unpaid day" (steps: List<Step>) {
+  lived = live(steps)
+  renewal = explain(catalog(), lived.entries, lived.model.today).next_renewal() else return
+  due = max(renewal.due else return, lived.model.today)
+  report = explain(catalog(), lived.entries + [Entry { date: due, event: :renew }], due)
+  expect report.plan_on(due)?.id == renewal.plan
+  expect report.span_on(due).status == :access(report.ledger.grants.size - 1)
 }
