@@ -174,8 +174,7 @@ pub fn Account.apply(edit self, entry: Size, event: Event) {
     :renew => {
       @charge(entry, @renewal_plan() else panic("a renewal with no subscription was refused"))
 
-      // If the renewal came early, it has bought the next period on the new plan.
-      _ = @queue.settle(:switch, :took_effect(@today()))
+      _ = @queue.settle(:switch, :bought(entry))
     }
     :gift(gift) => @add_months(entry, :gift, gift.plan, gift.months)
     :pause(pause) => @pause = Pause { entry, end: pause.until.map(date => date.day_number()) }

@@ -174,7 +174,7 @@ test "an early renewal buys the plan that's waiting" {
     ("2027-01-10", change_plan("yearly")),
     ("2027-01-29", :renew),
   ])
-  expect account.queue.waiting.is_empty()
+  expect account.queue.waiting.is_empty() and account.queue.fates.get(2) == :bought(3)
   expect outlook(account)
     == ["2027-01-01 payment pro", "2027-02-01 payment yearly", "2028-02-01 unpaid"]
 }

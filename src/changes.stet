@@ -26,7 +26,11 @@ table replaces(newer: Kind, older: Kind) -> Bool {
 pub data Request { entry: Size, change: Change }
 
 // How a request left the queue. `by` is the number of a later entry.
-pub type Fate = took_effect(day: Midnight) | replaced(by: Size) | withdrawn(by: Size)
+pub type Fate =
+  | took_effect(day: Midnight)
+  | bought(by: Size)  // an early renewal paid for the new plan, whose days now wait their turn
+  | replaced(by: Size)
+  | withdrawn(by: Size)
 
 pub type Queue {
   pub readonly waiting: List<Request> = [],

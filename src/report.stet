@@ -18,6 +18,7 @@ pub fn Record.needs_refund(self) -> Bool { @entry.event is :renew and @outcome i
 pub type Report {
   pub readonly date: Date,
   pub readonly records: List<Record>,  // the entries up to `date`, in the order that they happened
+  pub readonly later_entries: Size,    // how many were left out
   pub readonly account: Account,       // as it stands after them, on `date`
   pub readonly ledger: Ledger,         // to the calendar's end, if nothing more happens
 }
@@ -79,7 +80,8 @@ pub fn explain(catalog: Catalog, entries: [Entry], date: Date) -> Report {
   }
 
   state.advance(date.day_number())
-  Report { date, records, ledger: state.left_alone().ledger, account: state }
+  later_entries = entries.count(entry => entry.date > date)
+  Report { date, records, later_entries, ledger: state.left_alone().ledger, account: state }
 }
 
 spec fn gives_days(record: Record) -> Bool {

@@ -31,6 +31,7 @@ test "entries are sorted by date, keep their numbers, and are left out if they'r
   ])
   expect report.records.map(record => (record.number, record.outcome, record.needs_refund()))
     == [(4, :accepted, false), (2, :accepted, false), (3, :refused(:canceled), true)]
+  expect report.later_entries == 1
   expect report.span_on(date("2027-02-01")).status == :canceled(2)
 }
 

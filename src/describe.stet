@@ -1,0 +1,157 @@
+// A report in words, for a support agent. Every name from the input goes through `format_table`,
+// which makes control characters harmless.
+import time { Date }
+import unicode
+import ./actions { Action }
+import ./changes { Change, Fate }
+import ./history { Event }
+import ./report { Record, Report }
+import ./timeline { Span, Status, calendar_end, calendar_start }
+
+pub fn text(report: Report) -> Text {
+  var sections: List<Text> = [summary(report), timeline_table(report)]
+  if not report.account.queue.waiting.is_empty() { sections.push(waiting_table(report)) }
+  if not report.records.is_empty() { sections.push(history_table(report)) }
+  if report.later_entries > 0 {
+    sections.push(
+      "Left out: {report.later_entries.with_noun("entry", "entries")} after {report.date}\n"
+    )
+  }
+
+  sections.join("\n")
+}
+
+fn summary(report: Report) -> Text {
+  status = report.span_on(report.date).status
+  features = report.plan_on(report.date)?.features else []
+  var rows: List<List<Text>> = [
+    ["Date", "{report.date}"],
+    ["Access", "{access(report, status)}: {reason(report, status)}"],
+    ["May use", if features.is_empty() { "nothing" } else { features.join(", ") }],
+    ["Days left", "{report.account.ledger.days_left}"],
+    ["Next renewal", next_renewal(report)],
+  ]
+  for index, action in report.actions() {
+    rows.push([if index == 0 { "Actions" } else { "" }, action_text(action)])
+  }
+
+  unicode.format_table(rows, [])
+}
+
+fn next_renewal(report: Report) -> Text {
+  renewal = report.next_renewal() else {
+    return if report.account.is_canceled() { "none, since it's canceled" } else { "none" }
+  }
+
+  due = renewal.due else return "{renewal.plan}, on a date that's set when the customer resumes"
+  if due < report.date { "{renewal.plan}, overdue since {due}" } else { "{renewal.plan}, on {due}" }
+}
+
+fn timeline_table(report: Report) -> Text {
+  var rows: List<List<Text>> = [["From", "To", "Days", "Access", "Why"]]
+  for span in report.spans() { rows.push(span_row(report, span)) }
+  unicode.format_table(rows, [:left, :left, :right])
+}
+
+fn span_row(report: Report, span: Span) -> List<Text> {
+  has_start = span.start > calendar_start or span.status is not :not_subscribed
+  has_end = span.end < calendar_end
+  [
+    if has_start { "{span.first_date()}" } else { "..." },
+    if has_end { "{span.last_date()}" } else { "..." },
+    if has_start and has_end { "{span.days()}" } else { "" },
+    access(report, span.status),
+    reason(report, span.status),
+  ]
+}
+
+fn access(report: Report, status: Status) -> Str {
+  if status is :access(at) { report.ledger.grants[at].plan } else { "none" }
+}
+
+fn reason(report: Report, status: Status) -> Text {
+  match status {
+    :access(at) => "{report.ledger.grants[at].source} (entry {report.ledger.grants[at].entry})"
+    :paused(entry) => "paused (entry {entry})"
+    :unpaid => "renewal not paid"
+    :canceled(entry) => "canceled (entry {entry})"
+    :not_subscribed => "not subscribed"
+  }
+}
+
+fn waiting_table(report: Report) -> Text {
+  end = if report.period_end() is some(date) { "on {date}" } else { "after the customer resumes" }
+  var rows: List<List<Text>> = [["Entry", "Waiting for the period's end, {end}"]]
+  for request in report.account.queue.waiting {
+    rows.push(["{request.entry}", change_text(request.change)])
+  }
+
+  unicode.format_table(rows, [:right])
+}
+
+fn history_table(report: Report) -> Text {
+  days_by_entry = Map.of(report.ledger.grants, grant => (grant.entry, grant.days))
+  var rows: List<List<Text>> = [["Entry", "Date", "Event", "Outcome"]]
+  for record in report.records {
+    outcome = if days_by_entry.get(record.number) is some(days) {
+      "added {days.with_noun("day", "days")}"
+    } else {
+      outcome_text(report, record)
+    }
+
+    rows.push(["{record.number}", "{record.entry.date}", event_text(record.entry.event), outcome])
+  }
+
+  unicode.format_table(rows, [:right])
+}
+
+fn outcome_text(report: Report, record: Record) -> Text {
+  queue = report.account.queue
+  match record.outcome {
+    :refused(why) if record.needs_refund() => "REFUND DUE: {why.message}"
+    :refused(why) => "refused: {why.message}"
+    :repeat(first) => "ignored: it repeats entry {first}"
+    :accepted if queue.waiting.any(request => request.entry == record.number) => "waiting"
+    :accepted => if queue.fates.get(record.number) is some(fate) { fate_text(fate) } else { "done" }
+  }
+}
+
+fn fate_text(fate: Fate) -> Text {
+  match fate {
+    :took_effect(day) => "took effect on {Date.from_day_number(day)}"
+    :bought(entry) => "took effect with the renewal in entry {entry}"
+    :replaced(entry) => "replaced by entry {entry}"
+    :withdrawn(entry) => "withdrawn by entry {entry}"
+  }
+}
+
+fn event_text(event: Event) -> Text {
+  match event {
+    :trial(trial) => "start a trial of {trial.plan}"
+    :subscribe(first) => "subscribe to {first.plan}"
+    :renew => "renew"
+    :gift(gift) => "gift {gift.months.with_noun("month", "months")} of {gift.plan}"
+    :pause(pause) => if pause.until is some(date) { "pause until {date}" } else { "pause" }
+    :resume => "resume"
+    :pause_at_period_end(pause) => "{change_text(:pause(pause.days))} at the period's end"
+    :change_plan(next) => change_text(:switch(next.plan))
+    :cancel => change_text(:cancel)
+    :reactivate => "reactivate"
+  }
+}
+
+fn change_text(change: Change) -> Text {
+  match change {
+    :switch(plan) => "change to {plan}"
+    :pause(days) => "pause for {days.with_noun("day", "days")}"
+    :cancel => "cancel"
+  }
+}
+
+fn action_text(action: Action) -> Text {
+  match action {
+    :pay_renewal => "pay the renewal"
+    :pause_at_period_end => "pause at the period's end"
+    else => event_text(action.event())
+  }
+}

@@ -1,0 +1,80 @@
+import ./helpers {
+  catalog, change_plan, date, entries, gift, pause, pause_later, pause_until, subscribe, trial,
+}
+
+fn text_on(day: Str, events: [(Str, Event)]) -> Text {
+  text(report.explain(catalog(), entries(events), date(day)))
+}
+
+test "explains a lost access" {
+  described = text_on("2027-04-10", [
+    ("2027-01-01", trial("pro")),
+    ("2027-01-15", :renew),
+    ("2027-01-20", change_plan("basic")),
+    ("2027-01-25", pause_until("2027-02-04")),
+    ("2027-02-10", :cancel),
+    ("2027-02-12", gift("basic", 1)),
+    ("2027-02-25", :renew),
+    ("2027-04-01", trial("yearly")),
+    ("2027-05-01", :reactivate),
+  ])
+  expect described == """
+    Date          2027-04-10
+    Access        none: canceled (entry 5)
+    May use       nothing
+    Days left     0
+    Next renewal  none, since it's canceled
+    Actions       subscribe to basic
+                  subscribe to pro
+                  subscribe to yearly
+                  reactivate
+
+    From        To          Days  Access  Why
+    ...         2026-12-31        none    not subscribed
+    2027-01-01  2027-01-14    14  pro     trial (entry 1)
+    2027-01-15  2027-01-24    10  pro     payment (entry 2)
+    2027-01-25  2027-02-03    10  none    paused (entry 4)
+    2027-02-04  2027-02-24    21  pro     payment (entry 2)
+    2027-02-25  2027-03-24    28  basic   gift (entry 6)
+    2027-03-25  ...               none    canceled (entry 5)
+
+    Entry  Date        Event                    Outcome
+        1  2027-01-01  start a trial of pro     added 14 days
+        2  2027-01-15  renew                    added 31 days
+        3  2027-01-20  change to basic          replaced by entry 5
+        4  2027-01-25  pause until 2027-02-04   done
+        5  2027-02-10  cancel                   took effect on 2027-03-25
+        6  2027-02-12  gift 1 month of basic    added 28 days
+        7  2027-02-25  renew                    REFUND DUE: the subscription is canceled
+        8  2027-04-01  start a trial of yearly  refused: the account has already had its trial
+
+    Left out: 1 entry after 2027-04-10
+
+    """
+}
+
+test "lists the changes that are waiting" {
+  described = text_on("2027-01-20", [
+    ("2027-01-01", subscribe("pro")),
+    ("2027-01-05", change_plan("basic")),
+    ("2027-01-06", pause_later(10)),
+  ])
+  expect described.contains(
+    "May use       read, export\nDays left     12\nNext renewal  basic, on 2027-02-11\n"
+  )
+  expect described.contains("""
+    Entry  Waiting for the period's end, on 2027-02-01
+        2  change to basic
+        3  pause for 10 days
+    """)
+  expect described.contains("pause for 10 days at the period's end  waiting\n")
+}
+
+test "says when a renewal is overdue or has no date" {
+  start = ("2027-01-01", subscribe("pro"))
+  expect text_on("2027-02-01", [start])
+    .contains("pro, on 2027-02-01\nActions       pay the renewal\n")
+  expect text_on("2027-02-02", [start]).contains("pro, overdue since 2027-02-01\n")
+  expect text_on("2027-02-02", [start, ("2027-01-02", pause())])
+    .contains("pro, on a date that's set when the customer resumes\n")
+}
