@@ -1,0 +1,63 @@
+// These tests run the real main on a simulated machine.
+import server/scenarios { CommandResult, run_command, write_file }
+
+const sample_plans: [u8] = embed "../samples/plans.json"
+const sample_history: [u8] = embed "../samples/history.json"
+const sample_report: [u8] = embed "../samples/report.txt"
+
+fn with_samples(scene: fn()) {
+  scenarios.run(main, autostart: false, () => {
+    write_file("plans", sample_plans)
+    write_file("history", sample_history)
+    scene()
+  })
+}
+
+test "explains the sample" with scenarios {
+  with_samples(() => {
+    expect run_command("plans history --on 2027-03-01")
+      == CommandResult { stdout: sample_report.utf8_lossy() }
+  })
+}
+
+test "reports on today unless it's given a date" with scenarios {
+  with_samples(() => {
+    expect run_command("plans history")
+      == run_command("plans history --on {time.date(Clock.now())}")
+  })
+}
+
+test "a mistake in a file exits with 1, and says where it is" with scenarios {
+  with_samples(() => {
+    write_file("twice", `[{"id": "a", "features": []}, {"id": "a", "features": []}]`)
+    expect run_command("twice history")
+      == CommandResult { exit_code: 1, stderr: "access: twice: two plans have the id a\n" }
+
+    write_file("gold", `[{"date": "2027-01-01", "type": "subscribe", "plan": "gold"}]`)
+    expect run_command("plans gold --on 2027-01-01") == CommandResult {
+      exit_code: 1,
+      stderr: "access: gold: entry 1: there's no plan with the id gold\n",
+    }
+
+    write_file("cut", `[{"date"`)
+    expect run_command("plans cut")
+      == CommandResult { exit_code: 1, stderr: "access: cut: must be JSON, but ends too soon\n" }
+  })
+}
+
+test "a missing file or a wrong option exits with 2" with scenarios {
+  with_samples(() => {
+    expect run_command(each("plans x", "x history"))
+      == CommandResult { exit_code: 2, stderr: "access: \"x\": no such file or folder\n" }
+    expect run_command("plans history --on 2027-02-30").exit_code == 2
+  })
+}
+
+test "a name can't send control characters to the terminal" with scenarios {
+  with_samples(() => {
+    write_file("plans", `[{"id": "a\u001b[2J", "features": ["b\u001b[2J"]}]`)
+    write_file("history", `[{"date": "2027-01-01", "type": "subscribe", "plan": "a\u001b[2J"}]`)
+    result = run_command("plans history --on 2027-01-01")
+    expect result.exit_code == 0 and not result.stdout.bytes.has(0x1b)
+  })
+}
