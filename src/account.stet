@@ -73,11 +73,16 @@ pub fn Account.renewal_plan(self) -> Text? {
 
 // Says why an event can't happen today, or returns none if it can.
 pub fn Account.refusal(self, event: Event) -> Refusal? {
+  // Days that someone paid for are turned away only if there's no subscription to renew.
+  claim if event is :subscribe(_) | :gift(_) { result is none }
+  claim if event is :renew {
+    (result is none) == (@subscription is not :never_started and not @is_canceled())
+  }
+
   match event {
     :trial(trial) => @trial_refusal(trial.plan)
     :renew | :cancel => @subscription_refusal()
     :reactivate => if @is_canceled() { none } else { :not_canceled }
-    // Someone has paid for these days, so they're always delivered.
     :subscribe(_) | :gift(_) => none
     :pause(pause) => @pause_refusal(pause.until)
     :resume => if @pause is none and not @queue.has(:pause) { :not_paused } else { none }
@@ -173,7 +178,6 @@ pub fn Account.apply(edit self, entry: Size, event: Event) {
     }
     :renew => {
       @charge(entry, @renewal_plan() else panic("a renewal with no subscription was refused"))
-
       _ = @queue.settle(:switch, :bought(entry))
     }
     :gift(gift) => @add_months(entry, :gift, gift.plan, gift.months)

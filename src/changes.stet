@@ -43,6 +43,12 @@ pub type Queue {
     }
   }
 
+  // So the customer never has two plans or two pauses coming, or anything beside a cancellation.
+  claim every i in 0..@waiting.size {
+    every j in 0..i { @waiting[i].change.kind() != @waiting[j].change.kind() }
+  }
+  claim if @waiting.any(request => request.change is :cancel) { @waiting.size == 1 }
+
   // No request vanishes.
   claim every method {
     every request in old @waiting { @waiting.has(request) or @fates.has(request.entry) }

@@ -52,6 +52,14 @@ BadEntry is Shown {
 // Reports on an account as it stood on `date`, leaving out any later entries. The history may be in
 // any order, but entries with the same date happen in the order that they're listed.
 pub fn explain(catalog: Catalog, entries: [Entry], date: Date) -> Report {
+  // Every entry up to the date has a record.
+  claim if succeeds {
+    every at, entry in entries {
+      entry.date > date
+        or result.records.any(record => record.number == at + 1 and record.entry == entry)
+    }
+  }
+
   // Every trial, payment and gift that was accepted has its one grant, and nothing else has any.
   claim if succeeds {
     result.ledger.grants.map(grant => grant.entry)
@@ -59,7 +67,13 @@ pub fn explain(catalog: Catalog, entries: [Entry], date: Date) -> Report {
   }
 
   var state = Account.new(catalog), records = List<Record>(), first_with_id = Map<Text, Size>()
-  for at in in_date_order(entries, date) {
+  order = in_date_order(entries, date)
+  for done, at in order {
+    invariant records.size == done
+    invariant every i in 0..done {
+      records[i].number == order[i] + 1 and records[i].entry == entries[order[i]]
+    }
+
     invariant state.ledger.grants.map(grant => grant.entry)
       == records.filter(record => gives_days(record)).map(record => record.number)
 
@@ -90,6 +104,9 @@ spec fn gives_days(record: Record) -> Bool {
 
 // Returns the positions of the entries up to `last`.
 fn in_date_order(entries: [Entry], last: Date) -> List<Size> {
+  claim every at, entry in entries { entry.date > last or result.has(at) }
+  claim every at in result { at < entries.size }
+
   var positions = List<Size>()
   for at, entry in entries {
     if entry.date <= last { positions.push(at) }
