@@ -22,3 +22,31 @@
 5. Nobody gets a second trial.
 6. A change that I asked for never vanishes: it waits, takes effect, or names what replaced it.
 7. An action that I'm offered is one that I can take.
+
+## Other rules
+
+- Dates are whole days, with no time zone. An event happens at the start of its day.
+- Entries are numbered from 1 as they're listed, though a JSON error's path counts from 0. They
+  happen in order of date, and as they're listed within a date. So a cancellation or a plan change
+  on a renewal's day stops or changes that renewal only if it's listed first.
+- A month is a calendar month, counted from the day that it's due to start. It becomes a fixed
+  number of days when it's bought or given. Periods that follow one another keep their billing day,
+  as in January 31, February 28, March 31.
+- A gift waits its turn even if it's for a better plan. It puts off the period's end, and so the
+  renewal and every waiting change. It never starts or reactivates a subscription.
+- A renewal that comes early, or during a pause, is accepted and waits its turn. It buys the plan
+  that's waiting, if there is one, and puts off a waiting pause.
+- A renewal on an account that never had a trial or subscribed is refused and marked for a refund,
+  so a history has to be complete.
+- `subscribe` is accepted at any time. It ends a pause, replaces every waiting change, and undoes a
+  cancellation. It's offered only to customers who have no renewal coming.
+- Changing back to the current plan withdraws a waiting plan change.
+- With no days left, a plan change or a cancellation takes effect at once, and a new pause is refused.
+- Trial and gift days can be paused too. A `pause` during another pause replaces its end.
+- Canceling leaves a pause in place if it holds days, and ends it if it doesn't.
+- A canceled customer has to reactivate before changing plan or asking for a pause at the period's
+  end. Reactivating doesn't bring back the changes that the cancellation replaced. If no days are
+  left, it makes a renewal due that day.
+- The plans apply to the whole history, so a plan whose length changes needs a new id.
+- There's no report if an entry up to its date names an unknown plan or has the id of a different
+  entry, if days would run past the year 9999, or if a file has an unknown field.
