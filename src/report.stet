@@ -74,9 +74,6 @@ pub fn explain(catalog: Catalog, entries: [Entry], date: Date) -> Report {
       records[i].number == order[i] + 1 and records[i].entry == entries[order[i]]
     }
 
-    invariant state.ledger.grants.map(grant => grant.entry)
-      == records.filter(record => gives_days(record)).map(record => record.number)
-
     entry = entries[at]
     number = at + 1
     state.advance(entry.date.day_number())

@@ -76,8 +76,8 @@ pub fn Timeline.span_on(self, day: Midnight) -> Span {
 
   var low = 0, high = @spans.size - 1
   while low < high {
-    invariant 0 <= low <= high < @spans.size
-    invariant @spans[low].start <= day < @spans[high].end
+    // There are no gaps, so one of the spans from `low` to `high` has the day.
+    invariant 0 <= low <= high < @spans.size and @spans[low].start <= day < @spans[high].end
 
     middle = (low + high) / 2
     if day < @spans[middle].end { high = middle } else { low = middle + 1 }
