@@ -1,20 +1,28 @@
 // A slow, plain model of the rules, which keeps a ticket for each day owed and lives one day at a
 // time. It calls none of the library's code.
 import time { Date }
+import ./account { Refusal }
+import ./actions { Action }
+import ./changes { Fate }
 import ./history { Event }
 
-data Ticket { entry: Int, plan: Text }
-data Wish { entry: Int, plan: Text }
-pub data Pause { entry: Int, days: Int? }
+const plan_ids: List<Text> = ["basic", "pro", "yearly"]
+
+data Ticket { entry: Size, plan: Text }
+data Wish { entry: Size, plan: Text }
+pub data Pause { entry: Size, days: Int? }
 
 pub data Model {
   today: Date,
   diary: List<Text> = [],  // a line for each day that has passed
   tickets: List<Ticket> = [],
   plan: Text? = none,
-  canceled_by: Int? = none,
+  has_had_trial: Bool = false,
+  canceled_by: Size? = none,
   next_plan: Wish? = none,
   next_pause: Pause? = none,
+  next_cancel: Size? = none,
+  fates: Map<Size, Fate> = Map(),
   pause: Pause? = none,
   last_period_end: Date? = none,
   billing_day: Int = 1,
@@ -28,8 +36,32 @@ pub fn Model.renewal_plan(self) -> Text? {
   if @canceled_by is not none { none } else { @next_plan?.plan else @plan }
 }
 
-pub fn Model.waiting_entries(self) -> List<Int> {
-  [@next_plan?.entry, @next_pause?.entry].filter_map(entry => entry).sorted()
+pub fn Model.waiting_entries(self) -> List<Size> {
+  [@next_plan?.entry, @next_pause?.entry, @next_cancel].filter_map(entry => entry).sorted()
+}
+
+pub fn Model.actions(self) -> List<Action> {
+  has_days = not @tickets.is_empty()
+  var offered = List<Action>()
+  if @plan is none {
+    offered.extend([:start_trial("pro"), :start_trial("yearly")])
+  }
+
+  if @renewal_plan() is some(plan) {
+    if not has_days and @pause is none { offered.push(:pay_renewal) }
+    for other in plan_ids {
+      if other != plan { offered.push(:change_plan(other)) }
+    }
+  } else {
+    for plan in plan_ids { offered.push(:subscribe(plan)) }
+  }
+
+  if has_days and @pause is none { offered.push(:pause) }
+  if has_days and @renewal_plan() is not none { offered.push(:pause_at_period_end) }
+  if @pause is not none or @next_pause is not none { offered.push(:resume) }
+  if @renewal_plan() is not none { offered.push(:cancel) }
+  if @canceled_by is not none { offered.push(:reactivate) }
+  offered
 }
 
 pub fn Model.live_a_day(edit self) {
@@ -55,12 +87,27 @@ pub fn Model.live_a_day(edit self) {
 
 fn Model.settle(edit self) {
   if not @tickets.is_empty() { return }
-  if @next_plan.take() is some(wish) { @plan = wish.plan }
-  if @next_pause.take() is some(pause) { @pause = pause }
+  if @next_plan is some(wish) { @plan = wish.plan }
+  if @next_pause is some(pause) { @pause = pause }
   if @canceled_by is not none { @pause = none }
+  @drop_all(:took_effect(@today.day_number()))
 }
 
-fn Model.add_months(edit self, entry: Int, plan: Str, months: Int) {
+fn Model.drop_next_plan(edit self, fate: Fate) {
+  if @next_plan.take() is some(wish) { @fates[wish.entry] = fate }
+}
+
+fn Model.drop_next_pause(edit self, fate: Fate) {
+  if @next_pause.take() is some(pause) { @fates[pause.entry] = fate }
+}
+
+fn Model.drop_all(edit self, fate: Fate) {
+  @drop_next_plan(fate)
+  @drop_next_pause(fate)
+  if @next_cancel.take() is some(entry) { @fates[entry] = fate }
+}
+
+fn Model.add_months(edit self, entry: Size, plan: Str, months: Int) {
   var day = plus_days(@today, (@pause?.days else 0) + @tickets.size), months_begun = 0
   if @last_period_end != day { @billing_day = day.day }
   while months_begun < months
@@ -73,56 +120,71 @@ fn Model.add_months(edit self, entry: Int, plan: Str, months: Int) {
   @last_period_end = day
 }
 
-fn Model.pay(edit self, entry: Int, plan: Str) {
+fn Model.pay(edit self, entry: Size, plan: Str) {
   @add_months(entry, plan, if plan == "yearly" { 12 } else { 1 })
   @plan = plan
-  @next_plan = none
+  @drop_next_plan(:bought(entry))
 }
 
-// Returns false if the event is refused.
-pub fn Model.play(edit self, entry: Int, event: Event) -> Bool {
-  will_renew = @renewal_plan() is not none
+// Returns the reason if the event is refused.
+pub fn Model.play(edit self, entry: Size, event: Event) -> Refusal? {
+  if event is :renew | :cancel | :change_plan(_) | :pause_at_period_end(_) {
+    if @plan is none { return :not_subscribed }
+    if @canceled_by is not none { return :canceled }
+  }
+
   match event {
     :trial(trial) => {
-      if @plan is not none or trial.plan == "basic" { return false }
-      @tickets.grow_by(if trial.plan == "pro" { 14 } else { 30 }, Ticket {
-        entry,
-        plan: trial.plan,
-      })
-
+      if @has_had_trial { return :second_trial }
+      if @plan is not none { return :not_new }
+      if trial.plan == "basic" { return :plan_has_no_trial }
+      days = if trial.plan == "pro" { 14 } else { 30 }
+      @tickets.grow_by(days, Ticket { entry, plan: trial.plan })
       @plan = trial.plan
+      @has_had_trial = true
     }
     :subscribe(first) => {
       @canceled_by = none
       @pause = none
-      @next_pause = none
+      @drop_all(:replaced(entry))
       @pay(entry, first.plan)
     }
-    :renew => @pay(entry, @renewal_plan() else return false)
+    :renew => @pay(entry, @renewal_plan() else panic("that was refused above"))
     :gift(gift) => @add_months(entry, gift.plan, gift.months)
     :pause(pause) => {
       days = pause.until.map(until => time.days_between(@today, until))
-      if (@tickets.is_empty() and @pause is none) or (days else 1) < 1 { return false }
+      if @tickets.is_empty() and @pause is none { return :no_days_left }
+      if (days else 1) < 1 { return :pause_is_over }
       @pause = Pause { entry, days }
     }
-    :resume => if @pause.take() is none and @next_pause.take() is none { return false }
+    :resume => if @pause.take() is none {
+      if @next_pause is none { return :not_paused }
+      @drop_next_pause(:withdrawn(entry))
+    }
     :pause_at_period_end(pause) => {
-      if not will_renew or @tickets.is_empty() { return false }
+      if @tickets.is_empty() { return :no_days_left }
+      @drop_next_pause(:replaced(entry))
       @next_pause = Pause { entry, days: pause.days }
     }
-    :change_plan(next) => {
-      if not will_renew or @renewal_plan() == next.plan { return false }
-      @next_plan = if @plan == next.plan { none } else { Wish { entry, plan: next.plan } }
+    :change_plan(next) => if @renewal_plan() == next.plan {
+      return :same_plan
+    } else if @plan == next.plan {
+      @drop_next_plan(:withdrawn(entry))
+    } else {
+      @drop_next_plan(:replaced(entry))
+      @next_plan = Wish { entry, plan: next.plan }
     }
     :cancel => {
-      if not will_renew { return false }
+      @drop_all(:replaced(entry))
       @canceled_by = entry
-      @next_plan = none
-      @next_pause = none
+      @next_cancel = entry
     }
-    :reactivate => if @canceled_by.take() is none { return false }
+    :reactivate => {
+      if @canceled_by.take() is none { return :not_canceled }
+      @drop_all(:withdrawn(entry))
+    }
   }
 
   @settle()
-  true
+  none
 }

@@ -147,7 +147,7 @@ fn Move.event(self, today: Date) -> Event {
 
 const first_day = "2027-12-31"
 
-data Lived { model: Model, entries: List<Entry> = [], accepted: List<Bool> = [] }
+data Lived { model: Model, entries: List<Entry> = [], outcomes: List<Outcome> = [] }
 
 fn live(steps: [Step]) -> Lived {
   var lived = Lived { model: Model { today: date(first_day) } }
@@ -155,7 +155,8 @@ fn live(steps: [Step]) -> Lived {
     for _ in 0..step.wait.days_for(lived.model) { lived.model.live_a_day() }
     event = step.move.event(lived.model.today)
     lived.entries.push(Entry { date: lived.model.today, event })
-    lived.accepted.push(lived.model.play(index + 1, event))
+    refusal = lived.model.play(index + 1, event)
+    lived.outcomes.push(if refusal is some(reason) { :refused(reason) } else { :accepted })
   }
 
   lived
@@ -175,11 +176,10 @@ test "agrees with a model that lives one day at a time" (steps: List<Step>) {
   lived = live(steps)
   var model = copy lived.model
   report = explain(catalog(), lived.entries, model.today)
-  expect report.records.map(record => record.outcome is :accepted) == lived.accepted
-  expect report.account.queue.waiting
-      .filter(request => request.change is not :cancel)
-      .map(request => Int(request.entry))
-    == model.waiting_entries()
+  expect report.records.map(record => record.outcome) == lived.outcomes
+  expect report.account.queue.waiting.map(request => request.entry) == model.waiting_entries()
+  expect report.account.queue.fates == model.fates
+  expect report.actions() == model.actions()
   expect report.next_renewal()?.plan == model.renewal_plan()
 
   is_held = model.pause is some(pause) and pause.days is none
