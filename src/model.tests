@@ -36,8 +36,8 @@ pub fn Model.renewal_plan(self) -> Text? {
   if @canceled_by is not none { none } else { @next_plan?.plan else @plan }
 }
 
-pub fn Model.waiting_entries(self) -> List<Size> {
-  [@next_plan?.entry, @next_pause?.entry, @next_cancel].filter_map(entry => entry).sorted()
+pub fn Model.is_waiting(self, entry: Size) -> Bool {
+  @next_plan?.entry == entry or @next_pause?.entry == entry or @next_cancel == entry
 }
 
 pub fn Model.actions(self) -> List<Action> {

@@ -47,6 +47,16 @@ test "an entry that's recorded twice counts once, and its id can't be used for a
   ) fails BadEntry { number: 2, problem: :reused_id(1) }
 }
 
+test "an id belongs to the entry that happened first, wherever that's listed" {
+  first = Entry { date: date("2027-01-01"), event: gift("pro", 1), id: "card-1" }
+  later = Entry { ..first, date: date("2027-01-02") }
+  expect explain(catalog(), [later, first], first.date).records.size == 1
+  expect explain(catalog(), [later, first], later.date) fails BadEntry {
+    number: 1,
+    problem: :reused_id(2),
+  }
+}
+
 test "a pause with no end still owes its days" {
   report = report_on("2030-01-01", [("2027-01-01", subscribe("pro")), ("2027-01-11", pause())])
   expect report.ledger.days_left == 21 and report.span_on(date("9999-12-31")).status == :paused(2)
@@ -147,19 +157,62 @@ fn Move.event(self, today: Date) -> Event {
 
 const first_day = "2027-12-31"
 
-data Lived { model: Model, entries: List<Entry> = [], outcomes: List<Outcome> = [] }
+data Lived { model: Model, entries: List<Entry> = [], records: List<Record> = [] }
 
+fn Lived.new() -> Lived { Lived { model: Model { today: date(first_day) } } }
+
+fn Lived.play(edit self, number: Size, entry: Entry) {
+  original = @records.first_where(record => entry.id is not none and record.entry.id == entry.id)
+  outcome: Outcome = if original is some(record) {
+    :repeat(record.number)
+  } else if @model.play(number, entry.event) is some(reason) {
+    :refused(reason)
+  } else {
+    :accepted
+  }
+
+  @records.push(Record { number, entry, outcome })
+}
+
+// Makes a history that's in date order and has no ids.
 fn live(steps: [Step]) -> Lived {
-  var lived = Lived { model: Model { today: date(first_day) } }
+  var lived = Lived.new()
   for index, step in steps {
     for _ in 0..step.wait.days_for(lived.model) { lived.model.live_a_day() }
-    event = step.move.event(lived.model.today)
-    lived.entries.push(Entry { date: lived.model.today, event })
-    refusal = lived.model.play(index + 1, event)
-    lived.outcomes.push(if refusal is some(reason) { :refused(reason) } else { :accepted })
+    entry = Entry { date: lived.model.today, event: step.move.event(lived.model.today) }
+    lived.entries.push(entry)
+    lived.play(index + 1, entry)
   }
 
   lived
+}
+
+// Lives through a history in any order. It sorts nothing, but reads the whole list every day.
+fn relive(listed: [Entry], last: Date) -> Lived {
+  var lived = Lived { ..Lived.new(), entries: listed }
+  loop {
+    for index, entry in listed {
+      if entry.date == lived.model.today { lived.play(index + 1, entry) }
+    }
+
+    if lived.model.today == last { return lived }
+    lived.model.live_a_day()
+  }
+}
+
+// Where a billing system lists an entry, and where it lists it again, if it does.
+type Filing { place: u8, second_place: u8?, has_id: Bool }
+
+fn jumbled(steps: [(Step, Filing)]) -> List<Entry> {
+  var filed = List<(u8, Entry)>()
+  for index, plain in live(steps.map(step => step.0)).entries {
+    filing = steps[index].1
+    entry = if filing.has_id { Entry { ..plain, id: "id-{index}" } } else { plain }
+    filed.push((filing.place, entry))
+    if filing.second_place is some(place) { filed.push((place, entry)) }
+  }
+
+  filed.sorted_by(pair => pair.0).map(pair => pair.1)
 }
 
 fn Report.diary(self, last: Date) -> List<Text> {
@@ -172,12 +225,14 @@ fn Report.diary(self, last: Date) -> List<Text> {
   })
 }
 
-test "agrees with a model that lives one day at a time" (steps: List<Step>) {
-  lived = live(steps)
+fn expect_agreement(lived: Lived) {
   var model = copy lived.model
   report = explain(catalog(), lived.entries, model.today)
-  expect report.records.map(record => record.outcome) == lived.outcomes
-  expect report.account.queue.waiting.map(request => request.entry) == model.waiting_entries()
+  expect report.records == lived.records
+  expect report.later_entries == lived.entries.size - lived.records.size
+  expect report.account.ledger.days_left == model.tickets.size
+  expect report.account.queue.waiting.map(request => request.entry)
+    == lived.records.map(record => record.number).filter(number => model.is_waiting(number))
   expect report.account.queue.fates == model.fates
   expect report.actions() == model.actions()
   expect report.next_renewal()?.plan == model.renewal_plan()
@@ -201,6 +256,20 @@ test "agrees with a model that lives one day at a time" (steps: List<Step>) {
   last = model.today
   model.live_a_day()
   expect report.diary(last) == model.diary
+}
+
+test "agrees with a model that lives one day at a time" (steps: List<Step>) {
+  expect_agreement(live(steps))
+}
+
+test "agrees with the model on any date, when entries are jumbled and repeated" (
+  steps: List<(Step, Filing)>,
+  pick: u8,
+  days_later: Length,
+) {
+  listed = jumbled(steps)
+  near = if listed.is_empty() { date(first_day) } else { listed[pick % listed.size].date }
+  expect_agreement(relive(listed, near.plus_days(days_later) else panic("that's near today")))
 }
 
 test "a later entry never changes an earlier day" (steps: List<Step>, days: u8) {
