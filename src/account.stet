@@ -5,7 +5,7 @@ import ./history { Event }
 import ./ledger { Days, Grant, Ledger, Source }
 import ./period { Period }
 import ./plans { Catalog, Months }
-import ./timeline { Midnight, Status, calendar_end }
+import ./timeline { Midnight, Status, calendar_end, calendar_start }
 
 pub type Subscription =
   | never_started
@@ -42,6 +42,8 @@ pub type Account {
   pub readonly queue: Queue = Queue.new(),
   has_had_trial: Bool = false,
   last_period: Period? = none,
+  // The end of the latest day of access or pause, or the day of a reactivation after that.
+  nothing_due_before: Midnight = calendar_start,
 }
   // No account gets a second trial.
   claim @ledger.grants.count(grant => grant.source is :trial) == if @has_had_trial { 1 } else { 0 }
@@ -69,6 +71,17 @@ pub fn Account.renewal_plan(self) -> Text? {
   :live(plan) = @subscription else return none
   if @is_canceled() { return none }
   if @queue.find(:switch)?.change is some(:switch(next)) { next } else { plan }
+}
+
+// Returns the day on which the next renewal falls due, or fell due, if nothing more happens. It
+// means nothing if there's to be no renewal, or during a pause with no end.
+pub fn Account.renewal_day(self) -> Int {
+  if @ledger.days_left == 0 and @pause is none { return @nothing_due_before }
+  @period_end() + @waiting_pause_days()
+}
+
+fn Account.waiting_pause_days(self) -> Int {
+  if @queue.find(:pause)?.change is some(:pause(days)) { days } else { 0 }
 }
 
 // Says why an event can't happen today, or returns none if it can.
@@ -194,10 +207,10 @@ pub fn Account.apply(edit self, entry: Size, event: Event) {
       @schedule(entry, :switch(next.plan))
     }
     :cancel => @schedule(entry, :cancel)
-    :reactivate => if @subscription is :ended(plan, _) {
-      @subscription = :live(plan)
-    } else {
+    :reactivate => {
+      if @subscription is :ended(plan, _) { @subscription = :live(plan) }
       _ = @queue.settle(:cancel, :withdrawn(entry))
+      @nothing_due_before = @today()
     }
   }
 }
@@ -267,9 +280,11 @@ pub fn Account.advance(edit self, day: Midnight) {
     if @pause is some(pause) {
       end = min(pause.end else day, day)
       @ledger.wait(end, :paused(pause.entry))
+      @nothing_due_before = end
       if pause.end == end { @pause = none }
     } else if @ledger.days_left > 0 {
       @ledger.deliver(day)
+      @nothing_due_before = @ledger.today()
       if @ledger.days_left == 0 { @end_period() }
     } else {
       @ledger.wait(day, @status_without_days())
@@ -285,8 +300,7 @@ pub fn Account.left_alone(self) -> Account {
       and result.ledger.days_left == if @is_held() { @ledger.days_left } else { 0 }
   }
 
-  later_pause = if @queue.find(:pause)?.change is some(:pause(days)) { days } else { 0 }
-  if @period_end() + later_pause >= calendar_end { fail PastCalendar {} }
+  if @period_end() + @waiting_pause_days() >= calendar_end { fail PastCalendar {} }
 
   var future = copy self
   future.advance(calendar_end)

@@ -26,6 +26,7 @@ pub data Model {
   pause: Pause? = none,
   last_period_end: Date? = none,
   billing_day: Int = 1,
+  billed_on: Date? = none,  // when the renewal fell due, while it's unpaid
 }
 
 fn plus_days(date: Date, days: Int) -> Date {
@@ -86,7 +87,15 @@ pub fn Model.live_a_day(edit self) {
 }
 
 fn Model.settle(edit self) {
-  if not @tickets.is_empty() { return }
+  if @tickets.is_empty() { @end_period() }
+
+  // A bill goes out as soon as a subscriber has neither days nor a pause. It stands until they pay,
+  // cancel or are given days.
+  owes = @renewal_plan() is not none and @tickets.is_empty() and @pause is none
+  @billed_on = if owes { @billed_on else @today } else { none }
+}
+
+fn Model.end_period(edit self) {
   if @next_plan is some(wish) { @plan = wish.plan }
   if @next_pause is some(pause) { @pause = pause }
   if @canceled_by is not none { @pause = none }

@@ -154,10 +154,7 @@ pub fn Report.next_renewal(self) -> Renewal? {
 
   plan = try @account.renewal_plan()
   if @account.is_held() { return Renewal { plan, due: none } }
-
-  // Left alone, a live subscription ends up waiting for its renewal.
-  last = @spans().last() else panic("a timeline covers the calendar")
-  Renewal { plan, due: last.first_date() }
+  Renewal { plan, due: Date.from_day_number(@account.renewal_day()) }
 }
 
 // Returns the date on which the waiting changes take effect. It's none if there are no days left to

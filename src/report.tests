@@ -103,6 +103,15 @@ test "a missed renewal stays due from the day that it was missed" {
   expect report.period_end() is none
 }
 
+test "reactivating makes a renewal due that day, even on the day of the cancellation" {
+  report = report_on("2027-06-01", [
+    ("2027-01-01", subscribe("pro")),
+    (each("2027-04-30", "2027-05-01"), :cancel),
+    ("2027-05-01", :reactivate),
+  ])
+  expect report.next_renewal() == Renewal { plan: "pro", due: date("2027-05-01") }
+}
+
 test "a pause with no end leaves the renewal without a date, and a cancellation removes it" {
   start = ("2027-01-01", subscribe("pro"))
   expect report_on("2027-01-20", [start, ("2027-01-10", pause())]).next_renewal()
@@ -242,15 +251,7 @@ fn expect_agreement(lived: Lived) {
     model.live_a_day()
   }
 
-  days_overdue =
-    model.diary.size - 1 - (model.diary.find_last_where(line => line != "unpaid") else -1)
-  due = if is_held or model.renewal_plan() is none {
-    none
-  } else {
-    model.today.plus_days(-days_overdue)
-  }
-
-  expect report.next_renewal()?.due == due
+  expect report.next_renewal()?.due == model.billed_on
   expect report.ledger.days_left == model.tickets.size
 
   last = model.today
@@ -260,6 +261,31 @@ fn expect_agreement(lived: Lived) {
 
 test "agrees with a model that lives one day at a time" (steps: List<Step>) {
   expect_agreement(live(steps))
+}
+
+// Generated histories seldom have a run of rare steps, so this tries them all.
+test "agrees with the model on every short history of a subscriber" {
+  moves: List<Move> = [
+    :subscribe(:basic),
+    :renew,
+    :gift(:pro, false),
+    :pause(none),
+    :pause(3),
+    :resume,
+    :pause_later(2),
+    :change_plan(:basic),
+    :change_plan(:pro),
+    :cancel,
+    :reactivate,
+  ]
+  waits: List<Wait> = [:same_day, :to_period_end, :days(16)]
+  steps = waits.flat_map(wait => moves.map(move => Step { wait, move }))
+  start = Step { wait: :same_day, move: :trial(:pro) }
+  for first in steps {
+    for second in steps {
+      for third in steps { expect_agreement(live([start, first, second, third])) }
+    }
+  }
 }
 
 test "agrees with the model on any date, when entries are jumbled and repeated" (
