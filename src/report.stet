@@ -5,6 +5,7 @@ import ./actions { Action }
 import ./history { Entry }
 import ./ledger { Grant, Ledger }
 import ./plans { Catalog, Plan }
+import ./promises
 import ./timeline { Span, calendar_end, days_delivered }
 
 pub type Outcome = accepted | refused(Refusal) | repeat(of_entry: Size)
@@ -60,6 +61,26 @@ pub fn explain(catalog: Catalog, entries: [Entry], date: Date) -> Report {
     }
   }
 
+  // There are no other records. They're in order, so no entry has two.
+  claim if succeeds {
+    every record in result.records {
+      entries.get(record.number - 1) == record.entry and record.entry.date <= date
+    }
+  }
+
+  claim if succeeds {
+    every j in 0..result.records.size {
+      every i in 0..j {
+        promises.happens_before(entries, result.records[i].number - 1, result.records[j].number - 1)
+      }
+    }
+  }
+
+  // An entry is ignored only if it's a copy of one that counted, and no id counts twice.
+  claim if succeeds {
+    promises.repeats_are_copies(result.records) and promises.ids_count_once(result.records)
+  }
+
   // Every trial, payment and gift that was accepted has its one grant, and nothing else has any.
   claim if succeeds {
     result.ledger.grants.map(grant => grant.entry)
@@ -72,6 +93,17 @@ pub fn explain(catalog: Catalog, entries: [Entry], date: Date) -> Report {
     invariant records.size == done
     invariant every i in 0..done {
       records[i].number == order[i] + 1 and records[i].entry == entries[order[i]]
+    }
+
+    invariant promises.repeats_are_copies(records) and promises.ids_count_once(records)
+    invariant every id, first in first_with_id {
+      any record in records {
+        record.number == first and record.entry.id == id and record.outcome is not :repeat(_)
+      }
+    }
+
+    invariant every record in records {
+      if record.entry.id is some(id) { first_with_id.has(id) }
     }
 
     entry = entries[at]
@@ -102,10 +134,17 @@ spec fn gives_days(record: Record) -> Bool {
 // Returns the positions of the entries up to `last`.
 fn in_date_order(entries: [Entry], last: Date) -> List<Size> {
   claim every at, entry in entries { entry.date > last or result.has(at) }
-  claim every at in result { at < entries.size }
+  claim every at in result { at < entries.size and entries[at].date <= last }
+  claim every j in 0..result.size {
+    every i in 0..j { promises.happens_before(entries, result[i], result[j]) }
+  }
 
   var positions = List<Size>()
   for at, entry in entries {
+    invariant every j in 0..positions.size {
+      positions[j] < at and every i in 0..j { positions[i] < positions[j] }
+    }
+
     if entry.date <= last { positions.push(at) }
   }
 
