@@ -4,7 +4,7 @@ import ./changes { Change, Kind, Queue, Request }
 import ./history { Event }
 import ./ledger { Days, Grant, Ledger, Source }
 import ./period { Period }
-import ./plans { Catalog, Months }
+import ./plans { Catalog, Months, Plan }
 import ./timeline { Midnight, Status, calendar_end, calendar_start }
 
 pub type Subscription =
@@ -56,7 +56,13 @@ pub fn Account.today(self) -> Midnight { @ledger.today() }
 
 // Returns the day on which the days left run out. If the account is paused with no end, that's
 // supposing that it resumes today.
-pub fn Account.period_end(self) -> Int { (@pause?.end else @today()) + @ledger.days_left }
+pub fn Account.period_end(self) -> Int {
+  claim if @ledger.days_left > 0 and not @is_held() {
+    @days_left_on(result - 1) == 1 and @days_left_on(result) == 0
+  }
+
+  (@pause?.end else @today()) + @ledger.days_left
+}
 
 // This is true during a pause that lasts until the customer resumes.
 pub fn Account.is_held(self) -> Bool { @pause is some(pause) and pause.end is none }
@@ -135,6 +141,25 @@ pub spec fn source_of(event: Event) -> Source? {
   }
 }
 
+// Returns how many months an event buys or gives, if its grant is for this plan.
+pub spec fn months_of(event: Event, plan: Plan) -> Int? {
+  match event {
+    :subscribe(_) | :renew => plan.months
+    :gift(gift) => gift.months
+    else => none
+  }
+}
+
+// A trial has its plan's trial days. A payment or a gift has all the days of its months, which are
+// counted from `day` or later.
+pub spec fn has_all_its_days(grant: Grant, event: Event, day: Int, catalog: Catalog) -> Bool {
+  plan = catalog.plans.get(grant.plan) else return false
+  months = months_of(event, plan) else return plan.trial_days == grant.days
+  28 * months <= grant.days <= 31 * months and any added: Period {
+    added.start.day_number() >= day and added.months() == months and added.days() == grant.days
+  }
+}
+
 // Makes an event happen at the start of today. `entry` is its number in the history.
 pub fn Account.apply(edit self, entry: Size, event: Event) {
   // An event is refused just when `refusal` says so, and then it changes nothing.
@@ -160,6 +185,24 @@ pub fn Account.apply(edit self, entry: Size, event: Event) {
       @ledger == old @ledger
     }
   }
+
+  // The grant has as many days as it should. Months are counted from the day after the days left,
+  // which a pause puts off unless the event ends it.
+  claim if succeeds and source_of(event) is not none {
+    @ledger.grants.last() is some(grant) and has_all_its_days(grant, event, @today(), @catalog)
+  }
+
+  claim if succeeds and event is :subscribe(_) | :renew | :gift(_) {
+    @ledger.grants.last() is some(grant)
+      and @catalog.plans.get(grant.plan) is some(plan)
+      and @last_period is some(added)
+      and added.start.day_number() == (@pause?.end else @today()) + old @ledger.days_left
+      and added.is_billed_after(old @last_period)
+      and months_of(event, plan) == added.months()
+      and grant.days == added.days()
+  }
+
+  claim event is :subscribe(_) | :renew | :gift(_) or @last_period == old @last_period
 
   // Pausing and resuming leave the days as they are.
   claim if event is :pause(_) | :pause_at_period_end(_) | :resume { @ledger == old @ledger }
@@ -268,7 +311,7 @@ pub fn Account.advance(edit self, day: Midnight) {
 
   claim @today() == day
   claim @is_canceled() == (old self).is_canceled()
-  claim @ledger.grants == old @ledger.grants
+  claim @ledger.grants == old @ledger.grants and @last_period == old @last_period
 
   // No day is used while the account is paused, and one is used on every other day while any last.
   claim @ledger.days_left == (old self).days_left_on(day)

@@ -31,6 +31,9 @@ pub type Report {
   claim @ledger.grants == @account.ledger.grants
   claim @ledger.days_left == if @account.is_held() { @account.ledger.days_left } else { 0 }
 
+  // Each grant has the plan and the days that its entry paid for or gave.
+  claim promises.grants_are_earned(@ledger.grants, @records, @account.catalog)
+
 pub proof fn every_day_is_delivered(report: Report, at: Size) {
   require at < report.ledger.grants.size, not report.account.is_held()
 
@@ -53,6 +56,10 @@ BadEntry is Shown {
 // Reports on an account as it stood on `date`, leaving out any later entries. The history may be in
 // any order, but entries with the same date happen in the order that they're listed.
 pub fn explain(catalog: Catalog, entries: [Entry], date: Date) -> Report {
+  claim if succeeds {
+    result.date == date and identical(result.account.catalog, catalog)
+  }
+
   // Every entry up to the date has a record.
   claim if succeeds {
     every at, entry in entries {
@@ -84,7 +91,7 @@ pub fn explain(catalog: Catalog, entries: [Entry], date: Date) -> Report {
   // Every trial, payment and gift that was accepted has its one grant, and nothing else has any.
   claim if succeeds {
     result.ledger.grants.map(grant => grant.entry)
-      == result.records.filter(record => gives_days(record)).map(record => record.number)
+      == result.records.filter(record => promises.gives_days(record)).map(record => record.number)
   }
 
   var state = Account.new(catalog), records = List<Record>(), first_with_id = Map<Text, Size>()
@@ -106,29 +113,22 @@ pub fn explain(catalog: Catalog, entries: [Entry], date: Date) -> Report {
       if record.entry.id is some(id) { first_with_id.has(id) }
     }
 
+    invariant identical(state.catalog, catalog) and promises.are_kept(records, state)
+
     entry = entries[at]
     number = at + 1
-    state.advance(entry.date.day_number())
     first = if entry.id is some(id) { first_with_id.get_or_insert(id, number) } else { number }
-    outcome = if first == number {
-      play(edit state, number, entry)
-    } else if entries[first - 1] == entry {
-      Outcome.repeat(first)
-    } else {
+    if first != number and entries[first - 1] != entry {
       // Ignoring it might drop a payment, and accepting it might deliver one twice.
       fail BadEntry { number, problem: :reused_id(first) }
     }
 
-    records.push(Record { number, entry, outcome })
+    add_record(edit records, edit state, number, entry, first)
   }
 
   state.advance(date.day_number())
   later_entries = entries.count(entry => entry.date > date)
   Report { date, records, later_entries, ledger: state.left_alone().ledger, account: state }
-}
-
-spec fn gives_days(record: Record) -> Bool {
-  record.outcome is :accepted and account.source_of(record.entry.event) is not none
 }
 
 // Returns the positions of the entries up to `last`.
@@ -150,6 +150,35 @@ fn in_date_order(entries: [Entry], last: Date) -> List<Size> {
 
   positions.sort_by_int(at => entries[at].date.day_number())
   positions
+}
+
+// Plays an entry on its date, unless it repeats the entry numbered `first`.
+fn add_record(
+  edit records: List<Record>,
+  edit state: Account,
+  number: Size,
+  entry: Entry,
+  first: Size,
+) {
+  proved require promises.are_kept(records, state)
+
+  claim identical(state.catalog, old state.catalog)
+  claim if succeeds { promises.are_kept(records, state) }
+  claim if succeeds {
+    records.last() is some(record)
+      and records == old records + [record]
+      and record.number == number
+      and record.entry == entry
+      and if record.outcome is :repeat(other) {
+        other == first and first != number
+      } else {
+        first == number
+      }
+  }
+
+  state.advance(entry.date.day_number())
+  outcome = if first == number { play(edit state, number, entry) } else { Outcome.repeat(first) }
+  records.push(Record { number, entry, outcome })
 }
 
 fn play(edit state: Account, number: Size, entry: Entry) -> Outcome {
