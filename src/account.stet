@@ -217,6 +217,16 @@ pub fn Account.apply(edit self, entry: Size, event: Event) {
     @is_canceled() and (event is :gift(_) or @ledger == old @ledger)
   }
 
+  // A subscription starts, stops or starts again just when the customer says so.
+  claim if succeeds {
+    match event {
+      :trial(_) | :subscribe(_) | :reactivate => @subscription is :live(_) and not @is_canceled()
+      :cancel => @is_canceled()
+      else => @is_canceled() == (old self).is_canceled()
+        and (@subscription is :never_started) == (old @subscription is :never_started)
+    }
+  }
+
   if event.plan() is some(id) { _ = @catalog.find(id) }
   if @refusal(event) is some(reason) { fail reason }
 
@@ -311,6 +321,7 @@ pub fn Account.advance(edit self, day: Midnight) {
 
   claim @today() == day
   claim @is_canceled() == (old self).is_canceled()
+  claim (@subscription is :never_started) == (old @subscription is :never_started)
   claim @ledger.grants == old @ledger.grants and @last_period == old @last_period
 
   // No day is used while the account is paused, and one is used on every other day while any last.

@@ -54,9 +54,56 @@ pub spec fn grants_are_earned(grants: [Grant], records: [Record], catalog: Catal
   }
 }
 
+pub type Standing = never_subscribed | renewing | canceled
+
+// Where the customer stands, going by the last thing that they did about their subscription.
+pub spec fn standing_after(records: [Record]) -> Standing {
+  last = records.last() else return :never_subscribed
+  if last.outcome is :accepted {
+    if last.entry.event is :trial(_) | :subscribe(_) | :reactivate { return :renewing }
+    if last.entry.event is :cancel { return :canceled }
+  }
+
+  standing_after(records[..records.size - 1])
+}
+
+pub spec fn is_judged_rightly(record: Record, standing: Standing) -> Bool {
+  is_accepted = record.outcome is :accepted
+  record.outcome is :repeat(_) or match record.entry.event {
+    :subscribe(_) | :gift(_) => is_accepted
+    :renew | :cancel => is_accepted == (standing is :renewing)
+    :reactivate => is_accepted == (standing is :canceled)
+    :trial(_) => not is_accepted or standing is :never_subscribed
+    :change_plan(_) | :pause_at_period_end(_) => not is_accepted or standing is :renewing
+    :pause(_) | :resume => true
+  }
+}
+
+pub spec fn outcomes_follow_standing(records: [Record]) -> Bool {
+  every at, record in records { is_judged_rightly(record, standing_after(records[..at])) }
+}
+
+pub proof fn stays_canceled(records: [Record], canceled: Size, end: Size) {
+  require canceled < end <= records.size, outcomes_follow_standing(records)
+  require records[canceled].entry.event is :cancel and records[canceled].outcome is :accepted
+  require every at in canceled..end { records[at].entry.event is not (:reactivate | :subscribe(_)) }
+  decreases end
+
+  claim standing_after(records[..end]) is :canceled
+
+  if end > canceled + 1 { stays_canceled(records, canceled, end - 1) }
+}
+
+pub spec fn has_standing(state: Account, standing: Standing) -> Bool {
+  (state.subscription is :never_started) == (standing is :never_subscribed)
+    and state.is_canceled() == (standing is :canceled)
+}
+
 // What holds between an account and the records of the entries that made it, after every entry.
 pub spec fn are_kept(records: [Record], state: Account) -> Bool {
   state.ledger.grants.map(grant => grant.entry)
       == records.filter(record => gives_days(record)).map(record => record.number)
     and grants_are_earned(state.ledger.grants, records, state.catalog)
+    and outcomes_follow_standing(records)
+    and has_standing(state, standing_after(records))
 }

@@ -34,10 +34,54 @@ pub type Report {
   // Each grant has the plan and the days that its entry paid for or gave.
   claim promises.grants_are_earned(@ledger.grants, @records, @account.catalog)
 
+  // No two records have the same number, so a grant's entry names just one.
+  claim every j in 0..@records.size {
+    every i in 0..j { @records[i].number != @records[j].number }
+  }
+
+  // A renewal is accepted just when the customer has subscribed, and hasn't canceled since.
+  claim promises.outcomes_follow_standing(@records)
+  claim promises.has_standing(@account, promises.standing_after(@records))
+
 pub proof fn every_day_is_delivered(report: Report, at: Size) {
   require at < report.ledger.grants.size, not report.account.is_held()
 
   claim days_delivered(report.ledger.timeline.spans, at) == report.ledger.grants[at].days
+}
+
+// Once I cancel, and until I reactivate or subscribe again, I get no days but gifts, and every
+// charge is marked for a refund. `canceled` and `later` are positions in the records.
+pub proof fn nothing_renews_after_canceling(report: Report, canceled: Size, later: Size) {
+  require canceled < later < report.records.size
+  require report.records[canceled].entry.event is :cancel
+  require report.records[canceled].outcome is :accepted
+  require every at in canceled..=later {
+    report.records[at].entry.event is not (:reactivate | :subscribe(_))
+  }
+
+  spec record = report.records[later]
+
+  claim every grant in report.ledger.grants {
+    grant.entry != record.number or grant.source is :gift
+  }
+
+  claim if record.entry.event is :renew { record.needs_refund() or record.outcome is :repeat(_) }
+
+  promises.stays_canceled(report.records, canceled, later)
+}
+
+// And if I haven't come back by the report's date, no renewal is coming.
+pub proof fn no_renewal_is_coming_after_canceling(report: Report, canceled: Size) {
+  require canceled < report.records.size
+  require report.records[canceled].entry.event is :cancel
+  require report.records[canceled].outcome is :accepted
+  require every at in canceled..report.records.size {
+    report.records[at].entry.event is not (:reactivate | :subscribe(_))
+  }
+
+  claim report.next_renewal() is none
+
+  promises.stays_canceled(report.records, canceled, report.records.size)
 }
 
 pub data BadEntry { number: Size, problem: Problem }
@@ -177,8 +221,16 @@ fn add_record(
   }
 
   state.advance(entry.date.day_number())
+  spec earlier = records
+  prove promises.has_standing(state, promises.standing_after(earlier))
   outcome = if first == number { play(edit state, number, entry) } else { Outcome.repeat(first) }
   records.push(Record { number, entry, outcome })
+  prove records[..earlier.size] == earlier
+  prove every at in 0..=earlier.size { records[..at] == earlier[..at] }
+  prove promises.is_judged_rightly(records[earlier.size], promises.standing_after(earlier))
+  prove promises.outcomes_follow_standing(records)
+  prove promises.has_standing(state, promises.standing_after(records))
+  prove promises.grants_are_earned(state.ledger.grants, records, state.catalog)
 }
 
 fn play(edit state: Account, number: Size, entry: Entry) -> Outcome {
