@@ -1,6 +1,6 @@
 // The rules: what each event does to an account, and what the passing days do.
 import time
-import ./changes { Change, Kind, Queue, Request }
+import ./changes { Change, Fate, Kind, Queue, Request }
 import ./history { Event }
 import ./ledger { Days, Grant, Ledger, Source }
 import ./period { Period }
@@ -49,6 +49,11 @@ pub type Account {
   claim @ledger.grants.count(grant => grant.source is :trial) == if @has_had_trial { 1 } else { 0 }
   claim if @pause?.end is some(end) { end > @ledger.today() }
   claim @subscription is :live(_) or every kind: Kind { not @queue.has(kind) }
+
+  // Whatever happens to the account, a request's fate stays as it was recorded.
+  claim every method {
+    every entry, fate in old @queue.fates { @queue.fates.get(entry) == fate }
+  }
 
 pub fn Account.new(take catalog: Catalog) -> Account { Account { catalog } }
 
@@ -160,8 +165,41 @@ pub spec fn has_all_its_days(grant: Grant, event: Event, day: Int, catalog: Cata
   }
 }
 
+// Returns the change that an event asks for.
+pub spec fn change_of(event: Event) -> Change? {
+  match event {
+    :change_plan(next) => :switch(next.plan)
+    :pause_at_period_end(pause) => :pause(pause.days)
+    :cancel => :cancel
+    else => none
+  }
+}
+
+// This is true if the fate names this entry, and its event is one that can do that to the change.
+pub spec fn is_settled_by(change: Change, fate: Fate, entry: Size, event: Event) -> Bool {
+  match fate {
+    :took_effect(_) => false
+    :bought(by) => by == entry and change is :switch(_) and event is :renew
+    :replaced(by) => by == entry
+      and (event is :subscribe(_) | :cancel
+        or (change_of(event) is some(newer) and newer.kind() == change.kind()))
+    :withdrawn(by) => by == entry and match change {
+      :switch(_) => event is :change_plan(_)
+      :pause(_) => event is :resume
+      :cancel => event is :reactivate
+    }
+  }
+}
+
+// Changes wait only while there are days left to wait for.
+pub spec fn Account.has_no_late_changes(self) -> Bool {
+  @ledger.days_left > 0 or @queue.waiting.is_empty()
+}
+
 // Makes an event happen at the start of today. `entry` is its number in the history.
 pub fn Account.apply(edit self, entry: Size, event: Event) {
+  proved require not @queue.knows(entry), @has_no_late_changes()
+
   // An event is refused just when `refusal` says so, and then it changes nothing.
   claim if succeeds { (old self).refusal(event) is none }
   claim if fails Refusal {
@@ -184,12 +222,16 @@ pub fn Account.apply(edit self, entry: Size, event: Event) {
     } else {
       @ledger == old @ledger
     }
+  } by {
+    cases event
   }
 
   // The grant has as many days as it should. Months are counted from the day after the days left,
   // which a pause puts off unless the event ends it.
   claim if succeeds and source_of(event) is not none {
     @ledger.grants.last() is some(grant) and has_all_its_days(grant, event, @today(), @catalog)
+  } by {
+    cases event
   }
 
   claim if succeeds and event is :subscribe(_) | :renew | :gift(_) {
@@ -226,6 +268,45 @@ pub fn Account.apply(edit self, entry: Size, event: Event) {
         and (@subscription is :never_started) == (old @subscription is :never_started)
     }
   }
+
+  // A change that's asked for waits, or takes effect today if there are no days to wait for. The
+  // exception is a change back to the current plan, which withdraws the one that was waiting.
+  claim if succeeds and change_of(event) is some(change) {
+    if change is :switch(plan) and old @subscription == :live(plan) {
+      old @queue.find(:switch) is some(request)
+        and @queue.fates.get(request.entry) == :withdrawn(entry)
+    } else if @ledger.days_left > 0 {
+      @queue.waiting.has(Request { entry, change })
+    } else {
+      @queue.fates.get(entry) == :took_effect(@today())
+    }
+  } by {
+    cases event
+  }
+
+  // One that was waiting still is, unless this event settled it. Nothing else joins the queue.
+  claim if succeeds {
+    every request in old @queue.waiting {
+      @queue.waiting.has(request)
+        or (@queue.fates.get(request.entry) is some(fate)
+          and is_settled_by(request.change, fate, entry, event))
+    }
+  } by {
+    cases event
+  }
+
+  claim if succeeds {
+    every request in @queue.waiting {
+      (old @queue.waiting).has(request)
+        or (request.entry == entry and change_of(event) == request.change)
+    }
+  }
+
+  claim every other: Size {
+    other == entry or @queue.knows(other) == (old @queue).knows(other)
+  }
+
+  claim if succeeds { @has_no_late_changes() }
 
   if event.plan() is some(id) { _ = @catalog.find(id) }
   if @refusal(event) is some(reason) { fail reason }
@@ -271,6 +352,27 @@ pub fn Account.apply(edit self, entry: Size, event: Event) {
 // Queues a change, which takes effect at once if the period has already ended.
 fn Account.schedule(edit self, entry: Size, take change: Change) {
   require @subscription is :live(_)
+  proved require not @queue.knows(entry), @has_no_late_changes(), not @is_canceled()
+
+  claim @is_canceled() == (old change is :cancel) and @subscription is not :never_started
+  claim identical(@ledger, old @ledger)
+  claim if @ledger.days_left > 0 {
+    @queue.waiting.has(Request { entry, change: old change })
+  } else {
+    @queue.fates.get(entry) == :took_effect(@today())
+  }
+
+  claim every other: Size {
+    @queue.knows(other) == (other == entry or (old @queue).knows(other))
+  }
+
+  claim every request in old @queue.waiting {
+    if old change is :cancel or (old change).kind() == request.change.kind() {
+      @queue.fates.get(request.entry) == :replaced(entry)
+    } else {
+      @queue.waiting.has(request)
+    }
+  }
 
   @queue.add(Request { entry, change })
   if @ledger.days_left == 0 { @end_period() }
@@ -278,6 +380,15 @@ fn Account.schedule(edit self, entry: Size, take change: Change) {
 
 // Makes the waiting changes take effect.
 fn Account.end_period(edit self) {
+  claim @queue.waiting.is_empty()
+  claim @is_canceled() == (old self).is_canceled()
+  claim (@subscription is :never_started) == (old @subscription is :never_started)
+  claim every request in old @queue.waiting {
+    @queue.fates.get(request.entry) == :took_effect(@today())
+  }
+
+  claim every entry: Size { @queue.knows(entry) == (old @queue).knows(entry) }
+
   for kind in Kind.all {
     request = @queue.settle(kind, :took_effect(@today())) else continue
     match request.change {
@@ -303,6 +414,20 @@ fn Account.charge(edit self, entry: Size, plan: Str) {
 fn Account.add_months(edit self, entry: Size, source: Source, plan: Str, months: Months) {
   require source is not :trial
 
+  claim if succeeds {
+    @ledger.grants.last() is some(grant)
+      and @ledger.grants == old @ledger.grants + [grant]
+      and grant.entry == entry
+      and grant.source == source
+      and grant.plan == plan
+      and 28 * months <= grant.days <= 31 * months
+      and @last_period is some(added)
+      and added.start.day_number() == (@pause?.end else @today()) + old @ledger.days_left
+      and added.is_billed_after(old @last_period)
+      and added.months() == months
+      and added.days() == grant.days
+  }
+
   start = time.DayNumber.of(@period_end()) else fail PastCalendar {}
   added = period.starting(time.Date.from_day_number(start), months, @last_period)
     else fail PastCalendar {}
@@ -327,9 +452,36 @@ pub fn Account.advance(edit self, day: Midnight) {
   // No day is used while the account is paused, and one is used on every other day while any last.
   claim @ledger.days_left == (old self).days_left_on(day)
 
+  // The waiting changes take effect on the day that the days run out, and not before.
+  claim if old @ledger.days_left > 0 and @ledger.days_left == 0 {
+    @queue.waiting.is_empty() and every request in old @queue.waiting {
+      @queue.fates.get(request.entry) is some(:took_effect(end)) and end == (old self).period_end()
+    }
+  } else {
+    identical(@queue, old @queue)
+  }
+
+  claim every entry: Size { @queue.knows(entry) == (old @queue).knows(entry) }
+
   spec expected = @days_left_on(day)
   while @today() < day {
     invariant @days_left_on(day) == expected
+    invariant @is_canceled() == (old self).is_canceled()
+    invariant (@subscription is :never_started) == (old @subscription is :never_started)
+    invariant if old @ledger.days_left > 0 and @ledger.days_left == 0 {
+      @queue.waiting.is_empty() and every request in old @queue.waiting {
+        @queue.fates.get(request.entry) is some(:took_effect(end))
+          and end == (old self).period_end()
+      }
+    } else {
+      identical(@queue, old @queue)
+    }
+
+    invariant @ledger.days_left <= old @ledger.days_left
+    invariant if @ledger.days_left > 0 {
+      @is_held() == (old self).is_held()
+        and (@is_held() or @period_end() == (old self).period_end())
+    }
 
     if @pause is some(pause) {
       end = min(pause.end else day, day)

@@ -53,9 +53,20 @@ pub type Queue {
   claim every method {
     every request in old @waiting { @waiting.has(request) or @fates.has(request.entry) }
   }
-  claim every method {
-    every entry, _ in old @fates { @fates.has(entry) }
+
+  // A request waits or has a fate, but never both, and its fate stays as it was recorded.
+  claim every request in @waiting { not @fates.has(request.entry) }
+  claim every i in 0..@waiting.size {
+    every j in 0..i { @waiting[i].entry != @waiting[j].entry }
   }
+  claim every method {
+    every entry, fate in old @fates { @fates.get(entry) == fate }
+  }
+
+// This is true if the entry's request is waiting or has a fate.
+pub spec fn Queue.knows(self, entry: Size) -> Bool {
+  @fates.has(entry) or any request in @waiting { request.entry == entry }
+}
 
 pub fn Queue.new() -> Queue { Queue {} }
 
@@ -74,6 +85,16 @@ pub fn Queue.find(self, kind: Kind) -> Request? {
 pub fn Queue.settle(edit self, kind: Kind, fate: Fate) -> Request? {
   claim result == (old self).find(kind)
   claim every other: Kind { @has(other) == (other != kind and (old self).has(other)) }
+  claim every request in old @waiting {
+    if request.change.kind() == kind {
+      @fates.get(request.entry) == fate
+    } else {
+      @waiting.has(request)
+    }
+  }
+
+  claim every request in @waiting { (old @waiting).has(request) }
+  claim every entry: Size { @knows(entry) == (old self).knows(entry) }
 
   at = try @waiting.find_where(request => request.change.kind() == kind)
   @fates[@waiting[at].entry] = fate
@@ -81,7 +102,22 @@ pub fn Queue.settle(edit self, kind: Kind, fate: Fate) -> Request? {
 }
 
 pub fn Queue.add(edit self, request: Request) {
+  proved require not @knows(request.entry)
+
   claim @waiting.has(request)
+  claim every older in old @waiting {
+    if replaces(request.change.kind(), older.change.kind()) {
+      @fates.get(older.entry) == :replaced(request.entry)
+    } else {
+      @waiting.has(older)
+    }
+  }
+
+  claim every other in @waiting { other == request or (old @waiting).has(other) }
+  claim every entry: Size {
+    @knows(entry) == (entry == request.entry or (old self).knows(entry))
+  }
+
   claim every kind: Kind {
     @has(kind)
       == (kind == request.change.kind()

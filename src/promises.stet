@@ -1,6 +1,7 @@
 // The terms in which `report.explain` makes its claims. They say what a customer can count on, by
 // the history and what came of it. None of this is run.
-import ./account { Account, has_all_its_days, source_of }
+import ./account { Account, change_of, has_all_its_days, is_settled_by, source_of }
+import ./changes { Change, Fate, Queue, Request }
 import ./history { Entry }
 import ./ledger { Grant }
 import ./plans { Catalog }
@@ -99,6 +100,39 @@ pub spec fn has_standing(state: Account, standing: Standing) -> Bool {
     and state.is_canceled() == (standing is :canceled)
 }
 
+// The fate could be that of the change that was asked for in the record at this position: it took
+// effect no earlier than that, or it names a later entry that was accepted and can settle it.
+pub spec fn is_fate_of(records: [Record], at: Int, change: Change, fate: Fate) -> Bool {
+  asked = records.get(at) else return false
+  if fate is :took_effect(day) { return day >= asked.entry.date.day_number() }
+  any later in at + 1..records.size {
+    records[later].outcome is :accepted
+      and is_settled_by(change, fate, records[later].number, records[later].entry.event)
+  }
+}
+
+// A change back to the current plan has no fate of its own, but is named by the one that it undid.
+pub spec fn no_change_vanishes(records: [Record], queue: Queue) -> Bool {
+  every at, record in records {
+    if record.outcome is :accepted and change_of(record.entry.event) is some(change) {
+      queue.waiting.has(Request { entry: record.number, change })
+        or (queue.fates.get(record.number) is some(fate) and is_fate_of(records, at, change, fate))
+        or (change is :switch(_)
+          and any _, undone in queue.fates { undone == :withdrawn(record.number) })
+    }
+  }
+}
+
+pub spec fn waiting_changes_were_asked_for(records: [Record], queue: Queue) -> Bool {
+  every request in queue.waiting {
+    any record in records {
+      record.number == request.entry
+        and record.outcome is :accepted
+        and change_of(record.entry.event) == request.change
+    }
+  }
+}
+
 // What holds between an account and the records of the entries that made it, after every entry.
 pub spec fn are_kept(records: [Record], state: Account) -> Bool {
   state.ledger.grants.map(grant => grant.entry)
@@ -106,4 +140,11 @@ pub spec fn are_kept(records: [Record], state: Account) -> Bool {
     and grants_are_earned(state.ledger.grants, records, state.catalog)
     and outcomes_follow_standing(records)
     and has_standing(state, standing_after(records))
+    and no_change_vanishes(records, state.queue)
+    and waiting_changes_were_asked_for(records, state.queue)
+    and state.has_no_late_changes()
+    and every record in records { record.entry.date.day_number() <= state.today() }
+    and every entry: Size {
+      not state.queue.knows(entry) or any record in records { record.number == entry }
+    }
 }

@@ -43,6 +43,12 @@ pub type Report {
   claim promises.outcomes_follow_standing(@records)
   claim promises.has_standing(@account, promises.standing_after(@records))
 
+  // A change that was accepted is waiting, took effect, or names the later entry that settled it.
+  // Nothing else is waiting, and nothing waits once the days have run out.
+  claim promises.no_change_vanishes(@records, @account.queue)
+  claim promises.waiting_changes_were_asked_for(@records, @account.queue)
+  claim @account.has_no_late_changes()
+
 pub proof fn every_day_is_delivered(report: Report, at: Size) {
   require at < report.ledger.grants.size, not report.account.is_held()
 
@@ -170,7 +176,7 @@ pub fn explain(catalog: Catalog, entries: [Entry], date: Date) -> Report {
     add_record(edit records, edit state, number, entry, first)
   }
 
-  state.advance(date.day_number())
+  pass_time(edit state, date, proof_only(records))
   later_entries = entries.count(entry => entry.date > date)
   Report { date, records, later_entries, ledger: state.left_alone().ledger, account: state }
 }
@@ -205,6 +211,7 @@ fn add_record(
   first: Size,
 ) {
   proved require promises.are_kept(records, state)
+  proved require every record in records { record.number != number }
 
   claim identical(state.catalog, old state.catalog)
   claim if succeeds { promises.are_kept(records, state) }
@@ -220,8 +227,9 @@ fn add_record(
       }
   }
 
-  state.advance(entry.date.day_number())
+  pass_time(edit state, entry.date, proof_only(records))
   spec earlier = records
+  spec before = state
   prove promises.has_standing(state, promises.standing_after(earlier))
   outcome = if first == number { play(edit state, number, entry) } else { Outcome.repeat(first) }
   records.push(Record { number, entry, outcome })
@@ -231,9 +239,31 @@ fn add_record(
   prove promises.outcomes_follow_standing(records)
   prove promises.has_standing(state, promises.standing_after(records))
   prove promises.grants_are_earned(state.ledger.grants, records, state.catalog)
+  prove every at, record in earlier {
+    if account.change_of(record.entry.event) is some(change)
+        and before.queue.fates.get(record.number) is some(fate)
+        and promises.is_fate_of(earlier, at, change, fate) {
+      promises.is_fate_of(records, at, change, fate)
+    }
+  }
+
+  prove promises.no_change_vanishes(records, state.queue)
+  prove promises.waiting_changes_were_asked_for(records, state.queue)
+}
+
+// Lets the days before `date` pass, which breaks no promise about the records so far.
+fn pass_time(edit state: Account, date: Date, records: ProofOnly<List<Record>>) {
+  proved require promises.are_kept(records, state)
+
+  claim promises.are_kept(records, state)
+  claim state.today() == date.day_number() and identical(state.catalog, old state.catalog)
+
+  state.advance(date.day_number())
 }
 
 fn play(edit state: Account, number: Size, entry: Entry) -> Outcome {
+  proved require not state.queue.knows(number), state.has_no_late_changes()
+
   state.apply(number, entry.event) catch e {
     match e {
       Refusal(reason) => return :refused(reason)

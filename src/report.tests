@@ -305,6 +305,15 @@ test "a later entry never changes an earlier day" (steps: List<Step>, days: u8) 
     == explain(catalog(), lived.entries, lived.model.today).diary(day)
 }
 
+test "a later report never changes a fate" (steps: List<Step>, days: u8) {
+  lived = live(steps)
+  day = min(date(first_day).plus_days(days) else panic("that's near today"), lived.model.today)
+  later = explain(catalog(), lived.entries, lived.model.today).account.queue
+  for entry, fate in explain(catalog(), lived.entries, day).account.queue.fates {
+    expect later.fates.get(entry) == fate
+  }
+}
+
 test "every action that's offered is then accepted" (steps: List<Step>) {
   lived = live(steps)
   today = lived.model.today
