@@ -43,12 +43,17 @@ pub type Account {
   has_had_trial: Bool = false,
   last_period: Period? = none,
   // The end of the latest day of access or pause, or the day of a reactivation after that.
-  nothing_due_before: Midnight = calendar_start,
+  pub readonly nothing_due_before: Midnight = calendar_start,
 }
   // No account gets a second trial.
   claim @ledger.grants.count(grant => grant.source is :trial) == if @has_had_trial { 1 } else { 0 }
   claim if @pause?.end is some(end) { end > @ledger.today() }
   claim @subscription is :live(_) or every kind: Kind { not @queue.has(kind) }
+  claim @ledger.covered_until() <= @nothing_due_before <= @ledger.today()
+
+  // These keep the sums of days from overflowing. Only a trial's days may run past the calendar.
+  claim @ledger.days_left <= (calendar_end - calendar_start) * if @has_had_trial { 2 } else { 1 }
+  claim if @pause?.end is some(end) { end <= @ledger.today() + (calendar_end - calendar_start) }
 
   // Whatever happens to the account, a request's fate stays as it was recorded.
   claim every method {
@@ -62,6 +67,7 @@ pub fn Account.today(self) -> Midnight { @ledger.today() }
 // Returns the day on which the days left run out. If the account is paused with no end, that's
 // supposing that it resumes today.
 pub fn Account.period_end(self) -> Int {
+  claim never panics
   claim if @ledger.days_left > 0 and not @is_held() {
     @days_left_on(result - 1) == 1 and @days_left_on(result) == 0
   }
@@ -87,9 +93,14 @@ pub fn Account.renewal_plan(self) -> Text? {
 // Returns the day on which the next renewal falls due, or fell due, if nothing more happens. It
 // means nothing if there's to be no renewal, or during a pause with no end.
 pub fn Account.renewal_day(self) -> Int {
+  claim never panics
+
   if @ledger.days_left == 0 and @pause is none { return @nothing_due_before }
   @period_end() + @waiting_pause_days()
 }
+
+// This is true if the days left, and any pause after them, end before the calendar does.
+pub fn Account.fits_calendar(self) -> Bool { @period_end() + @waiting_pause_days() < calendar_end }
 
 fn Account.waiting_pause_days(self) -> Int {
   if @queue.find(:pause)?.change is some(:pause(days)) { days } else { 0 }
@@ -308,6 +319,21 @@ pub fn Account.apply(edit self, entry: Size, event: Event) {
 
   claim if succeeds { @has_no_late_changes() }
 
+  claim if succeeds {
+    @nothing_due_before == if event is :reactivate { @today() } else { old @nothing_due_before }
+  }
+
+  // The next renewal is on the plan that the customer has just chosen, or else stays as it was.
+  claim if succeeds {
+    match event {
+      :trial(named) | :subscribe(named) | :change_plan(named) => @renewal_plan() == named.plan
+      :cancel | :reactivate => true
+      else => @renewal_plan() == (old self).renewal_plan()
+    }
+  } by {
+    cases event
+  }
+
   if event.plan() is some(id) { _ = @catalog.find(id) }
   if @refusal(event) is some(reason) { fail reason }
 
@@ -320,7 +346,7 @@ pub fn Account.apply(edit self, entry: Size, event: Event) {
     }
     :subscribe(first) => {
       @pause = none
-      for kind in Kind.all { _ = @queue.settle(kind, :replaced(entry)) }
+      @queue.settle_all(:replaced(entry))
       @charge(entry, first.plan)
     }
     :renew => {
@@ -356,6 +382,12 @@ fn Account.schedule(edit self, entry: Size, take change: Change) {
 
   claim @is_canceled() == (old change is :cancel) and @subscription is not :never_started
   claim identical(@ledger, old @ledger)
+  claim @renewal_plan() == match old change {
+    :switch(plan) => some(plan)
+    :pause(_) => (old self).renewal_plan()
+    :cancel => none
+  }
+
   claim if @ledger.days_left > 0 {
     @queue.waiting.has(Request { entry, change: old change })
   } else {
@@ -381,6 +413,11 @@ fn Account.schedule(edit self, entry: Size, take change: Change) {
 // Makes the waiting changes take effect.
 fn Account.end_period(edit self) {
   claim @queue.waiting.is_empty()
+  claim @renewal_plan() == (old self).renewal_plan()
+  claim if old @pause is none {
+    not @is_held() and (@pause?.end else @today()) == @today() + (old self).waiting_pause_days()
+  }
+
   claim @is_canceled() == (old self).is_canceled()
   claim (@subscription is :never_started) == (old @subscription is :never_started)
   claim every request in old @queue.waiting {
@@ -401,6 +438,8 @@ fn Account.end_period(edit self) {
       }
     }
   }
+
+  prove not @queue.has(:switch) and not @queue.has(:pause) and not @queue.has(:cancel)
 }
 
 // Adds a paid period of a plan, which the subscription is on from then on.
@@ -426,6 +465,7 @@ fn Account.add_months(edit self, entry: Size, source: Source, plan: Str, months:
       and added.is_billed_after(old @last_period)
       and added.months() == months
       and added.days() == grant.days
+      and @ledger.days_left == old @ledger.days_left + grant.days
   }
 
   start = time.DayNumber.of(@period_end()) else fail PastCalendar {}
@@ -463,9 +503,26 @@ pub fn Account.advance(edit self, day: Midnight) {
 
   claim every entry: Size { @queue.knows(entry) == (old @queue).knows(entry) }
 
+  // Time alone never moves the next renewal or changes its plan. So a waiting plan change or pause
+  // does just what it said that it would.
+  claim @renewal_plan() == (old self).renewal_plan()
+  claim if (old self).has_no_late_changes() and not (old self).is_held() {
+    not @is_held() and @renewal_day() == (old self).renewal_day()
+  }
+
+  claim (old @ledger).covered_until() <= @ledger.covered_until()
+  claim @nothing_due_before == max(old @nothing_due_before, @ledger.covered_until())
+
   spec expected = @days_left_on(day)
   while @today() < day {
     invariant @days_left_on(day) == expected
+    invariant @renewal_plan() == (old self).renewal_plan()
+    invariant if (old self).has_no_late_changes() and not (old self).is_held() {
+      not @is_held() and @renewal_day() == (old self).renewal_day()
+    }
+
+    invariant (old @ledger).covered_until() <= @ledger.covered_until()
+    invariant @nothing_due_before == max(old @nothing_due_before, @ledger.covered_until())
     invariant @is_canceled() == (old self).is_canceled()
     invariant (@subscription is :never_started) == (old @subscription is :never_started)
     invariant if old @ledger.days_left > 0 and @ledger.days_left == 0 {
@@ -500,13 +557,19 @@ pub fn Account.advance(edit self, day: Midnight) {
 
 // Returns the account as it would be at the calendar's end, if nothing more happened to it.
 pub fn Account.left_alone(self) -> Account {
+  claim succeeds == @fits_calendar()
   claim if succeeds {
     result.today() == calendar_end
       and result.ledger.grants == @ledger.grants
       and result.ledger.days_left == if @is_held() { @ledger.days_left } else { 0 }
   }
 
-  if @period_end() + @waiting_pause_days() >= calendar_end { fail PastCalendar {} }
+  claim if succeeds and @has_no_late_changes() and not @is_held() {
+    @renewal_day() == max(@nothing_due_before, result.ledger.covered_until())
+      and @ledger.covered_until() <= result.ledger.covered_until()
+  }
+
+  if not @fits_calendar() { fail PastCalendar {} }
 
   var future = copy self
   future.advance(calendar_end)

@@ -101,6 +101,16 @@ pub fn Queue.settle(edit self, kind: Kind, fate: Fate) -> Request? {
   @waiting.remove(at)
 }
 
+pub fn Queue.settle_all(edit self, fate: Fate) {
+  claim @waiting.is_empty()
+  claim every request in old @waiting { @fates.get(request.entry) == fate }
+  claim every entry: Size { @knows(entry) == (old self).knows(entry) }
+
+  for kind in Kind.all { _ = @settle(kind, fate) }
+  prove not @has(:switch) and not @has(:pause) and not @has(:cancel)
+  prove @waiting.first() is none
+}
+
 pub fn Queue.add(edit self, request: Request) {
   proved require not @knows(request.entry)
 

@@ -1,6 +1,8 @@
 // The days that an account has been granted, and the timeline on which they're delivered.
 // Grants are delivered one at a time, oldest first, so two of them never share a day.
-import ./timeline { Midnight, Status, Timeline, calendar_end, calendar_start, days_delivered }
+import ./timeline {
+  Midnight, Status, Timeline, calendar_end, calendar_start, covered_until, days_delivered,
+}
 
 pub type Source = trial | payment | gift
 pub type Days = Int where 1 <= it <= calendar_end - calendar_start
@@ -30,6 +32,8 @@ pub fn Ledger.new() -> Ledger { Ledger {} }
 
 // The first day that the timeline doesn't have yet.
 pub fn Ledger.today(self) -> Midnight { @timeline.end }
+
+pub spec fn Ledger.covered_until(self) -> Int { covered_until(@timeline.spans) }
 
 // Returns how many of a grant's days haven't been delivered yet.
 pub fn Ledger.days_owed(self, at: Size) -> Int {
@@ -63,6 +67,7 @@ pub fn Ledger.deliver(edit self, limit: Midnight) {
 
   claim old @today() < @today() <= limit
   claim old @days_left - @days_left == @today() - old @today()
+  claim @covered_until() == @today()
   claim @grants == old @grants
 
   owed = @grants[@current].days - @used
@@ -82,6 +87,7 @@ pub fn Ledger.wait(edit self, end: Midnight, status: Status) {
   require @today() < end, status is not :access(_)
 
   claim @today() == end
+  claim @covered_until() == if status is :paused(_) { end } else { (old self).covered_until() }
   claim @timeline.spans.last() is some(last) and last.status == status
   claim @days_left == old @days_left and @grants == old @grants
 

@@ -6,6 +6,7 @@ import ./history { Entry }
 import ./ledger { Grant }
 import ./plans { Catalog }
 import ./report { Record }
+import ./timeline { calendar_start }
 
 // By date, and within a date as they're listed.
 pub spec fn happens_before(entries: [Entry], a: Int, b: Int) -> Bool {
@@ -49,9 +50,29 @@ pub spec fn is_grant_for(grant: Grant, record: Record, catalog: Catalog) -> Bool
     and has_all_its_days(grant, event, record.entry.date.day_number(), catalog)
 }
 
+// Returns the plan that the customer last chose. It's none if they've canceled since, which may
+// have replaced that choice.
+pub spec fn chosen_plan(records: [Record]) -> Text? {
+  last = records.last() else return none
+  if last.outcome is :accepted {
+    if last.entry.event is :trial(named) | :subscribe(named) | :change_plan(named) {
+      return named.plan
+    }
+
+    if last.entry.event is :cancel { return none }
+  }
+
+  chosen_plan(records[..records.size - 1])
+}
+
 pub spec fn grants_are_earned(grants: [Grant], records: [Record], catalog: Catalog) -> Bool {
   every grant in grants {
-    any record in records { is_grant_for(grant, record, catalog) }
+    any at, record in records {
+      is_grant_for(grant, record, catalog)
+        and if record.entry.event is :renew and chosen_plan(records[..at]) is some(plan) {
+          grant.plan == plan
+        }
+    }
   }
 }
 
@@ -133,6 +154,16 @@ pub spec fn waiting_changes_were_asked_for(records: [Record], queue: Queue) -> B
   }
 }
 
+// Returns the day of the latest reactivation, or the calendar's first day if there's been none.
+pub spec fn reactivated_on(records: [Record]) -> Int {
+  last = records.last() else return calendar_start
+  if last.outcome is :accepted and last.entry.event is :reactivate {
+    return last.entry.date.day_number()
+  }
+
+  reactivated_on(records[..records.size - 1])
+}
+
 // What holds between an account and the records of the entries that made it, after every entry.
 pub spec fn are_kept(records: [Record], state: Account) -> Bool {
   state.ledger.grants.map(grant => grant.entry)
@@ -143,6 +174,8 @@ pub spec fn are_kept(records: [Record], state: Account) -> Bool {
     and no_change_vanishes(records, state.queue)
     and waiting_changes_were_asked_for(records, state.queue)
     and state.has_no_late_changes()
+    and (chosen_plan(records) is none or state.renewal_plan() == chosen_plan(records))
+    and state.nothing_due_before == max(state.ledger.covered_until(), reactivated_on(records))
     and every record in records { record.entry.date.day_number() <= state.today() }
     and every entry: Size {
       not state.queue.knows(entry) or any record in records { record.number == entry }

@@ -24,7 +24,7 @@ pub type Report {
   pub readonly ledger: Ledger,         // to the calendar's end, if nothing more happens
 }
   // The timeline covers every date.
-  claim @ledger.timeline.end == calendar_end
+  claim @ledger.timeline.end == calendar_end and @account.fits_calendar()
 
   // It delivers each granted day exactly once, apart from those that wait for the customer to
   // resume.
@@ -48,6 +48,11 @@ pub type Report {
   claim promises.no_change_vanishes(@records, @account.queue)
   claim promises.waiting_changes_were_asked_for(@records, @account.queue)
   claim @account.has_no_late_changes()
+
+  // The account's own reckoning of its next renewal agrees with the records and the timeline.
+  claim if promises.chosen_plan(@records) is some(plan) { @account.renewal_plan() == plan }
+  claim @account.is_held()
+    or @account.renewal_day() == max(@ledger.covered_until(), promises.reactivated_on(@records))
 
 pub proof fn every_day_is_delivered(report: Report, at: Size) {
   require at < report.ledger.grants.size, not report.account.is_held()
@@ -238,6 +243,10 @@ fn add_record(
   prove promises.is_judged_rightly(records[earlier.size], promises.standing_after(earlier))
   prove promises.outcomes_follow_standing(records)
   prove promises.has_standing(state, promises.standing_after(records))
+  prove promises.grants_are_earned(before.ledger.grants, records, state.catalog)
+  prove state.ledger.grants == before.ledger.grants
+    or state.ledger.grants.last() is some(grant)
+      and promises.is_grant_for(grant, records[earlier.size], state.catalog)
   prove promises.grants_are_earned(state.ledger.grants, records, state.catalog)
   prove every at, record in earlier {
     if account.change_of(record.entry.event) is some(change)
@@ -286,6 +295,9 @@ pub fn Report.span_on(self, date: Date) -> Span {
 
 // Returns the plan that the customer has on a date, or none if they have no access then.
 pub fn Report.plan_on(self, date: Date) -> read Plan? {
+  claim (result is not none) == (@span_on(date).status is :access(_))
+  claim if @span_on(date).status is :access(at) { result?.id == @ledger.grants.get(at)?.plan }
+
   :access(at) = @span_on(date).status else return none
   @account.catalog.plans.get(@ledger.grants[at].plan) else panic("only known plans are granted")
 }
@@ -300,7 +312,24 @@ pub data Renewal { plan: Text, due: Date? }
 
 // Returns none if the account has no subscription, or has canceled it.
 pub fn Report.next_renewal(self) -> Renewal? {
+  claim never panics
   claim (result is none) == (@account.subscription is :never_started or @account.is_canceled())
+
+  claim if promises.chosen_plan(@records) is some(chosen) { result?.plan == chosen }
+  claim if result is some(renewal) { (renewal.due is none) == @account.is_held() }
+
+  // It's due as soon as the last day of access or pause is over, or when the customer reactivated,
+  // if that's later.
+  claim if result?.due is some(due) {
+    due.day_number() == max(@ledger.covered_until(), promises.reactivated_on(@records))
+  }
+
+  // So nobody is asked to pay while they have days left or are paused.
+  claim if result?.due is some(due) {
+    every span in @spans() {
+      span.end <= due.day_number() or span.status is not (:access(_) | :paused(_))
+    }
+  }
 
   plan = try @account.renewal_plan()
   if @account.is_held() { return Renewal { plan, due: none } }

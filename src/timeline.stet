@@ -35,6 +35,7 @@ pub type Timeline {
     @spans[0].start == calendar_start and @spans[@spans.size - 1].end == @end
   }
   claim every i in 1..@spans.size { @spans[i - 1].end == @spans[i].start }
+  claim covered_until(@spans) <= @end
 
 // Counts the days on which a grant gives access.
 pub spec fn days_delivered(spans: [Span], grant: Int) -> Int {
@@ -45,6 +46,20 @@ pub spec fn days_delivered(spans: [Span], grant: Int) -> Int {
   })
 }
 
+// Nothing is owed for a day of access or of pause.
+pub spec fn Status.is_covered(self) -> Bool { self is :access(_) | :paused(_) }
+
+// Returns the end of the latest day of access or pause.
+pub spec fn covered_until(spans: [Span]) -> Int {
+  claim every span in spans { not span.status.is_covered() or span.end <= result }
+  claim result == calendar_start
+    or any span in spans { span.status.is_covered() and span.end == result }
+
+  last = spans.last() else return calendar_start
+  earlier = covered_until(spans[..spans.size - 1])
+  if last.status.is_covered() { max(last.end, earlier) } else { earlier }
+}
+
 pub fn Timeline.new() -> Timeline { Timeline {} }
 
 // Gives a status to the days from the timeline's end up to `end`.
@@ -53,6 +68,7 @@ pub fn Timeline.extend(edit self, end: Midnight, status: Status) {
 
   claim @end == end
   claim @spans.last() is some(last) and last.status == status
+  claim covered_until(@spans) == if status.is_covered() { end } else { covered_until(old @spans) }
   claim every grant: Int {
     days_delivered(@spans, grant)
       == days_delivered(old @spans, grant)
