@@ -47,6 +47,7 @@
 - A canceled customer has to reactivate before changing plan or asking for a pause at the period's
   end. Reactivating doesn't bring back the changes that the cancellation replaced. If no days are
   left, it makes a renewal due that day.
+- An action isn't offered if it would make the account's days run past the year 9999.
 - The plans apply to the whole history, so a plan whose length changes needs a new id.
 - There's no report if an entry up to its date names an unknown plan or has the id of a different
   entry, if days would run past the year 9999, or if a file has an unknown field.

@@ -166,6 +166,12 @@ pub spec fn months_of(event: Event, plan: Plan) -> Int? {
   }
 }
 
+// This is true if the calendar has that many months from this day on.
+pub spec fn has_months_from(day: Int, months: Int) -> Bool {
+  start = time.date_of_epoch_day(day)
+  day < calendar_end and start.year * 12 + start.month + months <= 120_000
+}
+
 // A trial has its plan's trial days. A payment or a gift has all the days of its months, which are
 // counted from `day` or later.
 pub spec fn has_all_its_days(grant: Grant, event: Event, day: Int, catalog: Catalog) -> Bool {
@@ -217,6 +223,22 @@ pub fn Account.apply(edit self, entry: Size, event: Event) {
     (old self).refusal(event) is not none and identical(self, old self)
   }
 
+  // It can only fail in another way if its plan is unknown, or its months run past the calendar.
+  spec plan_id = if event is :renew { (old self).renewal_plan() } else { event.plan() }
+  spec first_day = if event is :subscribe(_) {
+    old @today() + old @ledger.days_left
+  } else {
+    (old self).period_end()
+  }
+
+  claim if fails plans.UnknownPlan(_) { plan_id is some(id) and not @catalog.plans.has(id) }
+  claim if fails PastCalendar(_) {
+    plan_id is some(id)
+      and @catalog.plans.get(id) is some(plan)
+      and months_of(event, plan) is some(months)
+      and not has_months_from(first_day, months)
+  }
+
   // A trial, a payment or a gift adds one grant, for the plan that it names or renews.
   claim @ledger.timeline == old @ledger.timeline
   claim if succeeds {
@@ -239,12 +261,6 @@ pub fn Account.apply(edit self, entry: Size, event: Event) {
 
   // The grant has as many days as it should. Months are counted from the day after the days left,
   // which a pause puts off unless the event ends it.
-  claim if succeeds and source_of(event) is not none {
-    @ledger.grants.last() is some(grant) and has_all_its_days(grant, event, @today(), @catalog)
-  } by {
-    cases event
-  }
-
   claim if succeeds and event is :subscribe(_) | :renew | :gift(_) {
     @ledger.grants.last() is some(grant)
       and @catalog.plans.get(grant.plan) is some(plan)
@@ -255,10 +271,44 @@ pub fn Account.apply(edit self, entry: Size, event: Event) {
       and grant.days == added.days()
   }
 
+  claim if succeeds and source_of(event) is not none {
+    @ledger.grants.last() is some(grant) and has_all_its_days(grant, event, @today(), @catalog)
+  } by {
+    cases event
+  }
+
   claim event is :subscribe(_) | :renew | :gift(_) or @last_period == old @last_period
 
   // Pausing and resuming leave the days as they are.
   claim if event is :pause(_) | :pause_at_period_end(_) | :resume { @ledger == old @ledger }
+
+  // A pause starts when it's asked for, and only the customer cuts it short.
+  claim if succeeds {
+    match event {
+      :pause(asked) => @pause is some(pause)
+        and pause.entry == entry
+        and pause.end == asked.until.map(date => date.day_number())
+      :subscribe(_) | :resume => @pause is none
+      :cancel if @ledger.days_left == 0 => @pause is none
+      else => @pause == old @pause
+    }
+  } by {
+    cases event
+  }
+
+  claim if succeeds {
+    match event {
+      :pause_at_period_end(asked) => @waiting_pause_days() == asked.days
+      :subscribe(_) => @waiting_pause_days() == 0
+      else => @waiting_pause_days() <= (old self).waiting_pause_days()
+    }
+  } by {
+    cases event
+  }
+
+  claim if succeeds and source_of(event) is not none {
+    @ledger.grants.last() is some(grant) and @ledger.days_left == old @ledger.days_left + grant.days
+  }
 
   // A subscriber can always cancel, and keeps every day that they have.
   claim if event is :cancel and old @subscription is not :never_started {
@@ -379,9 +429,17 @@ pub fn Account.apply(edit self, entry: Size, event: Event) {
 fn Account.schedule(edit self, entry: Size, take change: Change) {
   require @subscription is :live(_)
   proved require not @queue.knows(entry), @has_no_late_changes(), not @is_canceled()
+  proved require change is not :pause(_) or @ledger.days_left > 0
 
   claim @is_canceled() == (old change is :cancel) and @subscription is not :never_started
   claim identical(@ledger, old @ledger)
+  claim @waiting_pause_days() == match old change {
+    :switch(_) => (old self).waiting_pause_days()
+    :pause(days) => days
+    :cancel => 0
+  }
+
+  claim @pause == if old change is :cancel and @ledger.days_left == 0 { none } else { old @pause }
   claim @renewal_plan() == match old change {
     :switch(plan) => some(plan)
     :pause(_) => (old self).renewal_plan()
@@ -413,6 +471,10 @@ fn Account.schedule(edit self, entry: Size, take change: Change) {
 // Makes the waiting changes take effect.
 fn Account.end_period(edit self) {
   claim @queue.waiting.is_empty()
+  claim if not old @queue.has(:pause) {
+    @pause == if old @queue.has(:cancel) { none } else { old @pause }
+  }
+
   claim @renewal_plan() == (old self).renewal_plan()
   claim if old @pause is none {
     not @is_held() and (@pause?.end else @today()) == @today() + (old self).waiting_pause_days()
@@ -453,6 +515,7 @@ fn Account.charge(edit self, entry: Size, plan: Str) {
 fn Account.add_months(edit self, entry: Size, source: Source, plan: Str, months: Months) {
   require source is not :trial
 
+  claim succeeds == has_months_from((old self).period_end(), months)
   claim if succeeds {
     @ledger.grants.last() is some(grant)
       and @ledger.grants == old @ledger.grants + [grant]

@@ -1,6 +1,10 @@
 // What a customer can do next.
+import time
 import ./account { Account }
 import ./history { Break, Event, OfPlan, Pause }
+import ./period
+import ./plans { Plan }
+import ./timeline { calendar_end }
 
 pub type Action =
   | start_trial(plan: Text)
@@ -30,20 +34,27 @@ pub fn Action.event(self) -> Event {
 
 pub fn available(account: Account) -> List<Action> {
   claim every action in result { account.refusal(action.event()) is none }
+  claim every action in result { has_room(account, action) }
+  claim every action in result { is_useful(account, action) }
+  claim every action in result {
+    if action.event().plan() is some(id) { account.catalog.plans.has(id) }
+  }
 
   // Nobody is trapped in a subscription or a pause, or shut out after canceling.
   claim if account.renewal_plan() is not none { result.has(:cancel) }
   claim if account.pause is not none { result.has(:resume) }
   claim if account.is_canceled() { result.has(:reactivate) }
 
-  plans = account.catalog.plans.keys()
-  candidates = plans.map(plan => Action.start_trial(plan))
-    + plans.map(plan => Action.subscribe(plan))
+  ids = account.catalog.plans.keys()
+  candidates = ids.map(plan => Action.start_trial(plan))
+    + ids.map(plan => Action.subscribe(plan))
     + [Action.pay_renewal]
-    + plans.map(plan => Action.change_plan(plan))
+    + ids.map(plan => Action.change_plan(plan))
     + [Action.pause, :pause_at_period_end, :resume, :cancel, :reactivate]
   candidates.filter(
-    action => account.refusal(action.event()) is none and is_useful(account, action)
+    action => account.refusal(action.event()) is none
+      and is_useful(account, action)
+      and has_room(account, action)
   )
 }
 
@@ -56,4 +67,39 @@ fn is_useful(account: Account, action: Action) -> Bool {
     :pause => account.pause is none
     else => true
   }
+}
+
+// There's no report on an account whose days run past the calendar, so nothing that would make them
+// do so is offered.
+fn has_room(account: Account, action: Action) -> Bool {
+  match action {
+    :start_trial(id) =>
+      account.period_end() + (plan_of(account, id).trial_days else 0) < calendar_end
+    :subscribe(id) => has_room_for_period(account, id)
+    :pay_renewal => account.renewal_plan() is some(id) and has_room_for_period(account, id)
+    :pause_at_period_end => account.period_end() + 1 < calendar_end
+    :change_plan(_) | :pause | :resume | :cancel | :reactivate => true
+  }
+}
+
+// Subscribing ends a pause, and a renewal isn't offered during one, so no pause is counted.
+fn has_room_for_period(account: Account, id: Str) -> Bool {
+  day = time.DayNumber.of(account.today() + account.ledger.days_left) else return false
+  period.starting(time.Date.from_day_number(day), plan_of(account, id).months, none) is not none
+}
+
+fn plan_of(account: Account, id: Str) -> read Plan {
+  account.catalog.plans.get(id) else panic("actions name only known plans")
+}
+
+// This is here for its claim, and nothing calls it: taking an action that's offered always works,
+// and leaves an account that can be reported on.
+pub fn offer_is_good(take account: Account, entry: Size, action: Action) -> Bool {
+  proved require not account.queue.knows(entry), account.has_no_late_changes()
+
+  claim succeeds and result
+
+  if not account.fits_calendar() or not available(account).has(action) { return true }
+  account.apply(entry, action.event())
+  account.fits_calendar()
 }

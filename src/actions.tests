@@ -1,4 +1,6 @@
 import ./helpers { catalog, change_plan, date, entries, pause, subscribe, trial }
+import ./history { Entry }
+import ./plans { Catalog, Plan }
 import ./report
 
 fn actions_on(day: Str, events: [(Str, Event)]) -> List<Action> {
@@ -32,4 +34,26 @@ test "a customer who canceled may come back, but not to another trial" {
 test "a paused customer may resume" {
   expect actions_on("2027-06-01", [("2027-01-01", subscribe("pro")), ("2027-01-02", pause())])
     == [:change_plan("basic"), :change_plan("yearly"), :pause_at_period_end, :resume, :cancel]
+}
+
+test "a plan that's too long for the calendar isn't offered" {
+  endless = Catalog.new([Plan { id: "lifetime", features: [], months: 120_000 }])
+  expect report.explain(endless, [], date("2027-01-01")).actions().is_empty()
+}
+
+test "near the calendar's end, an action is offered just if it leaves a report" {
+  start = date(each("9998-12-31", "9999-01-01", "9999-10-31", "9999-11-30", "9999-12-17"))
+  listed: List<Entry> = [Entry { date: start, event: each(trial("pro"), Event.resume) }]
+  for today in start.through(start.plus_days(20) else date("9999-12-31")) {
+    account = report.explain(catalog(), listed, today).account
+    for action in subscribing + [Action.start_trial("yearly"), :pay_renewal, :pause_at_period_end] {
+      taken = listed + [Entry { date: today, event: action.event() }]
+      works = (report.explain(catalog(), taken, today).records.last()?.outcome
+          == :accepted) catch _ {
+        false
+      }
+
+      expect available(account).has(action) == (works and is_useful(account, action))
+    }
+  }
 }

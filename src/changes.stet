@@ -85,6 +85,7 @@ pub fn Queue.find(self, kind: Kind) -> Request? {
 pub fn Queue.settle(edit self, kind: Kind, fate: Fate) -> Request? {
   claim result == (old self).find(kind)
   claim every other: Kind { @has(other) == (other != kind and (old self).has(other)) }
+  claim every other: Kind { other == kind or @find(other) == (old self).find(other) }
   claim every request in old @waiting {
     if request.change.kind() == kind {
       @fates.get(request.entry) == fate
@@ -115,6 +116,11 @@ pub fn Queue.add(edit self, request: Request) {
   proved require not @knows(request.entry)
 
   claim @waiting.has(request)
+  claim @find(request.change.kind()) == request
+  claim every kind: Kind {
+    replaces(request.change.kind(), kind) or @find(kind) == (old self).find(kind)
+  }
+
   claim every older in old @waiting {
     if replaces(request.change.kind(), older.change.kind()) {
       @fates.get(older.entry) == :replaced(request.entry)
