@@ -1,4 +1,6 @@
 // The rules: what each event does to an account, and what the passing days do.
+part account_terms
+
 import time
 import ./changes { Change, Fate, Kind, Queue, Request }
 import ./history { Event }
@@ -148,71 +150,6 @@ fn Account.pause_refusal(self, until: time.Date?) -> Refusal? {
   none
 }
 
-pub spec fn source_of(event: Event) -> Source? {
-  match event {
-    :trial(_) => :trial
-    :subscribe(_) | :renew => :payment
-    :gift(_) => :gift
-    else => none
-  }
-}
-
-// Returns how many months an event buys or gives, if its grant is for this plan.
-pub spec fn months_of(event: Event, plan: Plan) -> Int? {
-  match event {
-    :subscribe(_) | :renew => plan.months
-    :gift(gift) => gift.months
-    else => none
-  }
-}
-
-// This is true if the calendar has that many months from this day on.
-pub spec fn has_months_from(day: Int, months: Int) -> Bool {
-  start = time.date_of_epoch_day(day)
-  day < calendar_end and start.year * 12 + start.month + months <= 120_000
-}
-
-// A trial has its plan's trial days. A payment or a gift has all the days of its months, which are
-// counted from `day` or later.
-pub spec fn has_all_its_days(grant: Grant, event: Event, day: Int, catalog: Catalog) -> Bool {
-  plan = catalog.plans.get(grant.plan) else return false
-  months = months_of(event, plan) else return plan.trial_days == grant.days
-  28 * months <= grant.days <= 31 * months and any added: Period {
-    added.start.day_number() >= day and added.months() == months and added.days() == grant.days
-  }
-}
-
-// Returns the change that an event asks for.
-pub spec fn change_of(event: Event) -> Change? {
-  match event {
-    :change_plan(next) => :switch(next.plan)
-    :pause_at_period_end(pause) => :pause(pause.days)
-    :cancel => :cancel
-    else => none
-  }
-}
-
-// This is true if the fate names this entry, and its event is one that can do that to the change.
-pub spec fn is_settled_by(change: Change, fate: Fate, entry: Size, event: Event) -> Bool {
-  match fate {
-    :took_effect(_) => false
-    :bought(by) => by == entry and change is :switch(_) and event is :renew
-    :replaced(by) => by == entry
-      and (event is :subscribe(_) | :cancel
-        or (change_of(event) is some(newer) and newer.kind() == change.kind()))
-    :withdrawn(by) => by == entry and match change {
-      :switch(_) => event is :change_plan(_)
-      :pause(_) => event is :resume
-      :cancel => event is :reactivate
-    }
-  }
-}
-
-// Changes wait only while there are days left to wait for.
-pub spec fn Account.has_no_late_changes(self) -> Bool {
-  @ledger.days_left > 0 or @queue.waiting.is_empty()
-}
-
 // Makes an event happen at the start of today. `entry` is its number in the history.
 pub fn Account.apply(edit self, entry: Size, event: Event) {
   proved require not @queue.knows(entry), @has_no_late_changes()
@@ -224,91 +161,21 @@ pub fn Account.apply(edit self, entry: Size, event: Event) {
   }
 
   // It can only fail in another way if its plan is unknown, or its months run past the calendar.
-  spec plan_id = if event is :renew { (old self).renewal_plan() } else { event.plan() }
-  spec first_day = if event is :subscribe(_) {
-    old @today() + old @ledger.days_left
-  } else {
-    (old self).period_end()
-  }
+  claim if fails plans.UnknownPlan(_) { (old self).lacks_plan_for(event) }
+  claim if fails PastCalendar(_) { (old self).lacks_months_for(event) }
 
-  claim if fails plans.UnknownPlan(_) { plan_id is some(id) and not @catalog.plans.has(id) }
-  claim if fails PastCalendar(_) {
-    plan_id is some(id)
-      and @catalog.plans.get(id) is some(plan)
-      and months_of(event, plan) is some(months)
-      and not has_months_from(first_day, months)
-  }
-
-  // A trial, a payment or a gift adds one grant, for the plan that it names or renews.
+  // A trial, a payment or a gift adds one grant, with the right plan and number of days.
   claim @ledger.timeline == old @ledger.timeline
-  claim if succeeds {
-    if source_of(event) is some(source) {
-      @ledger.grants.last() is some(grant)
-        and @ledger.grants == old @ledger.grants + [grant]
-        and grant.entry == entry
-        and grant.source == source
-        and if event is :renew {
-          (old self).renewal_plan() == grant.plan
-        } else {
-          event.plan() == grant.plan
-        }
-    } else {
-      @ledger == old @ledger
-    }
-  } by {
-    cases event
-  }
-
-  // The grant has as many days as it should. Months are counted from the day after the days left,
-  // which a pause puts off unless the event ends it.
-  claim if succeeds and event is :subscribe(_) | :renew | :gift(_) {
-    @ledger.grants.last() is some(grant)
-      and @catalog.plans.get(grant.plan) is some(plan)
-      and @last_period is some(added)
-      and added.start.day_number() == (@pause?.end else @today()) + old @ledger.days_left
-      and added.is_billed_after(old @last_period)
-      and months_of(event, plan) == added.months()
-      and grant.days == added.days()
-  }
-
+  claim if succeeds { adds_its_grant(old self, self, entry, event) } by { cases event }
+  claim if succeeds { counts_its_months(old self, self, event) } by { cases event }
   claim if succeeds and source_of(event) is not none {
     @ledger.grants.last() is some(grant) and has_all_its_days(grant, event, @today(), @catalog)
   } by {
     cases event
   }
 
-  claim event is :subscribe(_) | :renew | :gift(_) or @last_period == old @last_period
-
   // Pausing and resuming leave the days as they are.
   claim if event is :pause(_) | :pause_at_period_end(_) | :resume { @ledger == old @ledger }
-
-  // A pause starts when it's asked for, and only the customer cuts it short.
-  claim if succeeds {
-    match event {
-      :pause(asked) => @pause is some(pause)
-        and pause.entry == entry
-        and pause.end == asked.until.map(date => date.day_number())
-      :subscribe(_) | :resume => @pause is none
-      :cancel if @ledger.days_left == 0 => @pause is none
-      else => @pause == old @pause
-    }
-  } by {
-    cases event
-  }
-
-  claim if succeeds {
-    match event {
-      :pause_at_period_end(asked) => @waiting_pause_days() == asked.days
-      :subscribe(_) => @waiting_pause_days() == 0
-      else => @waiting_pause_days() <= (old self).waiting_pause_days()
-    }
-  } by {
-    cases event
-  }
-
-  claim if succeeds and source_of(event) is not none {
-    @ledger.grants.last() is some(grant) and @ledger.days_left == old @ledger.days_left + grant.days
-  }
 
   // A subscriber can always cancel, and keeps every day that they have.
   claim if event is :cancel and old @subscription is not :never_started {
@@ -320,68 +187,22 @@ pub fn Account.apply(edit self, entry: Size, event: Event) {
     @is_canceled() and (event is :gift(_) or @ledger == old @ledger)
   }
 
-  // A subscription starts, stops or starts again just when the customer says so.
-  claim if succeeds {
-    match event {
-      :trial(_) | :subscribe(_) | :reactivate => @subscription is :live(_) and not @is_canceled()
-      :cancel => @is_canceled()
-      else => @is_canceled() == (old self).is_canceled()
-        and (@subscription is :never_started) == (old @subscription is :never_started)
-    }
-  }
-
-  // A change that's asked for waits, or takes effect today if there are no days to wait for. The
-  // exception is a change back to the current plan, which withdraws the one that was waiting.
-  claim if succeeds and change_of(event) is some(change) {
-    if change is :switch(plan) and old @subscription == :live(plan) {
-      old @queue.find(:switch) is some(request)
-        and @queue.fates.get(request.entry) == :withdrawn(entry)
-    } else if @ledger.days_left > 0 {
-      @queue.waiting.has(Request { entry, change })
-    } else {
-      @queue.fates.get(entry) == :took_effect(@today())
-    }
-  } by {
-    cases event
-  }
-
-  // One that was waiting still is, unless this event settled it. Nothing else joins the queue.
-  claim if succeeds {
-    every request in old @queue.waiting {
-      @queue.waiting.has(request)
-        or (@queue.fates.get(request.entry) is some(fate)
-          and is_settled_by(request.change, fate, entry, event))
-    }
-  } by {
-    cases event
-  }
-
-  claim if succeeds {
-    every request in @queue.waiting {
-      (old @queue.waiting).has(request)
-        or (request.entry == entry and change_of(event) == request.change)
-    }
-  }
-
-  claim every other: Size {
-    other == entry or @queue.knows(other) == (old @queue).knows(other)
-  }
-
-  claim if succeeds { @has_no_late_changes() }
-
+  // The subscription, the pauses and the next renewal change just as the event says.
+  claim if succeeds { sets_standing(old self, self, event) }
+  claim if succeeds { sets_pause(old self, self, entry, event) } by { cases event }
+  claim if succeeds { sets_waiting_pause(old self, self, event) } by { cases event }
+  claim if succeeds { sets_renewal_plan(old self, self, event) } by { cases event }
   claim if succeeds {
     @nothing_due_before == if event is :reactivate { @today() } else { old @nothing_due_before }
   }
 
-  // The next renewal is on the plan that the customer has just chosen, or else stays as it was.
-  claim if succeeds {
-    match event {
-      :trial(named) | :subscribe(named) | :change_plan(named) => @renewal_plan() == named.plan
-      :cancel | :reactivate => true
-      else => @renewal_plan() == (old self).renewal_plan()
-    }
-  } by {
-    cases event
+  // No change vanishes, and none appears that wasn't asked for.
+  claim if succeeds { queues_its_change(old self, self, entry, event) } by { cases event }
+  claim if succeeds { keeps_or_settles(old @queue, @queue, entry, event) } by { cases event }
+  claim if succeeds { queues_nothing_else(old @queue, @queue, entry, event) }
+  claim if succeeds { @has_no_late_changes() }
+  claim every other: Size {
+    other == entry or @queue.knows(other) == (old @queue).knows(other)
   }
 
   if event.plan() is some(id) { _ = @catalog.find(id) }
@@ -538,11 +359,6 @@ fn Account.add_months(edit self, entry: Size, source: Source, plan: Str, months:
   @last_period = added
 }
 
-spec fn Account.days_left_on(self, day: Int) -> Int {
-  first_day_back = if @pause is some(pause) { pause.end else day } else { @today() }
-  max(@ledger.days_left - max(day - first_day_back, 0), 0)
-}
-
 // Lets the days before `day` pass, and records them on the timeline.
 pub fn Account.advance(edit self, day: Midnight) {
   require @today() <= day
@@ -555,15 +371,7 @@ pub fn Account.advance(edit self, day: Midnight) {
   // No day is used while the account is paused, and one is used on every other day while any last.
   claim @ledger.days_left == (old self).days_left_on(day)
 
-  // The waiting changes take effect on the day that the days run out, and not before.
-  claim if old @ledger.days_left > 0 and @ledger.days_left == 0 {
-    @queue.waiting.is_empty() and every request in old @queue.waiting {
-      @queue.fates.get(request.entry) is some(:took_effect(end)) and end == (old self).period_end()
-    }
-  } else {
-    identical(@queue, old @queue)
-  }
-
+  claim settles_at_period_end(old self, self)
   claim every entry: Size { @queue.knows(entry) == (old @queue).knows(entry) }
 
   // Time alone never moves the next renewal or changes its plan. So a waiting plan change or pause
@@ -588,15 +396,7 @@ pub fn Account.advance(edit self, day: Midnight) {
     invariant @nothing_due_before == max(old @nothing_due_before, @ledger.covered_until())
     invariant @is_canceled() == (old self).is_canceled()
     invariant (@subscription is :never_started) == (old @subscription is :never_started)
-    invariant if old @ledger.days_left > 0 and @ledger.days_left == 0 {
-      @queue.waiting.is_empty() and every request in old @queue.waiting {
-        @queue.fates.get(request.entry) is some(:took_effect(end))
-          and end == (old self).period_end()
-      }
-    } else {
-      identical(@queue, old @queue)
-    }
-
+    invariant settles_at_period_end(old self, self)
     invariant @ledger.days_left <= old @ledger.days_left
     invariant if @ledger.days_left > 0 {
       @is_held() == (old self).is_held()

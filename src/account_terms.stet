@@ -1,0 +1,196 @@
+// The terms in which an account's claims are made. None of this is run. `before` and `after` are
+// the account on either side of one event, or of the passing of some days.
+part of account
+
+pub spec fn source_of(event: Event) -> Source? {
+  match event {
+    :trial(_) => :trial
+    :subscribe(_) | :renew => :payment
+    :gift(_) => :gift
+    else => none
+  }
+}
+
+// Returns how many months an event buys or gives, if its grant is for this plan.
+pub spec fn months_of(event: Event, plan: Plan) -> Int? {
+  match event {
+    :subscribe(_) | :renew => plan.months
+    :gift(gift) => gift.months
+    else => none
+  }
+}
+
+// This is true if the calendar has that many months from this day on.
+pub spec fn has_months_from(day: Int, months: Int) -> Bool {
+  start = time.date_of_epoch_day(day)
+  day < calendar_end and start.year * 12 + start.month + months <= 120_000
+}
+
+// A trial has its plan's trial days. A payment or a gift has all the days of its months, which are
+// counted from `day` or later.
+pub spec fn has_all_its_days(grant: Grant, event: Event, day: Int, catalog: Catalog) -> Bool {
+  plan = catalog.plans.get(grant.plan) else return false
+  months = months_of(event, plan) else return plan.trial_days == grant.days
+  28 * months <= grant.days <= 31 * months and any added: Period {
+    added.start.day_number() >= day and added.months() == months and added.days() == grant.days
+  }
+}
+
+// Returns the change that an event asks for.
+pub spec fn change_of(event: Event) -> Change? {
+  match event {
+    :change_plan(next) => :switch(next.plan)
+    :pause_at_period_end(pause) => :pause(pause.days)
+    :cancel => :cancel
+    else => none
+  }
+}
+
+// This is true if the fate names this entry, and its event is one that can do that to the change.
+pub spec fn is_settled_by(change: Change, fate: Fate, entry: Size, event: Event) -> Bool {
+  match fate {
+    :took_effect(_) => false
+    :bought(by) => by == entry and change is :switch(_) and event is :renew
+    :replaced(by) => by == entry
+      and (event is :subscribe(_) | :cancel
+        or (change_of(event) is some(newer) and newer.kind() == change.kind()))
+    :withdrawn(by) => by == entry and match change {
+      :switch(_) => event is :change_plan(_)
+      :pause(_) => event is :resume
+      :cancel => event is :reactivate
+    }
+  }
+}
+
+// Changes wait only while there are days left to wait for.
+pub spec fn Account.has_no_late_changes(self) -> Bool {
+  @ledger.days_left > 0 or @queue.waiting.is_empty()
+}
+
+spec fn Account.days_left_on(self, day: Int) -> Int {
+  first_day_back = if @pause is some(pause) { pause.end else day } else { @today() }
+  max(@ledger.days_left - max(day - first_day_back, 0), 0)
+}
+
+// Returns the id of the plan that an event names or renews.
+spec fn Account.plan_for(self, event: Event) -> Text? {
+  if event is :renew { @renewal_plan() } else { event.plan() }
+}
+
+spec fn Account.lacks_plan_for(self, event: Event) -> Bool {
+  @plan_for(event) is some(id) and not @catalog.plans.has(id)
+}
+
+spec fn Account.lacks_months_for(self, event: Event) -> Bool {
+  first_day = if event is :subscribe(_) { @today() + @ledger.days_left } else { @period_end() }
+  @plan_for(event) is some(id)
+    and @catalog.plans.get(id) is some(plan)
+    and months_of(event, plan) is some(months)
+    and not has_months_from(first_day, months)
+}
+
+spec fn adds_its_grant(before: Account, after: Account, entry: Size, event: Event) -> Bool {
+  source = source_of(event) else return after.ledger == before.ledger
+  after.ledger.grants.last() is some(grant)
+    and after.ledger.grants == before.ledger.grants + [grant]
+    and after.ledger.days_left == before.ledger.days_left + grant.days
+    and grant.entry == entry
+    and grant.source == source
+    and before.plan_for(event) == grant.plan
+}
+
+// Months are counted from the day after the days left, which a pause puts off unless the event ends
+// it.
+spec fn counts_its_months(before: Account, after: Account, event: Event) -> Bool {
+  if event is not (:subscribe(_) | :renew | :gift(_)) {
+    return after.last_period == before.last_period
+  }
+
+  after.ledger.grants.last() is some(grant)
+    and after.catalog.plans.get(grant.plan) is some(plan)
+    and after.last_period is some(added)
+    and added.start.day_number() == (after.pause?.end else after.today()) + before.ledger.days_left
+    and added.is_billed_after(before.last_period)
+    and months_of(event, plan) == added.months()
+    and grant.days == added.days()
+}
+
+// A subscription starts, stops or starts again just when the customer says so.
+spec fn sets_standing(before: Account, after: Account, event: Event) -> Bool {
+  match event {
+    :trial(_) | :subscribe(_) | :reactivate =>
+      after.subscription is :live(_) and not after.is_canceled()
+    :cancel => after.is_canceled()
+    else => after.is_canceled() == before.is_canceled()
+      and (after.subscription is :never_started) == (before.subscription is :never_started)
+  }
+}
+
+// A pause starts when it's asked for, and only the customer cuts it short.
+spec fn sets_pause(before: Account, after: Account, entry: Size, event: Event) -> Bool {
+  match event {
+    :pause(asked) => after.pause is some(pause)
+      and pause.entry == entry
+      and pause.end == asked.until.map(date => date.day_number())
+    :subscribe(_) | :resume => after.pause is none
+    :cancel if after.ledger.days_left == 0 => after.pause is none
+    else => after.pause == before.pause
+  }
+}
+
+spec fn sets_waiting_pause(before: Account, after: Account, event: Event) -> Bool {
+  match event {
+    :pause_at_period_end(asked) => after.waiting_pause_days() == asked.days
+    :subscribe(_) => after.waiting_pause_days() == 0
+    else => after.waiting_pause_days() <= before.waiting_pause_days()
+  }
+}
+
+// The next renewal is on the plan that the customer has just chosen, or else stays as it was.
+spec fn sets_renewal_plan(before: Account, after: Account, event: Event) -> Bool {
+  match event {
+    :trial(named) | :subscribe(named) | :change_plan(named) => after.renewal_plan() == named.plan
+    :cancel | :reactivate => true
+    else => after.renewal_plan() == before.renewal_plan()
+  }
+}
+
+// A change that's asked for waits, or takes effect today if there are no days to wait for. The
+// exception is a change back to the current plan, which withdraws the one that was waiting.
+spec fn queues_its_change(before: Account, after: Account, entry: Size, event: Event) -> Bool {
+  change = change_of(event) else return true
+  if change is :switch(plan) and before.subscription == :live(plan) {
+    before.queue.find(:switch) is some(request)
+      and after.queue.fates.get(request.entry) == :withdrawn(entry)
+  } else if after.ledger.days_left > 0 {
+    after.queue.waiting.has(Request { entry, change })
+  } else {
+    after.queue.fates.get(entry) == :took_effect(after.today())
+  }
+}
+
+// A change that was waiting still is, unless this event settled it.
+spec fn keeps_or_settles(before: Queue, after: Queue, entry: Size, event: Event) -> Bool {
+  every request in before.waiting {
+    after.waiting.has(request)
+      or (after.fates.get(request.entry) is some(fate)
+        and is_settled_by(request.change, fate, entry, event))
+  }
+}
+
+spec fn queues_nothing_else(before: Queue, after: Queue, entry: Size, event: Event) -> Bool {
+  every request in after.waiting {
+    before.waiting.has(request) or (request.entry == entry and change_of(event) == request.change)
+  }
+}
+
+// The waiting changes take effect on the day that the days run out, and not before.
+spec fn settles_at_period_end(before: Account, after: Account) -> Bool {
+  if before.ledger.days_left == 0 or after.ledger.days_left > 0 {
+    return identical(after.queue, before.queue)
+  }
+
+  after.queue.waiting.is_empty() and every request in before.queue.waiting {
+    after.queue.fates.get(request.entry) is some(:took_effect(end)) and end == before.period_end()
+  }
+}
