@@ -78,3 +78,37 @@ test "says when a renewal is overdue or has no date" {
   expect text_on("2027-02-02", [start, ("2027-01-02", pause())])
     .contains("pro, on a date that's set when the customer resumes\n")
 }
+
+test "names the entry that settled each change, and the one that a repeat copies" {
+  var listed = entries([
+    ("2027-01-01", subscribe("pro")),
+    ("2027-01-02", change_plan("yearly")),
+    ("2027-01-03", change_plan("pro")),
+    ("2027-01-04", change_plan("basic")),
+    ("2027-01-05", :renew),
+  ])
+  listed[4].id = "invoice-1"
+  listed.push(listed[4])
+  expect text(report.explain(catalog(), listed, date("2027-01-05"))).ends_with("""
+    Entry  Date        Event             Outcome
+        1  2027-01-01  subscribe to pro  added 31 days
+        2  2027-01-02  change to yearly  withdrawn by entry 3
+        3  2027-01-03  change to pro     done
+        4  2027-01-04  change to basic   took effect with the renewal in entry 5
+        5  2027-01-05  renew             added 28 days
+        6  2027-01-05  renew             ignored: it repeats entry 5
+
+    """)
+}
+
+test "gives no date for the period's end during a pause with no end" {
+  expect text_on("2027-01-20", [
+    ("2027-01-01", subscribe("pro")),
+    ("2027-01-02", pause()),
+    ("2027-01-03", :cancel),
+  ]).contains("Waiting for the period's end, after the customer resumes\n    3  cancel\n")
+}
+
+test "doesn't call a customer who never subscribed canceled" {
+  expect text_on("2027-01-20", [("2027-01-01", gift("pro", 1))]).contains("Next renewal  none\n")
+}

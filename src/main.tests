@@ -45,6 +45,32 @@ test "a mistake in a file exits with 1, and says where it is" with scenarios {
   })
 }
 
+test "a history that can't be answered exits with 1, and says why" with scenarios {
+  (source, message) = each(
+    (
+      `[{"date": "2027-01-01", "type": "renew", "id": "a"}, {"date": "2027-01-02", "type": "renew", "id": "a"}]`,
+      "entry 2: it has the id of entry 1, but isn't the same",
+    ),
+    (
+      `[{"date": "9999-12-01", "type": "subscribe", "plan": "pro"}]`,
+      "entry 1: its days would run past the year 9999",
+    ),
+    (
+      `[{"date": "9999-12-30", "type": "trial", "plan": "pro"}, {"date": "9999-12-31", "type": "renew"}]`,
+      "entry 2: its days would run past the year 9999",
+    ),
+    (
+      `[{"date": "9999-12-30", "type": "trial", "plan": "pro"}]`,
+      "the account's days would run past the year 9999",
+    ),
+  )
+  with_samples(() => {
+    write_file("history", source)
+    expect run_command("plans history --on 9999-12-31")
+      == CommandResult { exit_code: 1, stderr: "access: history: {message}\n" }
+  })
+}
+
 test "a missing file or a wrong option exits with 2" with scenarios {
   with_samples(() => {
     expect run_command(each("plans x", "x history"))

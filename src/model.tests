@@ -41,6 +41,14 @@ pub fn Model.is_waiting(self, entry: Size) -> Bool {
   @next_plan?.entry == entry or @next_pause?.entry == entry or @next_cancel == entry
 }
 
+// Finds the day on which the tickets run out, by living until then.
+pub fn Model.period_end(self) -> Date? {
+  if @tickets.is_empty() or (@pause is some(pause) and pause.days is none) { return none }
+  var future = copy self
+  while not future.tickets.is_empty() { future.live_a_day() }
+  future.today
+}
+
 pub fn Model.actions(self) -> List<Action> {
   has_days = not @tickets.is_empty()
   var offered = List<Action>()

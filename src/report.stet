@@ -23,6 +23,8 @@ pub type Report {
   pub readonly account: Account,       // as it stands after them, on `date`
   pub readonly ledger: Ledger,         // to the calendar's end, if nothing more happens
 }
+  claim @account.today() == @date.day_number()
+
   // The timeline covers every date.
   claim @ledger.timeline.end == calendar_end and @account.fits_calendar()
 
@@ -272,6 +274,7 @@ fn pass_time(edit state: Account, date: Date, records: ProofOnly<List<Record>>) 
 
 fn play(edit state: Account, number: Size, entry: Entry) -> Outcome {
   proved require not state.queue.knows(number), state.has_no_late_changes()
+  proved require state.today() == entry.date.day_number()  // Each entry happens on its own date.
 
   state.apply(number, entry.event) catch e {
     match e {

@@ -244,6 +244,7 @@ fn expect_agreement(lived: Lived) {
     == lived.records.map(record => record.number).filter(number => model.is_waiting(number))
   expect report.account.queue.fates == model.fates
   expect report.actions() == model.actions()
+  expect report.period_end() == model.period_end()
   expect report.next_renewal()?.plan == model.renewal_plan()
 
   is_held = model.pause is some(pause) and pause.days is none
