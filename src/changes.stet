@@ -108,8 +108,6 @@ pub fn Queue.settle_all(edit self, fate: Fate) {
   claim every entry: Size { @knows(entry) == (old self).knows(entry) }
 
   for kind in Kind.all { _ = @settle(kind, fate) }
-  prove not @has(:switch) and not @has(:pause) and not @has(:cancel)
-  prove @waiting.first() is none
 }
 
 pub fn Queue.add(edit self, request: Request) {

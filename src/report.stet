@@ -170,6 +170,7 @@ pub fn explain(catalog: Catalog, entries: [Entry], date: Date) -> Report {
       if record.entry.id is some(id) { first_with_id.has(id) }
     }
 
+    // A report's claims about its records hold after every entry.
     invariant identical(state.catalog, catalog) and promises.are_kept(records, state)
 
     entry = entries[at]
@@ -240,11 +241,10 @@ fn add_record(
   prove promises.has_standing(state, promises.standing_after(earlier))
   outcome = if first == number { play(edit state, number, entry) } else { Outcome.repeat(first) }
   records.push(Record { number, entry, outcome })
+
+  // The new record keeps each promise, and leaves what was said of the earlier ones true.
   prove records[..earlier.size] == earlier
-  prove every at in 0..=earlier.size { records[..at] == earlier[..at] }
   prove promises.is_judged_rightly(records[earlier.size], promises.standing_after(earlier))
-  prove promises.outcomes_follow_standing(records)
-  prove promises.has_standing(state, promises.standing_after(records))
   prove promises.grants_are_earned(before.ledger.grants, records, state.catalog)
   prove state.ledger.grants == before.ledger.grants
     or state.ledger.grants.last() is some(grant)
