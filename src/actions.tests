@@ -1,4 +1,4 @@
-import ./helpers { catalog, change_plan, date, entries, pause, subscribe, trial }
+import ./helpers { catalog, change_plan, date, entries, gift, pause, subscribe, trial }
 import ./history { Entry }
 import ./plans { Catalog, Plan }
 import ./report
@@ -56,4 +56,9 @@ test "near the calendar's end, an action is offered just if it leaves a report" 
       expect available(account).has(action) == (works and is_useful(account, action))
     }
   }
+}
+
+test "the days left count toward the calendar's end" {
+  expect actions_on("9999-10-01", [("9999-10-01", gift("pro", 1))]).has(:subscribe("basic"))
+  expect not actions_on("9999-10-01", [("9999-10-01", gift("pro", 2))]).has(:subscribe("basic"))
 }
