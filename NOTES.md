@@ -36,6 +36,8 @@
   renewal and every waiting change. It never starts or reactivates a subscription.
 - A renewal that comes early, or during a pause, is accepted and waits its turn. It buys the plan
   that's waiting, if there is one, and puts off a waiting pause.
+- A missed renewal stays due from the day that it was missed, until a gift or a reactivation moves
+  it. A reactivation does so even on the day of the cancellation that it undoes.
 - A renewal on an account that never had a trial or subscribed is refused and marked for a refund,
   so a history has to be complete.
 - `subscribe` is accepted at any time. It ends a pause, replaces every waiting change, and undoes a
