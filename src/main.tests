@@ -71,6 +71,19 @@ test "a history that can't be answered exits with 1, and says why" with scenario
   })
 }
 
+test "entries with a blank id all count, as they do without one" with scenarios {
+  (first, second) = each(
+    (`"type": "gift", "plan": "pro", "months": 1`, `"type": "gift", "plan": "pro", "months": 1`),
+    (`"type": "subscribe", "plan": "pro"`, `"type": "renew"`),
+  )
+  id = each(`"id": ""`, `"id": "  "`)
+  with_samples(() => {
+    entries = [first, second].map(event => "\{\"date\": \"2027-01-01\", {id}, {event}}")
+    write_file("history", "[{entries.join(", ")}]")
+    expect run_command("plans history --on 2027-01-01").stdout.contains("Days left     59\n")
+  })
+}
+
 test "a missing file or a wrong option exits with 2" with scenarios {
   with_samples(() => {
     expect run_command(each("plans x", "x history"))
