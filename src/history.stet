@@ -32,8 +32,10 @@ pub fn Event.plan(self) -> Str? {
   }
 }
 
-// `id` is the billing system's own, if it has one. It tells a repeated record from a second event.
-pub data Entry { date: time.Date, event: Event, id: Text? = none }
+// The billing system's own name for an entry. It tells a repeated record from a second event.
+pub type Id = Text where not it.is_blank()
+
+pub data Entry { date: time.Date, event: Event, id: Id? = none }
 
 data JsonEntry is Json { date: time.Date, id: Text?, event: format.Flat<Event> }
 
