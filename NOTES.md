@@ -29,6 +29,7 @@
 - Entries are numbered from 1 as they're listed, though a JSON error's path counts from 0. They
   happen in order of date, and as they're listed within a date. So a cancellation or a plan change
   on a renewal's day stops or changes that renewal only if it's listed first.
+- A blank `id` is the same as none, so such an entry is never taken for a copy of another.
 - A month is a calendar month, counted from the day that it's due to start. It becomes a fixed
   number of days when it's bought or given. Periods that follow one another keep their billing day,
   as in January 31, February 28, March 31.

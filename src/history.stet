@@ -40,8 +40,8 @@ pub data Entry { date: time.Date, event: Event, id: Id? = none }
 data JsonEntry is Json { date: time.Date, id: Text?, event: format.Flat<Event> }
 
 // Reads a JSON list of entries. An unknown field is refused, since ignoring a misspelled one would
-// give a wrong timeline.
+// give a wrong timeline. A blank id is how some systems write that there's none.
 pub fn parse(source: [u8]) -> List<Entry> {
   json.decode_strict<List<JsonEntry>>(source)
-    .map(entry => Entry { date: entry.date, event: entry.event.value, id: entry.id })
+    .map(entry => Entry { date: entry.date, event: entry.event.value, id: Id.of(entry.id else "") })
 }
