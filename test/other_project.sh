@@ -1,0 +1,44 @@
+#!/bin/sh
+# Another project can add the library, and use it with nothing but its public names.
+set -e
+library=$(cd "$(dirname "$0")/.." && pwd)
+
+stet new caller tool empty
+cd caller
+stet add "$library" billing/access
+
+cat > src/main.stet <<'END'
+import time
+import billing/access { BadEntry, Entry, Gift, Plan }
+
+fn main() {
+  today = time.Date.parse("2027-02-10") else panic("that's a date")
+  catalog = access.parse_plans(`[{"id": "pro", "features": ["export"]}]`)
+  history = access.parse_history(`[
+    {"date": "2027-02-01", "type": "subscribe", "plan": "pro"},
+    {"date": "2027-02-05", "type": "pause_at_period_end", "days": 3}
+  ]`)
+
+  gift = Entry { date: today, event: :gift(Gift { plan: "pro", months: 1 }) }
+  report = access.explain(catalog, history + [gift], today)
+  Console.print("{report.may_use("export", today)} {report.spans().size}")
+  Console.print("{report.next_renewal()?.due else today} {report.actions().has(:cancel)}")
+  Console.print("{report.account.queue.waiting[0].change} {report.records[2].outcome}")
+  Console.print(access.describe(report).cut('\n').0)
+
+  other_plans = access.Catalog.new([Plan { id: "basic", features: [] }])
+  _ = access.explain(other_plans, history, today) catch BadEntry(bad) {
+    Console.print("{bad}")
+    return
+  }
+}
+END
+
+stet run > answers
+diff - answers <<'END'
+true 5
+2027-04-04 true
+pause(3) accepted
+Date          2027-02-10
+entry 1: there's no plan with the id pro
+END
