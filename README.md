@@ -51,23 +51,22 @@ that breaks a rule is refused, and the report says why. [NOTES.md](NOTES.md) has
 
 ## The library
 
-Its way in is `explain`, in [src/report.stet](src/report.stet). It reads no files and no clock. From
-a module in src/:
+Its way in is `explain`, in [access.stet](access.stet). It reads no files and no clock. Add it to
+your project with `stet add DIR billing/access`, where DIR is this folder, and then:
 
 ```stet
 import time
-import ./history
-import ./plans
-import ./report
+import billing/access
 
 pub fn may_export(plans_json: Str, history_json: Str, today: time.Date) -> Bool {
-  explained = report.explain(plans.parse(plans_json), history.parse(history_json), today)
+  catalog = access.parse_plans(plans_json)
+  explained = access.explain(catalog, access.parse_history(history_json), today)
   explained.may_use("export", today)
 }
 ```
 
 A report also has `spans()`, `span_on(date)`, `plan_on(date)`, `next_renewal()`, `period_end()`,
-`actions()`, `records` and `account.queue`. `describe.text` puts it into words.
+`actions()`, `records` and `account.queue`. `access.describe` puts it into words.
 
 ## What's proved, and what's only tested
 

@@ -62,7 +62,7 @@ pub type Account {
     every entry, fate in old @queue.fates { @queue.fates.get(entry) == fate }
   }
 
-pub fn Account.new(take catalog: Catalog) -> Account { Account { catalog } }
+internal fn Account.new(take catalog: Catalog) -> Account { Account { catalog } }
 
 pub fn Account.today(self) -> Midnight { @ledger.today() }
 
@@ -151,7 +151,7 @@ fn Account.pause_refusal(self, until: time.Date?) -> Refusal? {
 }
 
 // Makes an event happen at the start of today. `entry` is its number in the history.
-pub fn Account.apply(edit self, entry: Size, event: Event) {
+internal fn Account.apply(edit self, entry: Size, event: Event) {
   proved require not @queue.knows(entry), @has_no_late_changes()
 
   // An event is refused just when `refusal` says so, and then it changes nothing.
@@ -360,7 +360,7 @@ fn Account.add_months(edit self, entry: Size, source: Source, plan: Str, months:
 }
 
 // Lets the days before `day` pass, and records them on the timeline.
-pub fn Account.advance(edit self, day: Midnight) {
+internal fn Account.advance(edit self, day: Midnight) {
   require @today() <= day
 
   claim @today() == day
@@ -419,7 +419,7 @@ pub fn Account.advance(edit self, day: Midnight) {
 }
 
 // Returns the account as it would be at the calendar's end, if nothing more happened to it.
-pub fn Account.left_alone(self) -> Account {
+internal fn Account.left_alone(self) -> Account {
   claim succeeds == @fits_calendar()
   claim if succeeds {
     result.today() == calendar_end

@@ -68,7 +68,7 @@ pub spec fn Queue.knows(self, entry: Size) -> Bool {
   @fates.has(entry) or any request in @waiting { request.entry == entry }
 }
 
-pub fn Queue.new() -> Queue { Queue {} }
+internal fn Queue.new() -> Queue { Queue {} }
 
 pub fn Queue.has(self, kind: Kind) -> Bool {
   @waiting.any(request => request.change.kind() == kind)
@@ -82,7 +82,7 @@ pub fn Queue.find(self, kind: Kind) -> Request? {
 }
 
 // Takes the waiting change of this kind, if there is one, out of the queue.
-pub fn Queue.settle(edit self, kind: Kind, fate: Fate) -> Request? {
+internal fn Queue.settle(edit self, kind: Kind, fate: Fate) -> Request? {
   claim result == (old self).find(kind)
   claim every other: Kind { @has(other) == (other != kind and (old self).has(other)) }
   claim every other: Kind { other == kind or @find(other) == (old self).find(other) }
@@ -102,7 +102,7 @@ pub fn Queue.settle(edit self, kind: Kind, fate: Fate) -> Request? {
   @waiting.remove(at)
 }
 
-pub fn Queue.settle_all(edit self, fate: Fate) {
+internal fn Queue.settle_all(edit self, fate: Fate) {
   claim @waiting.is_empty()
   claim every request in old @waiting { @fates.get(request.entry) == fate }
   claim every entry: Size { @knows(entry) == (old self).knows(entry) }
@@ -110,7 +110,7 @@ pub fn Queue.settle_all(edit self, fate: Fate) {
   for kind in Kind.all { _ = @settle(kind, fate) }
 }
 
-pub fn Queue.add(edit self, request: Request) {
+internal fn Queue.add(edit self, request: Request) {
   proved require not @knows(request.entry)
 
   claim @waiting.has(request)

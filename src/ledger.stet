@@ -28,7 +28,7 @@ pub type Ledger {
       == if 0 <= at < @current { @grants[at].days } else if at == @current { @used } else { 0 }
   }
 
-pub fn Ledger.new() -> Ledger { Ledger {} }
+internal fn Ledger.new() -> Ledger { Ledger {} }
 
 // The first day that the timeline doesn't have yet.
 pub fn Ledger.today(self) -> Midnight { @timeline.end }
@@ -52,7 +52,7 @@ pub fn Ledger.days_owed(self, at: Size) -> Int {
   }
 }
 
-pub fn Ledger.add(edit self, take grant: Grant) {
+internal fn Ledger.add(edit self, take grant: Grant) {
   claim @grants == old @grants + [old grant]
   claim @days_left == old @days_left + (old grant).days
   claim @timeline == old @timeline
@@ -62,7 +62,7 @@ pub fn Ledger.add(edit self, take grant: Grant) {
 }
 
 // Delivers the oldest grant's days, until they run out or `limit` is reached.
-pub fn Ledger.deliver(edit self, limit: Midnight) {
+internal fn Ledger.deliver(edit self, limit: Midnight) {
   require @days_left > 0, @today() < limit
 
   claim old @today() < @today() <= limit
@@ -83,7 +83,7 @@ pub fn Ledger.deliver(edit self, limit: Midnight) {
 }
 
 // Lets the days up to `end` pass without access. This uses up nothing.
-pub fn Ledger.wait(edit self, end: Midnight, status: Status) {
+internal fn Ledger.wait(edit self, end: Midnight, status: Status) {
   require @today() < end, status is not :access(_)
 
   claim @today() == end

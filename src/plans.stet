@@ -21,7 +21,7 @@ RepeatedPlan is Shown {
   fn text(self) -> LogLine { "two plans have the id {@id}" }
 }
 
-pub fn Catalog.new(plans: [Plan]) -> Catalog {
+pub fn Catalog.new(plans: [Plan]) -> Catalog fails RepeatedPlan {
   var by_id = Map<Text, Plan>()
   for plan in plans {
     if by_id.has(plan.id) { fail RepeatedPlan { id: plan.id } }
@@ -37,7 +37,7 @@ UnknownPlan is Shown {
   fn text(self) -> LogLine { "there's no plan with the id {@id}" }
 }
 
-pub fn Catalog.find(self, id: Str) -> read Plan { @plans.get(id) else fail UnknownPlan { id } }
+internal fn Catalog.find(self, id: Str) -> read Plan { @plans.get(id) else fail UnknownPlan { id } }
 
 // Reads a JSON list of plans. An unknown field is refused, since a misspelled `months` would
 // silently turn a yearly plan into a monthly one.

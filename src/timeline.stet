@@ -60,10 +60,10 @@ pub spec fn covered_until(spans: [Span]) -> Int {
   if last.status.is_covered() { max(last.end, earlier) } else { earlier }
 }
 
-pub fn Timeline.new() -> Timeline { Timeline {} }
+internal fn Timeline.new() -> Timeline { Timeline {} }
 
 // Gives a status to the days from the timeline's end up to `end`.
-pub fn Timeline.extend(edit self, end: Midnight, status: Status) {
+internal fn Timeline.extend(edit self, end: Midnight, status: Status) {
   require @end < end
 
   claim @end == end

@@ -14,16 +14,20 @@ import billing/access { BadEntry, Entry, Gift, Plan }
 fn main() {
   today = time.Date.parse("2027-02-10") else panic("that's a date")
   catalog = access.parse_plans(`[{"id": "pro", "features": ["export"]}]`)
-  history = access.parse_history(`[
-    {"date": "2027-02-01", "type": "subscribe", "plan": "pro"},
-    {"date": "2027-02-05", "type": "pause_at_period_end", "days": 3}
-  ]`)
+  history = access.parse_history(`
+    [
+      {"date": "2027-02-01", "type": "subscribe", "plan": "pro"},
+      {"date": "2027-02-05", "type": "pause_at_period_end", "days": 3}
+    ]
+    `)
 
   gift = Entry { date: today, event: :gift(Gift { plan: "pro", months: 1 }) }
   report = access.explain(catalog, history + [gift], today)
   Console.print("{report.may_use("export", today)} {report.spans().size}")
   Console.print("{report.next_renewal()?.due else today} {report.actions().has(:cancel)}")
-  Console.print("{report.account.queue.waiting[0].change} {report.records[2].outcome}")
+  Console.print("{report.account.queue.waiting[0].change is :pause(3)}")
+  Console.print("{report.records.all(record => record.outcome == :accepted)}")
+  Console.print("{report.plan_on(today)?.id else "none"} {report.span_on(today).last_date()}")
   Console.print(access.describe(report).cut('\n').0)
 
   other_plans = access.Catalog.new([Plan { id: "basic", features: [] }])
@@ -38,7 +42,9 @@ stet run > answers
 diff - answers <<'END'
 true 5
 2027-04-04 true
-pause(3) accepted
+true
+true
+pro 2027-02-28
 Date          2027-02-10
 entry 1: there's no plan with the id pro
 END
