@@ -71,20 +71,23 @@ A report also has `spans()`, `span_on(date)`, `plan_on(date)`, `next_renewal()`,
 ## What's proved, and what's only tested
 
 The rules are numbered as in [NOTES.md](NOTES.md). The proofs start from plans and entries that have
-already been read, and end at the report that `explain` returns. Most of the claims are in
+already been read, and most end at the report that `explain` returns. Those claims are in
 [src/report.stet](src/report.stet), in the terms of [src/promises.stet](src/promises.stet).
+
+What's marked "at each step" is proved only of what one entry, or the passing of some days, does to
+an account. That `explain` takes just the steps that the history calls for is only tested.
 
 | Rule | Proved | Only tested |
 |-|-|-|
 | The history | Every entry up to the report's date has one record, and happens on its own date, in order. An entry is ignored only if it's an exact copy, id and all, of one that counted. No id counts twice. | How many later entries were left out. |
-| 1. Every day, once | Each accepted trial, payment and gift has one grant, and nothing else has any. A trial has its plan's trial days. A payment or a gift has all the days of its calendar months, counted from the day that it's due to start, to its billing day. Each granted day is on the timeline once, or is still owed during a pause with no end. | Looking up a feature in a day's plan. |
+| 1. Every day, once | Each accepted trial, payment and gift has one grant, and nothing else has any. A trial has its plan's trial days. A payment or a gift has 28 to 31 days for each month. At each step, those are exactly the days of its calendar months, counted from the day that it's due to start. Each granted day is on the timeline once, or is still owed during a pause with no end. | Which dates a grant's days fall on, and looking up a feature in a day's plan. |
 | 1. On its plan | A grant is for the plan that its entry names, and its days give that plan. A renewal, whether paid or still to come, is for the plan that the customer last chose. | Which plan renews after a reactivation, until the customer chooses again. |
-| 2. Pauses | No day is used during a pause, and one is used on every other day while any are left. | |
+| 2. Pauses | At each step, the count of days left stands still during a pause, and falls by one on every other day while any are left. | That the report shows each pause in the history, on the right dates. |
 | 3. Canceling | After a cancellation, and until the customer reactivates or subscribes again, there's no next renewal, no grant but gifts, and every charge is marked for a refund. A subscriber who hasn't canceled can always renew and cancel, and one who has can reactivate. A gift or a new subscription is never refused. | Just when a trial, a pause, a resumption or a plan change is accepted, and the reason given for any refusal. |
 | 4. The timeline | It covers every date from the year 0 to 9999, with no gaps or overlaps. | The reason given for a day without access. |
 | 5. Trials | No account gets a second trial, or one after it has subscribed. | |
-| 6. Changes | An accepted plan change, pause at the period's end or cancellation is waiting, took effect, or names a later entry that was accepted and is of a kind that can replace, withdraw or buy it. A change back to the current plan is instead named by the change that it withdrew. A change that's still waiting when the days run out takes effect that day. No later entry or day alters a fate. The queue holds only what was asked for, and never two plan changes, two pauses, or anything beside a cancellation. | Whether an entry that could settle a waiting change, such as a `resume`, does so, and which word the fate uses. The date that `period_end()` shows. |
-| 7. Actions | An offered action is accepted, and leaves the account's days within the calendar. For a pause, that's one with no end, or one of a day at the period's end. Canceling, resuming and reactivating are offered to every account that's renewing, paused or canceled, respectively. | Which of the other actions are offered. |
+| 6. Changes | An accepted plan change, pause at the period's end or cancellation is waiting, took effect, or names a later entry that was accepted and is of a kind that can replace, withdraw or buy it. A change back to the current plan is instead named by the change that it withdrew. At each step, a change that's still waiting when the days run out takes effect that day, and no fate is altered. The queue holds only what was asked for, and never two plan changes, two pauses, or anything beside a cancellation. | Whether an entry that could settle a waiting change, such as a `resume`, does so, and which word the fate uses. The date that `period_end()` shows. |
+| 7. Actions | An offered action is accepted, and leaves the account's days within the calendar. For a pause, that's one with no end, or one of a day at the period's end. Canceling, resuming and reactivating are offered to every account that's renewing, paused or canceled, respectively. | Which of the other actions are offered, and which entry each action stands for. |
 | The next renewal | It's due on the day after the timeline's last day of access or pause, or on the day of the latest reactivation if that's later. So it's never due while there are days left. It has no date only during a pause with no end. | |
 
 These are also only tested: that `explain` returns a report for a sound history and names the right
@@ -96,4 +99,4 @@ The tests compare reports with a model that lives one day at a time and sorts no
 timeline, outcomes and reasons, waiting changes, fates, actions, the period's end and the next
 renewal. They do so for generated histories, in order and jumbled with ids and repeats, and for all
 35,937 ways to follow a trial with three steps from a fixed list. A script runs the command on
-480,000 entries that span 9,998 years.
+480,000 entries that span 9,998 years, and another calls the library from a new project.
