@@ -12,6 +12,20 @@
   the renewal was due, and a late payment buys a whole period from the day that it's made.
 - **May a former subscriber who never had a trial take one?** No. A trial starts a subscription
   that renews, so it would be a way around a cancellation.
+- **Should a pause change the length of a month that's bought or given during it?** It does, since
+  the month is counted from the day that it's then due to start, even if the customer later resumes
+  early. So a gift can be 28 days where it would have been 31, or the other way around. It could
+  instead be counted as if there were no pause.
+- **Should a `resume` on the day that a pause ends by itself withdraw a waiting pause?** It does,
+  since the first pause is already over. If a billing system records each automatic return as a
+  `resume`, the customer loses the pause that they scheduled, and is billed sooner. It could instead
+  be taken as the end of the first pause.
+- **Should reactivating bring back a downgrade that the cancellation replaced?** It doesn't. So a
+  customer who downgrades, cancels and reactivates renews on their old plan, which may cost more.
+- **Does a pause until 9999-12-31 mean a pause with no end?** It's taken as a date, so the days that
+  it holds run past the calendar, and there's no report while it lasts. After a gift or a renewal
+  during it there's none even once the customer resumes. Nor is there a report as of 9999-12-31 on
+  an account whose days are held by a pause with no end.
 
 ## Rules that must always hold
 
