@@ -24,6 +24,8 @@ pub data Model {
   next_cancel: Size? = none,
   fates: Map<Size, Fate> = Map(),
   pause: Pause? = none,
+  pause_ran_out_on: Date? = none,
+  paused_or_resumed_on: Date? = none,
   last_period_end: Date? = none,
   billing_day: Int = 1,
   billed_on: Date? = none,  // when the renewal fell due, while it's unpaid
@@ -39,6 +41,10 @@ pub fn Model.renewal_plan(self) -> Text? {
 
 pub fn Model.is_waiting(self, entry: Size) -> Bool {
   @next_plan?.entry == entry or @next_pause?.entry == entry or @next_cancel == entry
+}
+
+fn Model.would_only_record_return(self) -> Bool {
+  @pause_ran_out_on == @today and @paused_or_resumed_on != @today
 }
 
 // Finds the day on which the tickets run out, by living until then.
@@ -67,7 +73,10 @@ pub fn Model.actions(self) -> List<Action> {
 
   if has_days and @pause is none { offered.push(:pause) }
   if has_days and @renewal_plan() is not none { offered.push(:pause_at_period_end) }
-  if @pause is not none or @next_pause is not none { offered.push(:resume) }
+  if (@pause is not none or @next_pause is not none) and not @would_only_record_return() {
+    offered.push(:resume)
+  }
+
   if @renewal_plan() is not none { offered.push(:cancel) }
   if @canceled_by is not none { offered.push(:reactivate) }
   offered
@@ -76,6 +85,7 @@ pub fn Model.actions(self) -> List<Action> {
 pub fn Model.live_a_day(edit self) {
   if @pause is some(pause) {
     @diary.push("paused by {pause.entry}")
+    if pause.days == 1 { @pause_ran_out_on = plus_days(@today, 1) }
     @pause = if pause.days == 1 {
       none
     } else {
@@ -174,6 +184,7 @@ pub fn Model.play(edit self, entry: Size, event: Event) -> Refusal? {
       if (days else 1) < 1 { return :pause_is_over }
       @pause = Pause { entry, days }
     }
+    :resume if @would_only_record_return() => {}
     :resume => if @pause.take() is none {
       if @next_pause is none { return :not_paused }
       @drop_next_pause(:withdrawn(entry))
@@ -202,6 +213,7 @@ pub fn Model.play(edit self, entry: Size, event: Event) -> Refusal? {
     }
   }
 
+  if event is :pause(_) | :resume { @paused_or_resumed_on = @today }
   @settle()
   none
 }

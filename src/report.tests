@@ -120,10 +120,10 @@ test "a pause with no end leaves the renewal without a date, and a cancellation 
 }
 
 // Generated histories. Their waits and lengths are chosen so that events often fall on the same
-// day, on a period's last day or on a month's.
+// day, on a period's last day or on a month's, or on the first day back from a pause.
 type PlanId = basic | pro | yearly
 type Length = Int where 0 <= it <= 40
-type Wait = same_day | next_day | days(Length) | to_last_day | to_period_end
+type Wait = same_day | next_day | days(Length) | to_last_day | to_period_end | to_pause_end
 type Step { wait: Wait, move: Move }
 
 type Move =
@@ -145,6 +145,7 @@ fn Wait.days_for(self, model: Model) -> Int {
     :days(days) => days
     :to_last_day => max(model.tickets.size - 1, 0)
     :to_period_end => model.tickets.size
+    :to_pause_end => model.pause?.days else 0
   }
 }
 
@@ -264,27 +265,50 @@ test "agrees with a model that lives one day at a time" (steps: List<Step>) {
   expect_agreement(live(steps))
 }
 
+const moves: List<Move> = [
+  :subscribe(:basic),
+  :renew,
+  :gift(:pro, false),
+  :pause(none),
+  :pause(3),
+  :resume,
+  :pause_later(2),
+  :change_plan(:basic),
+  :change_plan(:pro),
+  :cancel,
+  :reactivate,
+]
+
 // Generated histories seldom have a run of rare steps, so this tries them all.
 test "agrees with the model on every short history of a subscriber" {
-  moves: List<Move> = [
-    :subscribe(:basic),
-    :renew,
-    :gift(:pro, false),
-    :pause(none),
-    :pause(3),
-    :resume,
-    :pause_later(2),
-    :change_plan(:basic),
-    :change_plan(:pro),
-    :cancel,
-    :reactivate,
-  ]
   waits: List<Wait> = [:same_day, :to_period_end, :days(16)]
   steps = waits.flat_map(wait => moves.map(move => Step { wait, move }))
   start = Step { wait: :same_day, move: :trial(:pro) }
   for first in steps {
     for second in steps {
       for third in steps { expect_agreement(live([start, first, second, third])) }
+    }
+  }
+}
+
+test "agrees with the model on every short run of entries on the first day back" {
+  start = [Move.trial(:pro), :pause_later(2)].map(move => Step { wait: :same_day, move })
+  (pausing, wait) = each((Move.pause(3), Wait.to_pause_end), (Move.pause_later(4), Wait.days(19)))
+  tried = moves + [Move.pause(0)]  // That one is refused.
+  for first in tried {
+    for second in tried {
+      for third in tried {
+        expect_agreement(
+          live(
+            start + [
+              Step { wait: :same_day, move: pausing },
+              Step { wait, move: first },
+              Step { wait: :same_day, move: second },
+              Step { wait: :same_day, move: third },
+            ]
+          )
+        )
+      }
     }
   }
 }
@@ -332,4 +356,30 @@ test "a renewal that's paid when it's due leaves no unpaid day" (steps: List<Ste
   report = explain(catalog(), lived.entries + [Entry { date: due, event: :renew }], due)
   expect report.plan_on(due)?.id == renewal.plan
   expect report.span_on(due).status == :access(report.ledger.grants.size - 1)
+}
+
+// This finds the returns on the timeline, so it doesn't share the model's rule about them.
+test "recording a return never takes away a pause or moves the renewal" (
+  steps: List<Step>,
+  days: Length,
+  earlier_that_day: List<Move>,
+) {
+  pauses = [Move.pause_later(days), :pause(days)].map(move => Step { wait: :same_day, move })
+  lived = live(steps + pauses)
+  for span in explain(catalog(), lived.entries, lived.model.today).spans() {
+    is_ending = lived.model.today.day_number() < span.end < calendar_end
+    if span.status is not :paused(_) or not is_ending { continue }
+
+    back = Date.from_day_number(span.end)
+    listed = lived.entries
+      + earlier_that_day
+        .filter(move => move.event(back) is not (:pause(_) | :resume))
+        .map(move => Entry { date: back, event: move.event(back) })
+    unrecorded = explain(catalog(), listed, back)
+    recorded = explain(catalog(), listed + [Entry { date: back, event: :resume }], back)
+    expect recorded.next_renewal() == unrecorded.next_renewal()
+    expect recorded.spans() == unrecorded.spans()
+    expect recorded.account.queue == unrecorded.account.queue
+    expect recorded.records.last()?.outcome == :accepted
+  }
 }
