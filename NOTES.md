@@ -2,10 +2,6 @@
 
 ## Open questions about the spec
 
-- **Should a `resume` on the day that a pause ends by itself withdraw a waiting pause?** It does,
-  since the first pause is already over. If a billing system records each automatic return as a
-  `resume`, the customer loses the pause that they scheduled, and is billed sooner. It could instead
-  be taken as the end of the first pause.
 - **Does a pause until 9999-12-31 mean a pause with no end?** It's taken as a date, so the days that
   it holds run past the calendar, and there's no report while it lasts. After a gift or a renewal
   during it there's none even once the customer resumes. Nor is there a report as of 9999-12-31 on
@@ -20,6 +16,7 @@
 5. Nobody gets a second trial.
 6. A change that I asked for never vanishes: it waits, takes effect, or names what replaced it.
 7. An action that I'm offered is one that I can take.
+8. Recording my return from one pause never takes away another, or moves my renewal.
 
 ## Other rules
 

@@ -40,11 +40,16 @@ is 1 for a mistake in a file, 2 for a wrong option or an unreadable file, and 3 
 | `renew` | | Adds a paid period of the plan that the subscription renews on. |
 | `gift` | `plan`, `months` | Adds gifted months. |
 | `pause` | `until` (optional) | Stops access at once, and holds the days left. `until` is the first day back. |
-| `resume` | | Ends a pause, or else withdraws one that's waiting. |
+| `resume` | | Ends a pause, or else withdraws one that's waiting, unless it only records a return. |
 | `pause_at_period_end` | `days` | Waits, and then puts off the renewal. Replaces a waiting pause. |
 | `change_plan` | `plan` | Waits, and then sets the plan to renew on. Replaces a waiting plan change. |
 | `cancel` | | Stops renewals at once, and leaves the days left. Replaces every waiting change. |
 | `reactivate` | | Undoes a cancellation. |
+
+On the day that a pause of either kind ends by itself, a `resume` only records that return. Its
+outcome is "done", whether or not a pause is waiting, and it changes nothing else. Once a `resume` or
+a `pause` has been accepted that day, a `resume` has its usual meaning. It isn't offered as an action
+while it would only record a return.
 
 Days are delivered in the order that they were added, and the period ends when they run out. An entry
 that breaks a rule is refused, and the report says why. [NOTES.md](NOTES.md) has the finer rules.
@@ -88,6 +93,7 @@ an account. That `explain` takes just the steps that the history calls for is on
 | 5. Trials | No account gets a second trial, or one after it has subscribed. | |
 | 6. Changes | An accepted plan change, pause at the period's end or cancellation is waiting, took effect, or names a later entry that was accepted and is of a kind that can replace, withdraw or buy it. A change back to the current plan is instead named by the change that it withdrew. At each step, a change that's still waiting when the days run out takes effect that day, and no fate is altered. The queue holds only what was asked for, and never two plan changes, two pauses, or anything beside a cancellation. | Whether an entry that could settle a waiting change, such as a `resume`, does so, and which word the fate uses. The date that `period_end()` shows. |
 | 7. Actions | An offered action is accepted, and leaves the account's days within the calendar. For a pause, that's one with no end, or one of a day at the period's end. Canceling, resuming and reactivating are offered to every account that's renewing, paused or canceled, respectively. | Which of the other actions are offered, and which entry each action stands for. |
+| 8. Returns | At each step, a `resume` on the day that a pause ends by itself is accepted and changes nothing else, unless a `resume` or a `pause` was already accepted that day. One that cuts a pause short leaves every waiting change alone. | That the report is then the same with that `resume` as without it, and that it isn't offered. |
 | The next renewal | It's due on the day after the timeline's last day of access or pause, or on the day of the latest reactivation if that's later. So it's never due while there are days left. It has no date only during a pause with no end. | |
 
 These are also only tested: that `explain` returns a report for a sound history and names the right

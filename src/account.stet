@@ -41,6 +41,8 @@ pub type Account {
   pub readonly ledger: Ledger = Ledger.new(),
   pub readonly subscription: Subscription = :never_started,
   pub readonly pause: Pause? = none,
+  // A pause ended by itself today, and no `pause` or `resume` has been accepted since.
+  pub readonly is_just_back: Bool = false,
   pub readonly queue: Queue = Queue.new(),
   has_had_trial: Bool = false,
   last_period: Period? = none,
@@ -50,6 +52,7 @@ pub type Account {
   // No account gets a second trial.
   claim @ledger.grants.count(grant => grant.source is :trial) == if @has_had_trial { 1 } else { 0 }
   claim if @pause?.end is some(end) { end > @ledger.today() }
+  claim if @is_just_back { @pause is none }
   claim @subscription is :live(_) or every kind: Kind { not @queue.has(kind) }
   claim @ledger.covered_until() <= @nothing_due_before <= @ledger.today()
 
@@ -122,6 +125,7 @@ pub fn Account.refusal(self, event: Event) -> Refusal? {
     :reactivate => if @is_canceled() { none } else { :not_canceled }
     :subscribe(_) | :gift(_) => none
     :pause(pause) => @pause_refusal(pause.until)
+    :resume if @is_just_back => none
     :resume => if @pause is none and not @queue.has(:pause) { :not_paused } else { none }
     :pause_at_period_end(_) => @subscription_refusal()
       else if @ledger.days_left == 0 { :no_days_left } else { none }
@@ -177,6 +181,17 @@ internal fn Account.apply(edit self, entry: Size, event: Event) {
   // Pausing and resuming leave the days as they are.
   claim if event is :pause(_) | :pause_at_period_end(_) | :resume { @ledger == old @ledger }
 
+  // Coming back from one pause never takes away another. If it ended by itself, a `resume` only
+  // records that.
+  claim if event is :resume and old @pause is not none { identical(@queue, old @queue) }
+  claim if event is :resume and old @is_just_back {
+    succeeds and identical(self, Account { ..old self, is_just_back: false })
+  }
+
+  claim if succeeds {
+    @is_just_back == (old @is_just_back and event is not (:pause(_) | :resume))
+  }
+
   // A subscriber can always cancel, and keeps every day that they have.
   claim if event is :cancel and old @subscription is not :never_started {
     @is_canceled() and @ledger == old @ledger
@@ -225,7 +240,11 @@ internal fn Account.apply(edit self, entry: Size, event: Event) {
       _ = @queue.settle(:switch, :bought(entry))
     }
     :gift(gift) => @add_months(entry, :gift, gift.plan, gift.months)
-    :pause(pause) => @pause = Pause { entry, end: pause.until.map(date => date.day_number()) }
+    :pause(pause) => {
+      @is_just_back = false
+      @pause = Pause { entry, end: pause.until.map(date => date.day_number()) }
+    }
+    :resume if @is_just_back => @is_just_back = false
     :resume => if @pause is none {
       _ = @queue.settle(:pause, :withdrawn(entry))
     } else {
@@ -291,6 +310,8 @@ fn Account.schedule(edit self, entry: Size, take change: Change) {
 
 // Makes the waiting changes take effect.
 fn Account.end_period(edit self) {
+  proved require not (@is_just_back and @queue.has(:pause))
+
   claim @queue.waiting.is_empty()
   claim if not old @queue.has(:pause) {
     @pause == if old @queue.has(:cancel) { none } else { old @pause }
@@ -371,6 +392,7 @@ internal fn Account.advance(edit self, day: Midnight) {
   // No day is used while the account is paused, and one is used on every other day while any last.
   claim @ledger.days_left == (old self).days_left_on(day)
 
+  claim @is_just_back == (old self).is_just_back_on(day)
   claim settles_at_period_end(old self, self)
   claim every entry: Size { @queue.knows(entry) == (old @queue).knows(entry) }
 
@@ -387,6 +409,7 @@ internal fn Account.advance(edit self, day: Midnight) {
   spec expected = @days_left_on(day)
   while @today() < day {
     invariant @days_left_on(day) == expected
+    invariant @is_just_back_on(day) == (old self).is_just_back_on(day)
     invariant @renewal_plan() == (old self).renewal_plan()
     invariant if (old self).has_no_late_changes() and not (old self).is_held() {
       not @is_held() and @renewal_day() == (old self).renewal_day()
@@ -403,11 +426,15 @@ internal fn Account.advance(edit self, day: Midnight) {
         and (@is_held() or @period_end() == (old self).period_end())
     }
 
+    @is_just_back = false
     if @pause is some(pause) {
       end = min(pause.end else day, day)
       @ledger.wait(end, :paused(pause.entry))
       @nothing_due_before = end
-      if pause.end == end { @pause = none }
+      if pause.end == end {
+        @pause = none
+        @is_just_back = true
+      }
     } else if @ledger.days_left > 0 {
       @ledger.deliver(day)
       @nothing_due_before = @ledger.today()

@@ -148,7 +148,7 @@ test "a pause needs days to hold and an end that's still to come" {
   expect after([
     start,
     ("2027-01-10", pause_until("2027-01-12")),
-    ("2027-01-12", :resume),
+    ("2027-01-13", :resume),
   ]) fails Refusal.not_paused
 }
 

@@ -72,6 +72,13 @@ spec fn Account.days_left_on(self, day: Int) -> Int {
   max(@ledger.days_left - max(day - first_day_back, 0), 0)
 }
 
+// This is true if a pause of either kind ends by itself on this day, should nothing more happen.
+spec fn Account.is_just_back_on(self, day: Int) -> Bool {
+  if day == @today() { return @is_just_back }
+  @pause?.end == day
+    or (@ledger.days_left > 0 and not @is_held() and @queue.has(:pause) and @renewal_day() == day)
+}
+
 // Returns the id of the plan that an event names or renews.
 spec fn Account.plan_for(self, event: Event) -> Text? {
   if event is :renew { @renewal_plan() } else { event.plan() }

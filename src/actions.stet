@@ -58,13 +58,14 @@ pub fn available(account: Account) -> List<Action> {
   )
 }
 
-// A history may have a payment that wasn't due, or a pause that changes nothing, but the customer
-// isn't invited to make one.
+// A history may have a payment that wasn't due, a pause that changes nothing, or a `resume` that
+// only records a return, but the customer isn't invited to make one.
 fn is_useful(account: Account, action: Action) -> Bool {
   match action {
     :subscribe(_) => account.renewal_plan() is none
     :pay_renewal => account.ledger.days_left == 0 and account.pause is none
     :pause => account.pause is none
+    :resume => not account.is_just_back
     else => true
   }
 }
