@@ -164,3 +164,29 @@ test "a return from a pause at the period's end is recorded once" {
 
     """)
 }
+
+test "a pause until 9999-12-31 has no end, and is listed as it was written" {
+  described = text_on("2027-01-20", [
+    ("2027-01-01", subscribe("pro")),
+    ("2027-01-10", pause_until("9999-12-31")),
+  ])
+  expect described.contains(
+    "Days left     22\nNext renewal  pro, on a date that's set when the customer resumes\n"
+  )
+  expect described.contains("2027-01-10  ...               none    paused (entry 2)\n\n")
+  expect described.ends_with("2  2027-01-10  pause until 9999-12-31  done\n")
+}
+
+test "a gift during a pause until 9999-12-31 is delivered once the customer resumes" {
+  described = text_on("2027-01-20", [
+    ("2027-01-01", subscribe("pro")),
+    ("2027-01-10", pause_until("9999-12-31")),
+    ("2027-01-11", gift("pro", 1)),
+    ("2027-01-20", :resume),
+  ])
+  expect described.contains("Next renewal  pro, on 2027-03-11\n")
+  expect described.contains("""
+    2027-01-20  2027-02-10    22  pro     payment (entry 1)
+    2027-02-11  2027-03-10    28  pro     gift (entry 3)
+    """)
+}
