@@ -179,7 +179,12 @@ pub fn Model.play(edit self, entry: Size, event: Event) -> Refusal? {
     :renew => @pay(entry, @renewal_plan() else panic("that was refused above"))
     :gift(gift) => @add_months(entry, gift.plan, gift.months)
     :pause(pause) => {
-      days = pause.until.map(until => time.days_between(@today, until))
+      days: Int? = if pause.until is some(until) and "{until}" != "9999-12-31" {
+        time.days_between(@today, until)
+      } else {
+        none
+      }
+
       if @tickets.is_empty() and @pause is none { return :no_days_left }
       if (days else 1) < 1 { return :pause_is_over }
       @pause = Pause { entry, days }

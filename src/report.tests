@@ -132,6 +132,7 @@ type Move =
   | renew
   | gift(PlanId, is_long: Bool)
   | pause(Length?)
+  | pause_until_last_date
   | resume
   | pause_later(Length)
   | change_plan(PlanId)
@@ -157,6 +158,7 @@ fn Move.event(self, today: Date) -> Event {
     :gift(plan, is_long) => gift(plan.name, if is_long { 3 } else { 1 })
     :pause(days) =>
       :pause(history.Pause { until: if days is some(n) { today.plus_days(n) } else { none } })
+    :pause_until_last_date => pause_until("9999-12-31")
     :resume => :resume
     :pause_later(days) => pause_later(days + 1)
     :change_plan(plan) => change_plan(plan.name)
@@ -382,4 +384,52 @@ test "recording a return never takes away a pause or moves the renewal" (
     expect recorded.account.queue == unrecorded.account.queue
     expect recorded.records.last()?.outcome == :accepted
   }
+}
+
+// Nothing but the entries themselves differs if each pause with no end is written as one until
+// 9999-12-31.
+fn expect_same_with_last_date(listed: [Entry], today: Date) {
+  dated = listed.map(entry => Entry {
+    ..entry,
+    event: if entry.event == pause() { pause_until("9999-12-31") } else { entry.event },
+  })
+
+  expected = explain(catalog(), listed, today)
+  report = explain(catalog(), dated, today)
+  expect report.account == expected.account and report.ledger == expected.ledger
+  expect report.records.map(record => record.outcome)
+    == expected.records.map(record => record.outcome)
+  expect report.records.map(record => record.entry) == dated
+}
+
+test "a pause until 9999-12-31 acts as one with no end, in any history" (
+  before: List<Step>,
+  wait: Wait,
+  after: List<Step>,
+) {
+  lived = live(before + [Step { wait, move: :pause(none) }] + after)
+  expect_same_with_last_date(lived.entries, lived.model.today)
+}
+
+test "a pause until 9999-12-31 acts as one with no end, even on that day" {
+  expect_same_with_last_date(
+    entries([
+      ("9999-10-01", subscribe("pro")),
+      ("9999-10-02", pause_later(10)),
+      ("9999-11-05", pause()),
+      ("9999-12-31", each(pause(), Event.resume)),
+    ]),
+    date("9999-12-31"),
+  )
+}
+
+test "every other end of a pause is a date" {
+  start = ("9999-10-01", subscribe("pro"))
+  late = pause_until("9999-12-30")
+  expect report_on("9999-10-02", [start, ("9999-10-02", late)]) fails account.PastCalendar {}
+  expect report_on("9999-11-05", [start, ("9999-10-02", pause_later(10)), ("9999-11-05", late)])
+      .next_renewal()?.due
+    == date("9999-12-30")
+  expect report_on("9999-11-05", [start, ("9999-10-02", pause_later(60))]).next_renewal()?.due
+    == date("9999-12-31")
 }
