@@ -1,12 +1,5 @@
 # Notes
 
-## Open questions about the spec
-
-- **Does a pause until 9999-12-31 mean a pause with no end?** It's taken as a date, so the days that
-  it holds run past the calendar, and there's no report while it lasts. After a gift or a renewal
-  during it there's none even once the customer resumes. Nor is there a report as of 9999-12-31 on
-  an account whose days are held by a pause with no end.
-
 ## Rules that must always hold
 
 1. I get every day that I paid for or was given, once, on the plan that it was for.
@@ -48,6 +41,8 @@
 - Changing back to the current plan withdraws a waiting plan change.
 - With no days left, a plan change or a cancellation takes effect at once, and a new pause is refused.
 - Trial and gift days can be paused too. A `pause` during another pause replaces its end.
+- Days that a pause with no end holds have to fit in the calendar if the customer resumes on the
+  report's date. So there's no report on them as of 9999-12-31.
 - Canceling leaves a pause in place if it holds days, and ends it if it doesn't.
 - A canceled customer has to reactivate before changing plan or asking for a pause at the period's
   end. Reactivating doesn't bring back a plan change or a pause that the cancellation replaced. If

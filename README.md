@@ -46,6 +46,9 @@ is 1 for a mistake in a file, 2 for a wrong option or an unreadable file, and 3 
 | `cancel` | | Stops renewals at once, and leaves the days left. Replaces every waiting change. |
 | `reactivate` | | Undoes a cancellation. |
 
+A pause until 9999-12-31 acts just as one with no `until`, and lasts until the customer resumes. It's
+still listed as it was written.
+
 On the day that a pause of either kind ends by itself, a `resume` only records that return. Its
 outcome is "done", whether or not a pause is waiting, and it changes nothing else. Once a `resume` or
 a `pause` has been accepted that day, a `resume` has its usual meaning. It isn't offered as an action

@@ -124,7 +124,7 @@ pub fn Account.refusal(self, event: Event) -> Refusal? {
     :renew | :cancel => @subscription_refusal()
     :reactivate => if @is_canceled() { none } else { :not_canceled }
     :subscribe(_) | :gift(_) => none
-    :pause(pause) => @pause_refusal(pause.until)
+    :pause(pause) => @pause_refusal(pause.end())
     :resume if @is_just_back => none
     :resume => if @pause is none and not @queue.has(:pause) { :not_paused } else { none }
     :pause_at_period_end(_) => @subscription_refusal()
@@ -148,9 +148,9 @@ fn Account.trial_refusal(self, plan: Str) -> Refusal? {
   none
 }
 
-fn Account.pause_refusal(self, until: time.Date?) -> Refusal? {
+fn Account.pause_refusal(self, end: Int?) -> Refusal? {
   if @ledger.days_left == 0 and @pause is none { return :no_days_left }
-  if until is some(date) and date.day_number() <= @today() { return :pause_is_over }
+  if end is some(day) and day <= @today() { return :pause_is_over }
   none
 }
 
@@ -242,7 +242,7 @@ internal fn Account.apply(edit self, entry: Size, event: Event) {
     :gift(gift) => @add_months(entry, :gift, gift.plan, gift.months)
     :pause(pause) => {
       @is_just_back = false
-      @pause = Pause { entry, end: pause.until.map(date => date.day_number()) }
+      @pause = Pause { entry, end: pause.end() }
     }
     :resume if @is_just_back => @is_just_back = false
     :resume => if @pause is none {

@@ -36,6 +36,12 @@ pub spec fn has_all_its_days(grant: Grant, event: Event, day: Int, catalog: Cata
   }
 }
 
+// A pause until 9999-12-31 has no end, like one with no date.
+pub spec fn end_of_pause(until: time.Date?) -> Int? {
+  date = try until
+  if date.year == 9999 and date.month == 12 and date.day == 31 { none } else { date.day_number() }
+}
+
 // Returns the change that an event asks for.
 pub spec fn change_of(event: Event) -> Change? {
   match event {
@@ -136,9 +142,8 @@ spec fn sets_standing(before: Account, after: Account, event: Event) -> Bool {
 // A pause starts when it's asked for, and only the customer cuts it short.
 spec fn sets_pause(before: Account, after: Account, entry: Size, event: Event) -> Bool {
   match event {
-    :pause(asked) => after.pause is some(pause)
-      and pause.entry == entry
-      and pause.end == asked.until.map(date => date.day_number())
+    :pause(asked) =>
+      after.pause is some(pause) and pause.entry == entry and pause.end == end_of_pause(asked.until)
     :subscribe(_) | :resume => after.pause is none
     :cancel if after.ledger.days_left == 0 => after.pause is none
     else => after.pause == before.pause

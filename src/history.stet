@@ -4,6 +4,7 @@ import json { Json }
 import time
 import ./ledger { Days }
 import ./plans { Months }
+import ./timeline { calendar_end }
 
 pub type Event =
   | trial(OfPlan)
@@ -22,6 +23,13 @@ pub data Gift { plan: Text, months: Months }
 pub data Pause { until: time.Date? = none }  // the first day back, if it's known
 pub data Break { days: Days }
 pub Event is Json { tag = :member("type") }
+
+// Returns the first day back, or none if the pause lasts until the customer resumes. Many billing
+// systems write that as 9999-12-31.
+internal fn Pause.end(self) -> Int? {
+  day = (try @until).day_number()
+  if day == calendar_end - 1 { none } else { day }
+}
 
 // Returns the id of the plan that the event names, if it names one.
 pub fn Event.plan(self) -> Str? {
