@@ -8,7 +8,7 @@
 4. Every date has exactly one answer: the timeline has no gaps and no overlaps.
 5. Nobody gets a second trial.
 6. A change that I asked for never vanishes: it waits, takes effect, or names what replaced it.
-7. An action that I'm offered is one that I can take.
+7. An action that I'm offered is one that I can take, and it does what its name says.
 8. Recording my return from one pause never takes away another, or moves my renewal.
 
 ## Other rules

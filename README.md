@@ -95,7 +95,7 @@ an account. That `explain` takes just the steps that the history calls for is on
 | 4. The timeline | It covers every date from the year 0 to 9999, with no gaps or overlaps. | The reason given for a day without access. |
 | 5. Trials | No account gets a second trial, or one after it has subscribed. | |
 | 6. Changes | An accepted plan change, pause at the period's end or cancellation is waiting, took effect, or names a later entry that was accepted and is of a kind that can replace, withdraw or buy it. A change back to the current plan is instead named by the change that it withdrew. At each step, a change that's still waiting when the days run out takes effect that day, and no fate is altered. The queue holds only what was asked for, and never two plan changes, two pauses, or anything beside a cancellation. | Whether an entry that could settle a waiting change, such as a `resume`, does so, and which word the fate uses. The date that `period_end()` shows. |
-| 7. Actions | An offered action is accepted, and leaves the account's days within the calendar. For a pause, that's one with no end, or one of a day at the period's end. Canceling, resuming and reactivating are offered to every account that's renewing, paused or canceled, respectively. | Which of the other actions are offered, and which entry each action stands for. |
+| 7. Actions | An offered action is accepted, and leaves the account's days within the calendar. For a pause, that's one with no end, or one of a day at the period's end. At each step, it does what its name says: a trial, a subscription or a renewal adds one grant of that kind and plan, and then renews on that plan. The others leave the days alone, and change the plan, pause, queue a pause, end or withdraw one, cancel or reactivate. Canceling, resuming and reactivating are offered to every account that's renewing, paused or canceled, respectively. | Which of the other actions are offered, and the words that name each one. |
 | 8. Returns | At each step, a `resume` on the day that a pause ends by itself is accepted and changes nothing else, unless a `resume` or a `pause` was already accepted that day. One that cuts a pause short leaves every waiting change alone. | That the report is then the same with that `resume` as without it, and that it isn't offered. |
 | The next renewal | It's due on the day after the timeline's last day of access or pause, or on the day of the latest reactivation if that's later. So it's never due while there are days left. It has no date only during a pause with no end. | |
 

@@ -2,6 +2,7 @@
 import time
 import ./account { Account }
 import ./history { Break, Event, OfPlan, Pause }
+import ./ledger { Source }
 import ./period
 import ./plans { Plan }
 import ./timeline { calendar_end }
@@ -94,13 +95,48 @@ fn plan_of(account: Account, id: Str) -> read Plan {
 }
 
 // This is here for its claim, and nothing calls it: taking an action that's offered always works,
-// and leaves an account that can be reported on.
-pub fn offer_is_good(take account: Account, entry: Size, action: Action) -> Bool {
+// does what its name says, and leaves an account that can be reported on.
+pub fn offer_is_good(edit account: Account, entry: Size, action: Action) -> Bool {
   proved require not account.queue.knows(entry), account.has_no_late_changes()
 
   claim succeeds and result
+  claim if (old account).fits_calendar() and available(old account).has(action) {
+    does_what_it_says(action, old account, account)
+  }
 
   if not account.fits_calendar() or not available(account).has(action) { return true }
   account.apply(entry, action.event())
   account.fits_calendar()
+}
+
+// What a customer expects of each action. This doesn't use `Action.event`, since it's what checks
+// it.
+spec fn does_what_it_says(action: Action, before: Account, after: Account) -> Bool {
+  keeps_days = after.ledger == before.ledger
+  keeps_plan = after.renewal_plan() == before.renewal_plan()
+  keeps_pause = after.pause == before.pause
+  match action {
+    :start_trial(plan) => adds_period(before, after, :trial, plan)
+    :subscribe(plan) => adds_period(before, after, :payment, plan)
+    :pay_renewal =>
+      before.renewal_plan() is some(plan) and adds_period(before, after, :payment, plan)
+    :change_plan(plan) => after.renewal_plan() == plan and keeps_days and keeps_pause
+    :pause => after.is_held() and keeps_days and keeps_plan
+    :pause_at_period_end => after.queue.has(:pause) and keeps_days and keeps_plan and keeps_pause
+    :resume => after.pause is none
+      and (before.pause is not none or (before.queue.has(:pause) and not after.queue.has(:pause)))
+      and keeps_days
+      and keeps_plan
+    :cancel => after.is_canceled() and keeps_days
+    :reactivate => before.is_canceled() and after.renewal_plan() is not none and keeps_days
+  }
+}
+
+// The account has one more grant, of this plan, and then renews on it.
+spec fn adds_period(before: Account, after: Account, source: Source, plan: Str) -> Bool {
+  after.ledger.grants.last() is some(grant)
+    and after.ledger.grants == before.ledger.grants + [grant]
+    and grant.source == source
+    and grant.plan == plan
+    and after.renewal_plan() == plan
 }

@@ -1,4 +1,4 @@
-import ./helpers { catalog, change_plan, date, entries, gift, pause, subscribe, trial }
+import ./helpers { catalog, change_plan, date, entries, gift, pause, pause_later, subscribe, trial }
 import ./history { Entry }
 import ./plans { Catalog, Plan }
 import ./report
@@ -61,4 +61,52 @@ test "near the calendar's end, an action is offered just if it leaves a report" 
 test "the days left count toward the calendar's end" {
   expect actions_on("9999-10-01", [("9999-10-01", gift("pro", 1))]).has(:subscribe("basic"))
   expect not actions_on("9999-10-01", [("9999-10-01", gift("pro", 2))]).has(:subscribe("basic"))
+}
+
+test "paying the renewal buys the next month" {
+  listed = entries([("2027-01-01", subscribe("pro"))])
+  today = date("2027-02-01")
+  expect report.explain(catalog(), listed, today).actions().has(:pay_renewal)
+
+  taken = listed + [Entry { date: today, event: Action.pay_renewal.event() }]
+  paid = report.explain(catalog(), taken, today)
+  span = paid.span_on(today)
+  expect span.first_date() == today and span.last_date() == date("2027-02-28")
+  expect span.status == :access(1) and paid.ledger.grants[1].source == :payment
+  expect paid.plan_on(today)?.id == "pro"
+  expect paid.next_renewal() == report.Renewal { plan: "pro", due: date("2027-03-01") }
+}
+
+// Says what a customer has on January 20, how many days they have left, and what renews when.
+fn outlook(events: [(Str, Event)]) -> Text {
+  today = date("2027-01-20")
+  explained = report.explain(catalog(), entries(events), today)
+  renewal: Text = match explained.next_renewal() {
+    some(next) => if next.due is some(due) { "{next.plan} on {due}" } else { "{next.plan} someday" }
+    none => "no renewal"
+  }
+
+  "{explained.plan_on(today)?.id else "nothing"}, {explained.account.ledger.days_left}, {renewal}"
+}
+
+// An action that stood for the wrong entry might never be offered, which `offer_is_good` allows.
+test "each action is offered, and does what its name says" {
+  subscribed = ("2027-01-01", subscribe("pro"))
+  cases: List<(List<(Str, Event)>, Action, Str)> = [
+    ([], :start_trial("yearly"), "yearly, 30, yearly on 2027-02-19"),
+    ([], :subscribe("basic"), "basic, 31, basic on 2027-02-20"),
+    ([("2027-01-01", trial("pro"))], :pay_renewal, "pro, 31, pro on 2027-02-20"),
+    ([("2026-12-01", subscribe("basic"))], :pay_renewal, "basic, 31, basic on 2027-02-20"),
+    ([subscribed], :change_plan("basic"), "pro, 12, basic on 2027-02-01"),
+    ([subscribed], :pause, "nothing, 12, pro someday"),
+    ([subscribed], :pause_at_period_end, "pro, 12, pro on 2027-02-02"),
+    ([subscribed, ("2027-01-10", pause())], :resume, "pro, 22, pro on 2027-02-11"),
+    ([subscribed, ("2027-01-10", pause_later(30))], :resume, "pro, 12, pro on 2027-02-01"),
+    ([subscribed], :cancel, "pro, 12, no renewal"),
+    ([subscribed, ("2027-01-10", :cancel)], :reactivate, "pro, 12, pro on 2027-02-01"),
+  ]
+  for (events, action, expected) in cases {
+    expect outlook(events + [("2027-01-20", action.event())]) == expected
+    expect actions_on("2027-01-20", events).has(action)
+  }
 }
