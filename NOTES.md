@@ -3,7 +3,7 @@
 ## Rules that must always hold
 
 1. I get every day that I paid for or was given, once, on the plan that it was for.
-2. Pausing never costs me a day.
+2. Pausing never costs me a day: no day of mine is used while I'm paused.
 3. Once I cancel, nothing renews until I myself reactivate or subscribe again.
 4. Every date has exactly one answer: the timeline has no gaps and no overlaps.
 5. Nobody gets a second trial.

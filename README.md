@@ -90,7 +90,7 @@ an account. That `explain` takes just the steps that the history calls for is on
 | The history | Every entry up to the report's date has one record, and happens on its own date, in order. An entry is ignored only if it's an exact copy, id and all, of one that counted. No id counts twice. | How many later entries were left out. |
 | 1. Every day, once | Each accepted trial, payment and gift has one grant, and nothing else has any. A trial has its plan's trial days. A payment or a gift has 28 to 31 days for each month. At each step, those are exactly the days of its calendar months, counted from the day that it's due to start. Each granted day is on the timeline once, or is still owed during a pause with no end. | Which dates a grant's days fall on, and looking up a feature in a day's plan. |
 | 1. On its plan | A grant is for the plan that its entry names, and its days give that plan. A renewal, whether paid or still to come, is for the plan that the customer last chose. | Which plan renews after a reactivation, until the customer chooses again. |
-| 2. Pauses | At each step, the count of days left stands still during a pause, and falls by one on every other day while any are left. | That the report shows each pause in the history, on the right dates. |
+| 2. Pauses | From an accepted `pause` until it ends, every date is shown as paused by that entry, and gives no access. It ends on its `until`, unless that's 9999-12-31, or sooner with an accepted `resume`, `subscribe` or `pause`, or a cancellation that takes effect at once. At each step, the count of days left stands still during a pause of either kind, and falls by one on every other day while any are left. | That the report shows a pause at the period's end on the right dates, and that access comes back on the day that a pause ends. |
 | 3. Canceling | After a cancellation, and until the customer reactivates or subscribes again, there's no next renewal, no grant but gifts, and every charge is marked for a refund. A subscriber who hasn't canceled can always renew and cancel, and one who has can reactivate. A gift or a new subscription is never refused. | Just when a trial, a pause, a resumption or a plan change is accepted, and the reason given for any refusal. |
 | 4. The timeline | It covers every date from the year 0 to 9999, with no gaps or overlaps. | The reason given for a day without access. |
 | 5. Trials | No account gets a second trial, or one after it has subscribed. | |
@@ -107,5 +107,7 @@ lines are checked at run time.
 The tests compare reports with a model that lives one day at a time and sorts nothing: on the
 timeline, outcomes and reasons, waiting changes, fates, actions, the period's end and the next
 renewal. They do so for generated histories, in order and jumbled with ids and repeats, and for all
-35,937 ways to follow a trial with three steps from a fixed list. A script runs the command on
-480,000 entries that span 9,998 years, and another calls the library from a new project.
+35,937 ways to follow a trial with three steps from a fixed list. Generated histories are also
+compared with and without a recorded return, and with their endless pauses written both ways. A
+script runs the command on 480,000 entries that span 9,998 years, and another calls the library from
+a new project.

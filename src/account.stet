@@ -391,6 +391,7 @@ internal fn Account.advance(edit self, day: Midnight) {
 
   // No day is used while the account is paused, and one is used on every other day while any last.
   claim @ledger.days_left == (old self).days_left_on(day)
+  claim keeps_paused_days(old self, self)
 
   claim @is_just_back == (old self).is_just_back_on(day)
   claim settles_at_period_end(old self, self)
@@ -409,6 +410,7 @@ internal fn Account.advance(edit self, day: Midnight) {
   spec expected = @days_left_on(day)
   while @today() < day {
     invariant @days_left_on(day) == expected
+    invariant keeps_paused_days(old self, self)
     invariant @is_just_back_on(day) == (old self).is_just_back_on(day)
     invariant @renewal_plan() == (old self).renewal_plan()
     invariant if (old self).has_no_late_changes() and not (old self).is_held() {
@@ -448,6 +450,7 @@ internal fn Account.advance(edit self, day: Midnight) {
 // Returns the account as it would be at the calendar's end, if nothing more happened to it.
 internal fn Account.left_alone(self) -> Account {
   claim succeeds == @fits_calendar()
+  claim if succeeds { keeps_paused_days(self, result) }
   claim if succeeds {
     result.today() == calendar_end
       and result.ledger.grants == @ledger.grants

@@ -78,6 +78,12 @@ spec fn Account.days_left_on(self, day: Int) -> Int {
   max(@ledger.days_left - max(day - first_day_back, 0), 0)
 }
 
+// This is true if the day was paused by this entry, or will be if nothing more happens.
+pub spec fn Account.is_paused_on(self, day: Int, entry: Size) -> Bool {
+  if day < @today() { return @ledger.timeline.shows(day, :paused(entry)) }
+  @pause is some(pause) and pause.entry == entry and day < (pause.end else calendar_end)
+}
+
 // This is true if a pause of either kind ends by itself on this day, should nothing more happen.
 spec fn Account.is_just_back_on(self, day: Int) -> Bool {
   if day == @today() { return @is_just_back }
@@ -204,5 +210,11 @@ spec fn settles_at_period_end(before: Account, after: Account) -> Bool {
 
   after.queue.waiting.is_empty() and every request in before.queue.waiting {
     after.queue.fates.get(request.entry) is some(:took_effect(end)) and end == before.period_end()
+  }
+}
+
+spec fn keeps_paused_days(before: Account, after: Account) -> Bool {
+  every day: Int, entry: Size {
+    if before.is_paused_on(day, entry) { after.is_paused_on(day, entry) }
   }
 }

@@ -1,12 +1,12 @@
 // The terms in which `report.explain` makes its claims. They say what a customer can count on, by
 // the history and what came of it. None of this is run.
-import ./account { Account, change_of, has_all_its_days, is_settled_by, source_of }
+import ./account { Account, change_of, end_of_pause, has_all_its_days, is_settled_by, source_of }
 import ./changes { Change, Fate, Queue, Request }
 import ./history { Entry }
 import ./ledger { Grant }
 import ./plans { Catalog }
 import ./report { Record }
-import ./timeline { calendar_start }
+import ./timeline { calendar_end, calendar_start }
 
 // By date, and within a date as they're listed.
 pub spec fn happens_before(entries: [Entry], a: Int, b: Int) -> Bool {
@@ -164,6 +164,36 @@ pub spec fn reactivated_on(records: [Record]) -> Int {
   reactivated_on(records[..records.size - 1])
 }
 
+// The customer cuts a pause short by resuming, subscribing or pausing afresh. Canceling does so
+// only if it takes effect that very day, because the pause holds no days.
+pub spec fn cuts_pause_short(record: Record, queue: Queue) -> Bool {
+  record.outcome is :accepted and match record.entry.event {
+    :resume | :subscribe(_) | :pause(_) => true
+    :cancel => queue.fates.get(record.number) == :took_effect(record.entry.date.day_number())
+    else => false
+  }
+}
+
+// This is true if the record at this position is an accepted `pause` that has begun by this day,
+// and hasn't ended.
+pub spec fn pause_covers(records: [Record], at: Int, day: Int, queue: Queue) -> Bool {
+  records.get(at) is some(record)
+    and record.outcome is :accepted
+    and record.entry.event is :pause(asked)
+    and record.entry.date.day_number() <= day < (end_of_pause(asked.until) else calendar_end)
+    and every later in at + 1..records.size {
+      day < records[later].entry.date.day_number() or not cuts_pause_short(records[later], queue)
+    }
+}
+
+pub spec fn pauses_are_kept(records: [Record], state: Account) -> Bool {
+  every at, record in records {
+    every day: Int {
+      if pause_covers(records, at, day, state.queue) { state.is_paused_on(day, record.number) }
+    }
+  }
+}
+
 // What holds between an account and the records of the entries that made it, after every entry.
 pub spec fn are_kept(records: [Record], state: Account) -> Bool {
   state.ledger.grants.map(grant => grant.entry)
@@ -173,6 +203,7 @@ pub spec fn are_kept(records: [Record], state: Account) -> Bool {
     and has_standing(state, standing_after(records))
     and no_change_vanishes(records, state.queue)
     and waiting_changes_were_asked_for(records, state.queue)
+    and pauses_are_kept(records, state)
     and state.has_no_late_changes()
     and (chosen_plan(records) is none or state.renewal_plan() == chosen_plan(records))
     and state.nothing_due_before == max(state.ledger.covered_until(), reactivated_on(records))

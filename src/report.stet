@@ -36,6 +36,15 @@ pub type Report {
   // Each grant has the plan and the days that its entry paid for or gave.
   claim promises.grants_are_earned(@ledger.grants, @records, @account.catalog)
 
+  // The timeline shows each accepted `pause`, on every day until it ends.
+  claim every at, record in @records {
+    every day: Int {
+      if promises.pause_covers(@records, at, day, @account.queue) {
+        @ledger.timeline.shows(day, :paused(record.number))
+      }
+    }
+  }
+
   // No two records have the same number, so a grant's entry names just one.
   claim every j in 0..@records.size {
     every i in 0..j { @records[i].number != @records[j].number }
@@ -60,6 +69,14 @@ pub proof fn every_day_is_delivered(report: Report, at: Size) {
   require at < report.ledger.grants.size, not report.account.is_held()
 
   claim days_delivered(report.ledger.timeline.spans, at) == report.ledger.grants[at].days
+}
+
+// No day of mine is used while I'm paused. `paused` is a position in the records.
+pub proof fn no_access_while_paused(report: Report, paused: Size, date: Date) {
+  require promises.pause_covers(report.records, paused, date.day_number(), report.account.queue)
+
+  claim report.span_on(date).status == :paused(report.records[paused].number)
+  claim report.plan_on(date) is none
 }
 
 // Once I cancel, and until I reactivate or subscribe again, I get no days but gifts, and every

@@ -35,7 +35,14 @@ pub type Timeline {
     @spans[0].start == calendar_start and @spans[@spans.size - 1].end == @end
   }
   claim every i in 1..@spans.size { @spans[i - 1].end == @spans[i].start }
+  claim every span in @spans { span.end <= @end }
   claim covered_until(@spans) <= @end
+
+// This is true if the day is on the timeline, with this status.
+pub spec fn Timeline.shows(self, day: Int, status: Status) -> Bool {
+  day < @end
+    and every span in @spans { not (span.start <= day < span.end) or span.status == status }
+}
 
 // Counts the days on which a grant gives access.
 pub spec fn days_delivered(spans: [Span], grant: Int) -> Int {
@@ -69,6 +76,11 @@ internal fn Timeline.extend(edit self, end: Midnight, status: Status) {
   claim @end == end
   claim @spans.last() is some(last) and last.status == status
   claim covered_until(@spans) == if status.is_covered() { end } else { covered_until(old @spans) }
+  claim every day in old @end..end { @shows(day, status) }
+  claim every day: Int, earlier: Status {
+    if (old self).shows(day, earlier) { @shows(day, earlier) }
+  }
+
   claim every grant: Int {
     days_delivered(@spans, grant)
       == days_delivered(old @spans, grant)
