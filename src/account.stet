@@ -170,12 +170,10 @@ internal fn Account.apply(edit self, entry: Size, event: Event) {
 
   // A trial, a payment or a gift adds one grant, with the right plan and number of days.
   claim @ledger.timeline == old @ledger.timeline
-  claim if succeeds { adds_its_grant(old self, self, entry, event) } by { cases event }
-  claim if succeeds { counts_its_months(old self, self, event) } by { cases event }
+  claim if succeeds { adds_its_grant(old self, self, entry, event) }
+  claim if succeeds { counts_its_months(old self, self, event) }
   claim if succeeds and source_of(event) is not none {
     @ledger.grants.last() is some(grant) and has_all_its_days(grant, event, @today(), @catalog)
-  } by {
-    cases event
   }
 
   // Pausing and resuming leave the days as they are.
@@ -204,16 +202,16 @@ internal fn Account.apply(edit self, entry: Size, event: Event) {
 
   // The subscription, the pauses and the next renewal change just as the event says.
   claim if succeeds { sets_standing(old self, self, event) }
-  claim if succeeds { sets_pause(old self, self, entry, event) } by { cases event }
-  claim if succeeds { sets_waiting_pause(old self, self, event) } by { cases event }
-  claim if succeeds { sets_renewal_plan(old self, self, event) } by { cases event }
+  claim if succeeds { sets_pause(old self, self, entry, event) }
+  claim if succeeds { sets_waiting_pause(old self, self, event) }
+  claim if succeeds { sets_renewal_plan(old self, self, event) }
   claim if succeeds {
     @nothing_due_before == if event is :reactivate { @today() } else { old @nothing_due_before }
   }
 
   // No change vanishes, and none appears that wasn't asked for.
-  claim if succeeds { queues_its_change(old self, self, entry, event) } by { cases event }
-  claim if succeeds { keeps_or_settles(old @queue, @queue, entry, event) } by { cases event }
+  claim if succeeds { queues_its_change(old self, self, entry, event) }
+  claim if succeeds { keeps_or_settles(old @queue, @queue, entry, event) }
   claim if succeeds { queues_nothing_else(old @queue, @queue, entry, event) }
   claim if succeeds { @has_no_late_changes() }
   claim every other: Size {
