@@ -43,13 +43,15 @@ pub fn Model.is_waiting(self, entry: Size) -> Bool {
   @next_plan?.entry == entry or @next_pause?.entry == entry or @next_cancel == entry
 }
 
+pub fn Model.is_held(self) -> Bool { @pause is some(pause) and pause.days is none }
+
 fn Model.would_only_record_return(self) -> Bool {
   @pause_ran_out_on == @today and @paused_or_resumed_on != @today
 }
 
 // Finds the day on which the tickets run out, by living until then.
 pub fn Model.period_end(self) -> Date? {
-  if @tickets.is_empty() or (@pause is some(pause) and pause.days is none) { return none }
+  if @tickets.is_empty() or @is_held() { return none }
   var future = copy self
   while not future.tickets.is_empty() { future.live_a_day() }
   future.today

@@ -153,12 +153,15 @@ type Move =
   | reactivate
 
 fn Wait.days_for(self, model: Model) -> Int {
+  // The period's end gets no nearer during a pause with no end. Waiting out all its days at every
+  // step would take a long history past the year 9999, so such a wait is at most a year.
+  period_days = if model.is_held() { min(model.tickets.size, 366) } else { model.tickets.size }
   match self {
     :same_day => 0
     :next_day => 1
     :days(days) => days
-    :to_last_day => max(model.tickets.size - 1, 0)
-    :to_period_end => model.tickets.size
+    :to_last_day => max(period_days - 1, 0)
+    :to_period_end => period_days
     :to_pause_end => model.pause?.days else 0
   }
 }
@@ -263,7 +266,7 @@ fn expect_agreement(lived: Lived) {
   expect report.period_end() == model.period_end()
   expect report.next_renewal()?.plan == model.renewal_plan()
 
-  is_held = model.pause is some(pause) and pause.days is none
+  is_held = model.is_held()
   while not is_held and (model.pause is not none or not model.tickets.is_empty()) {
     model.live_a_day()
   }
@@ -434,6 +437,24 @@ test "a pause until 9999-12-31 acts as one with no end, even on that day" {
     ]),
     date("9999-12-31"),
   )
+}
+
+test "a pause with no end holds days for millennia, until they don't fit in the calendar" {
+  held = [
+    ("2027-01-01", subscribe("yearly")),
+    ("2027-01-01", each(pause(), pause_until("9999-12-31"))),
+    ("5000-01-01", Event.renew),
+    ("9990-01-01", Event.renew),
+  ]
+  resumed = report_on("9993-01-01", held + [("9993-01-01", Event.resume)])
+
+  // The last was bought as the year 9992.
+  expect resumed.account.ledger.days_left == 365 + 365 + 366
+  expect resumed.next_renewal()?.due == date("9996-01-02")
+  expect report_on("9997-01-01", held + [("9997-01-01", Event.renew)]) fails BadEntry {
+    number: 5,
+    problem: :past_calendar,
+  }
 }
 
 test "every other end of a pause is a date" {
