@@ -10,6 +10,10 @@
 6. A change that I asked for never vanishes: it waits, takes effect, or names what replaced it.
 7. An action that I'm offered is one that I can take, and it does what its name says.
 8. Recording my return from one pause never takes away another, or moves my renewal.
+9. I get no grace before my first payment, and at most one grace period from each payment to the
+   next, never longer than its plan's `grace_days`.
+10. Each payment gives me exactly its period, on its plan, counting the grace days that it paid for.
+11. Once I cancel, I get no grace day until I reactivate or subscribe again.
 
 ## Other rules
 
@@ -27,10 +31,17 @@
   renewal and every waiting change. It never starts or reactivates a subscription.
 - A renewal that comes early, or during a pause, is accepted and waits its turn. It buys the plan
   that's waiting, if there is one, and puts off a waiting pause.
-- A renewal that's simply missed has no grace period. Access stops on the day that it was due, and a
-  late payment buys a whole period from the day that it's made.
+- A renewal that's missed with no `payment_failed` has no grace period. Access stops on the day that
+  it was due, and a late payment buys a whole period from the day that it's made.
 - A missed renewal stays due from the day that it was missed, until a gift or a reactivation moves
   it. A reactivation does so even on the day of the cancellation that it undoes.
+- A grace period's deadline is counted from the day that the renewal is due when the payment fails.
+  A failure that got no grace doesn't use it up. So one that was too late can be followed by one
+  that gets grace, once a gift or a reactivation has moved that day.
+- Only an accepted `renew` or `subscribe` is a payment. A trial, a gift or a charge that's marked for
+  a refund earns no grace.
+- A customer who changes plan during grace, and then changes back, pays for that grace by renewing.
+  A `subscribe` never pays for it, even on the same plan.
 - A renewal on an account that never had a trial or subscribed is refused and marked for a refund,
   so a history has to be complete.
 - A charge after a cancellation is refused, gives no days, and is marked for a refund.
@@ -47,7 +58,8 @@
 - A canceled customer has to reactivate before changing plan or asking for a pause at the period's
   end. Reactivating doesn't bring back a plan change or a pause that the cancellation replaced. If
   no days are left, it makes a renewal due that day.
-- An action isn't offered if it would make the account's days run past the year 9999.
+- An action isn't offered if it would make the account's days run past the year 9999. A renewal that
+  would pay for grace is counted from the grace's first day for that too.
 - The plans apply to the whole history, so a plan whose length changes needs a new id.
 - There's no report if an entry up to its date names an unknown plan or has the id of a different
-  entry, if days would run past the year 9999, or if a file has an unknown field.
+  entry, if days or a deadline would run past the year 9999, or if a file has an unknown field.
