@@ -7,6 +7,7 @@ import ./src/account
 import ./src/actions
 import ./src/changes
 import ./src/describe
+import ./src/failures
 import ./src/history
 import ./src/ledger
 import ./src/plans
@@ -57,6 +58,9 @@ pub type Request = changes.Request
 pub type Change = changes.Change
 pub type Kind = changes.Kind
 pub type Fate = changes.Fate
+pub type Failures = failures.Failures
+pub type Verdict = failures.Verdict
+pub type Denial = failures.Denial
 pub type Ledger = ledger.Ledger
 pub type Grant = ledger.Grant
 pub type Source = ledger.Source

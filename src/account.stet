@@ -3,6 +3,7 @@ part account_terms
 
 import time
 import ./changes { Change, Fate, Kind, Queue, Request }
+import ./failures { Failures }
 import ./history { Event }
 import ./ledger { Days, Grant, Ledger, Source }
 import ./period { Period }
@@ -28,6 +29,7 @@ pub table Refusal   | message: Str {
   same_plan         | "the subscription already renews on that plan"
   canceled          | "the subscription is canceled"
   not_canceled      | "the subscription isn't canceled"
+  no_renewal_due    | "no renewal is due"
 }
 
 pub data PastCalendar {}
@@ -44,6 +46,7 @@ pub type Account {
   // A pause ended by itself today, and no `pause` or `resume` has been accepted since.
   pub readonly is_just_back: Bool = false,
   pub readonly queue: Queue = Queue.new(),
+  pub readonly failures: Failures = Failures.new(),
   has_had_trial: Bool = false,
   last_period: Period? = none,
   // The end of the latest day of access or pause, or the day of a reactivation after that.
@@ -122,6 +125,8 @@ pub fn Account.refusal(self, event: Event) -> Refusal? {
   match event {
     :trial(trial) => @trial_refusal(trial.plan)
     :renew | :cancel => @subscription_refusal()
+    :payment_failed => @subscription_refusal()
+      else if @ledger.days_left > 0 or @pause is not none { :no_renewal_due } else { none }
     :reactivate => if @is_canceled() { none } else { :not_canceled }
     :subscribe(_) | :gift(_) => none
     :pause(pause) => @pause_refusal(pause.end())
@@ -237,6 +242,7 @@ internal fn Account.apply(edit self, entry: Size, event: Event) {
       @charge(entry, @renewal_plan() else panic("a renewal with no subscription was refused"))
       _ = @queue.settle(:switch, :bought(entry))
     }
+    :payment_failed => @failures.add(entry)
     :gift(gift) => @add_months(entry, :gift, gift.plan, gift.months)
     :pause(pause) => {
       @is_just_back = false
@@ -261,6 +267,8 @@ internal fn Account.apply(edit self, entry: Size, event: Event) {
       @nothing_due_before = @today()
     }
   }
+
+  if event is :subscribe(_) | :renew | :gift(_) | :cancel { @failures.settle() }
 }
 
 // Queues a change, which takes effect at once if the period has already ended.
@@ -470,7 +478,7 @@ internal fn Account.left_alone(self) -> Account {
 fn Account.status_without_days(self) -> Status {
   match @subscription {
     :never_started => :not_subscribed
-    :live(_) => :unpaid
+    :live(_) => if @failures.standing is some(entry) { :payment_failed(entry) } else { :unpaid }
     :ended(_, entry) => :canceled(entry)
   }
 }

@@ -4,6 +4,7 @@ import time { Date }
 import unicode
 import ./actions { Action }
 import ./changes { Change, Fate }
+import ./failures { Verdict }
 import ./history { Event }
 import ./report { Record, Report }
 import ./timeline { Span, Status, calendar_end, calendar_start }
@@ -74,6 +75,7 @@ fn reason(report: Report, status: Status) -> Text {
     :access(at) => "{report.ledger.grants[at].source} (entry {report.ledger.grants[at].entry})"
     :paused(entry) => "paused (entry {entry})"
     :unpaid => "renewal not paid"
+    :payment_failed(entry) => "payment failed (entry {entry})"
     :canceled(entry) => "canceled (entry {entry})"
     :not_subscribed => "not subscribed"
   }
@@ -111,8 +113,17 @@ fn outcome_text(report: Report, record: Record) -> Text {
     :refused(why) if record.needs_refund() => "REFUND DUE: {why.message}"
     :refused(why) => "refused: {why.message}"
     :repeat(first) => "ignored: it repeats entry {first}"
+    :accepted if report.account.failures.verdicts.get(record.number) is some(verdict) =>
+      verdict_text(verdict)
     :accepted if queue.waiting.any(request => request.entry == record.number) => "waiting"
     :accepted => if queue.fates.get(record.number) is some(fate) { fate_text(fate) } else { "done" }
+  }
+}
+
+fn verdict_text(verdict: Verdict) -> Text {
+  match verdict {
+    :retry(first) => "retry of entry {first}"
+    :no_grace(why) => "no grace: {why.message}"
   }
 }
 
@@ -130,6 +141,7 @@ fn event_text(event: Event) -> Text {
     :trial(trial) => "start a trial of {trial.plan}"
     :subscribe(first) => "subscribe to {first.plan}"
     :renew => "renew"
+    :payment_failed => "payment failed"
     :gift(gift) => "gift {gift.months.with_noun("month", "months")} of {gift.plan}"
     :pause(pause) => if pause.until is some(date) { "pause until {date}" } else { "pause" }
     :resume => "resume"

@@ -10,6 +10,7 @@ pub type Event =
   | trial(OfPlan)
   | subscribe(OfPlan)  // the customer paid for a first period
   | renew              // the subscription was charged for another period
+  | payment_failed     // that charge was declined
   | gift(Gift)
   | pause(Pause)  // starts at once, and holds the days left
   | resume
@@ -36,7 +37,13 @@ pub fn Event.plan(self) -> Str? {
   match self {
     :trial(named) | :subscribe(named) | :change_plan(named) => named.plan
     :gift(gift) => gift.plan
-    :renew | :pause(_) | :resume | :pause_at_period_end(_) | :cancel | :reactivate => none
+    :renew
+      | :payment_failed
+      | :pause(_)
+      | :resume
+      | :pause_at_period_end(_)
+      | :cancel
+      | :reactivate => none
   }
 }
 

@@ -11,7 +11,8 @@ test "each kind of entry is read" {
       {"date": "2027-01-08", "type": "pause_at_period_end", "days": 30},
       {"date": "2027-01-09", "type": "change_plan", "plan": "basic"},
       {"date": "2027-01-10", "type": "cancel"},
-      {"date": "2027-01-11", "type": "reactivate"}
+      {"date": "2027-01-11", "type": "reactivate"},
+      {"date": "2027-01-12", "type": "payment_failed"}
     ]
     `)
   expect entries.map(entry => entry.event) == [
@@ -26,6 +27,7 @@ test "each kind of entry is read" {
     :change_plan(OfPlan { plan: "basic" }),
     :cancel,
     :reactivate,
+    :payment_failed,
   ]
   expect "{entries[2].date}" == "2027-01-03" and entries[2].id == "invoice-7"
 }
@@ -37,6 +39,7 @@ test "an entry that could be misread is refused" {
     `[{"date": "2027-01-01", "type": "pause", "untill": "2027-02-01"}]`,
     `[{"date": "2027-01-01", "type": "refund"}]`,
     `[{"date": "2027-01-01", "type": "renew", "plan": "pro"}]`,
+    `[{"date": "2027-01-01", "type": "payment_failed", "plan": "pro"}]`,
     `[{"date": "2027-01-01", "type": "trial", "plan": "pro", "days": 3}]`,
     `[{"date": "2027-01-01", "type": "gift", "plan": "pro", "months": 0}]`,
   )

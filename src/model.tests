@@ -4,6 +4,7 @@ import time { Date }
 import ./account { Refusal }
 import ./actions { Action }
 import ./changes { Fate }
+import ./failures { Verdict }
 import ./history { Event }
 
 const plan_ids: List<Text> = ["basic", "pro", "yearly"]
@@ -29,6 +30,8 @@ pub data Model {
   last_period_end: Date? = none,
   billing_day: Int = 1,
   billed_on: Date? = none,  // when the renewal fell due, while it's unpaid
+  failed_in: Size? = none,
+  verdicts: Map<Size, Verdict> = Map(),
 }
 
 fn plus_days(date: Date, days: Int) -> Date {
@@ -96,6 +99,8 @@ pub fn Model.live_a_day(edit self) {
   } else if not @tickets.is_empty() {
     ticket = @tickets.remove(0)
     @diary.push("{ticket.plan} from {ticket.entry}")
+  } else if @failed_in is some(entry) {
+    @diary.push("failed in {entry}")
   } else if @canceled_by is some(entry) {
     @diary.push("canceled by {entry}")
   } else {
@@ -157,10 +162,12 @@ fn Model.pay(edit self, entry: Size, plan: Str) {
 
 // Returns the reason if the event is refused.
 pub fn Model.play(edit self, entry: Size, event: Event) -> Refusal? {
-  if event is :renew | :cancel | :change_plan(_) | :pause_at_period_end(_) {
+  if event is :renew | :payment_failed | :cancel | :change_plan(_) | :pause_at_period_end(_) {
     if @plan is none { return :not_subscribed }
     if @canceled_by is not none { return :canceled }
   }
+
+  if event is :renew | :subscribe(_) | :gift(_) | :cancel { @failed_in = none }
 
   match event {
     :trial(trial) => {
@@ -179,6 +186,16 @@ pub fn Model.play(edit self, entry: Size, event: Event) -> Refusal? {
       @pay(entry, first.plan)
     }
     :renew => @pay(entry, @renewal_plan() else panic("that was refused above"))
+    :payment_failed => {
+      if @billed_on is none { return :no_renewal_due }
+      @verdicts[entry] = if @failed_in is some(first) {
+        :retry(first)
+      } else {
+        :no_grace(:plan_has_none)
+      }
+
+      @failed_in = @failed_in else entry
+    }
     :gift(gift) => @add_months(entry, gift.plan, gift.months)
     :pause(pause) => {
       days: Int? = if pause.until is some(until) and "{until}" != "9999-12-31" {

@@ -96,7 +96,8 @@ pub spec fn is_judged_rightly(record: Record, standing: Standing) -> Bool {
     :renew | :cancel => is_accepted == (standing is :renewing)
     :reactivate => is_accepted == (standing is :canceled)
     :trial(_) => not is_accepted or standing is :never_subscribed
-    :change_plan(_) | :pause_at_period_end(_) => not is_accepted or standing is :renewing
+    :change_plan(_) | :pause_at_period_end(_) | :payment_failed =>
+      not is_accepted or standing is :renewing
     :pause(_) | :resume => true
   }
 }

@@ -143,6 +143,7 @@ type Move =
   | trial(PlanId)
   | subscribe(PlanId)
   | renew
+  | payment_failed
   | gift(PlanId, is_long: Bool)
   | pause(Length?)
   | pause_until_last_date
@@ -171,6 +172,7 @@ fn Move.event(self, today: Date) -> Event {
     :trial(plan) => trial(plan.name)
     :subscribe(plan) => subscribe(plan.name)
     :renew => :renew
+    :payment_failed => :payment_failed
     :gift(plan, is_long) => gift(plan.name, if is_long { 3 } else { 1 })
     :pause(days) =>
       :pause(history.Pause { until: if days is some(n) { today.plus_days(n) } else { none } })
@@ -249,6 +251,7 @@ fn Report.diary(self, last: Date) -> List<Text> {
     :paused(entry) => "paused by {entry}"
     :canceled(entry) => "canceled by {entry}"
     :unpaid => "unpaid"
+    :payment_failed(entry) => "failed in {entry}"
     :not_subscribed => "not_subscribed"
   })
 }
@@ -262,6 +265,7 @@ fn expect_agreement(lived: Lived) {
   expect report.account.queue.waiting.map(request => request.entry)
     == lived.records.map(record => record.number).filter(number => model.is_waiting(number))
   expect report.account.queue.fates == model.fates
+  expect report.account.failures.verdicts == model.verdicts
   expect report.actions() == model.actions()
   expect report.period_end() == model.period_end()
   expect report.next_renewal()?.plan == model.renewal_plan()
@@ -286,6 +290,7 @@ test "agrees with a model that lives one day at a time" (steps: List<Step>) {
 const moves: List<Move> = [
   :subscribe(:basic),
   :renew,
+  :payment_failed,
   :gift(:pro, false),
   :pause(none),
   :pause(3),

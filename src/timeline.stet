@@ -13,6 +13,7 @@ pub type Status =
   | access(grant: Size)  // a day of the grant at this position in the ledger
   | paused(entry: Size)
   | unpaid  // a renewal is due
+  | payment_failed(entry: Size)
   | canceled(entry: Size)
   | not_subscribed
 
