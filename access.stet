@@ -34,6 +34,7 @@ pub fn describe(explained: Report) -> Text { describe.text(explained) }
 pub type Catalog = plans.Catalog
 pub type Plan = plans.Plan
 pub type Months = plans.Months
+pub type GraceDays = plans.GraceDays
 pub type Days = ledger.Days
 pub type Entry = history.Entry
 pub type Id = history.Id
@@ -61,6 +62,8 @@ pub type Fate = changes.Fate
 pub type Failures = failures.Failures
 pub type Verdict = failures.Verdict
 pub type Denial = failures.Denial
+pub type Grace = failures.Grace
+pub type Stage = failures.Stage
 pub type Ledger = ledger.Ledger
 pub type Grant = ledger.Grant
 pub type Source = ledger.Source

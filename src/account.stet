@@ -49,7 +49,7 @@ pub type Account {
   pub readonly failures: Failures = Failures.new(),
   has_had_trial: Bool = false,
   last_period: Period? = none,
-  // The end of the latest day of access or pause, or the day of a reactivation after that.
+  // The end of the latest granted or paused day, or the day of a reactivation after that.
   pub readonly nothing_due_before: Midnight = calendar_start,
 }
   // No account gets a second trial.
@@ -242,7 +242,10 @@ internal fn Account.apply(edit self, entry: Size, event: Event) {
       @charge(entry, @renewal_plan() else panic("a renewal with no subscription was refused"))
       _ = @queue.settle(:switch, :bought(entry))
     }
-    :payment_failed => @failures.add(entry)
+    :payment_failed => {
+      plan = @renewal_plan() else panic("a failure with no subscription was refused")
+      @failures.add(entry, @catalog.find(plan), @nothing_due_before, @today())
+    }
     :gift(gift) => @add_months(entry, :gift, gift.plan, gift.months)
     :pause(pause) => {
       @is_just_back = false
@@ -268,7 +271,11 @@ internal fn Account.apply(edit self, entry: Size, event: Event) {
     }
   }
 
-  if event is :subscribe(_) | :renew | :gift(_) | :cancel { @failures.settle() }
+  if event is :subscribe(_) | :renew | :gift(_) | :cancel {
+    @failures.settle(:ended(entry), @today())
+  }
+
+  if event is :subscribe(_) | :renew { @failures.note_payment() }
 }
 
 // Queues a change, which takes effect at once if the period has already ended.
@@ -447,10 +454,16 @@ internal fn Account.advance(edit self, day: Midnight) {
       @ledger.deliver(day)
       @nothing_due_before = @ledger.today()
       if @ledger.days_left == 0 { @end_period() }
+    } else if @failures.standing is some(entry)
+        and @failures.grace(entry)?.end is some(end)
+        and @today() < end {
+      @ledger.wait(min(end, day), :grace(entry))
     } else {
       @ledger.wait(day, @status_without_days())
     }
   }
+
+  @failures.advance(day)
 }
 
 // Returns the account as it would be at the calendar's end, if nothing more happened to it.

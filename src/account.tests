@@ -21,7 +21,7 @@ fn outlook(account: Account) -> List<Text> {
       :access(at) => "{future.grants[at].source} {future.grants[at].plan}"
       :paused(entry) => "paused by {entry}"
       :canceled(entry) => "canceled by {entry}"
-      :unpaid | :payment_failed(_) | :not_subscribed => "{span.status}"
+      :grace(_) | :unpaid | :payment_failed(_) | :not_subscribed => "{span.status}"
     }
 
     "{span.first_date()} {status}"

@@ -66,13 +66,12 @@ fn span_row(report: Report, span: Span) -> List<Text> {
   ]
 }
 
-fn access(report: Report, status: Status) -> Str {
-  if status is :access(at) { report.ledger.grants[at].plan } else { "none" }
-}
+fn access(report: Report, status: Status) -> Str { report.plan_id(status) else "none" }
 
 fn reason(report: Report, status: Status) -> Text {
   match status {
     :access(at) => "{report.ledger.grants[at].source} (entry {report.ledger.grants[at].entry})"
+    :grace(entry) => "grace (entry {entry})"
     :paused(entry) => "paused (entry {entry})"
     :unpaid => "renewal not paid"
     :payment_failed(entry) => "payment failed (entry {entry})"
@@ -113,8 +112,7 @@ fn outcome_text(report: Report, record: Record) -> Text {
     :refused(why) if record.needs_refund() => "REFUND DUE: {why.message}"
     :refused(why) => "refused: {why.message}"
     :repeat(first) => "ignored: it repeats entry {first}"
-    :accepted if report.account.failures.verdicts.get(record.number) is some(verdict) =>
-      verdict_text(verdict)
+    :accepted if report.verdict(record.number) is some(verdict) => verdict_text(verdict)
     :accepted if queue.waiting.any(request => request.entry == record.number) => "waiting"
     :accepted => if queue.fates.get(record.number) is some(fate) { fate_text(fate) } else { "done" }
   }
@@ -124,6 +122,11 @@ fn verdict_text(verdict: Verdict) -> Text {
   match verdict {
     :retry(first) => "retry of entry {first}"
     :no_grace(why) => "no grace: {why.message}"
+    :grace(grace) => match grace.stage {
+      :open => "grace: pay by {Date.from_day_number(grace.deadline)}"
+      :ended(entry) => "grace ended by entry {entry}"
+      :ran_out => "grace ran out"
+    }
   }
 }
 

@@ -1,29 +1,99 @@
-// An account's failed payments, and what came of each.
+// An account's failed payments, which of them get a grace period, and how that ends.
+import time
+import ./account { PastCalendar }
+import ./plans { Plan }
+import ./timeline { Midnight }
 
 pub table Denial | message: Str {
   plan_has_none  | "the plan has none"
+  never_paid     | "the account has never paid"
+  already_given  | "already given since the last payment"
+  too_late       | "too late"
+}
+
+// Where a grace period stands. `by` is the number of a later entry.
+pub type Stage = open | ended(by: Size) | ran_out
+
+// It gives its plan on the days from `start` up to, but not including, `end`.
+pub data Grace {
+  plan: Text,
+  start: Midnight,
+  end: Midnight,             // the deadline, unless an entry came sooner
+  deadline: time.DayNumber,  // the last day to pay on
+  stage: Stage = :open,
 }
 
 // What came of a failed payment that was accepted.
-pub type Verdict = retry(of_entry: Size) | no_grace(Denial)
+pub type Verdict = retry(of_entry: Size) | no_grace(Denial) | grace(Grace)
+
+// Each payment allows for one grace period, until the next.
+type Allowance = never_paid | unused | used
 
 pub type Failures {
   pub readonly verdicts: Map<Size, Verdict> = Map(),  // by the failure's entry
   // The entry of the failure that no payment, gift or cancellation has followed yet.
   pub readonly standing: Size? = none,
+  allowance: Allowance = :never_paid,
 }
 
 internal fn Failures.new() -> Failures { Failures {} }
 
-internal fn Failures.add(edit self, entry: Size) {
+// Returns the grace period that an entry opened, if it opened one.
+pub fn Failures.grace(self, entry: Size) -> read Grace? {
+  :grace(grace) = try @verdicts.get(entry) else return none
+  grace
+}
+
+// Returns the grace period that can still be paid for. It gives no access on its deadline.
+pub fn Failures.open_grace(self) -> read Grace? {
+  grace = try @grace(try @standing)
+  if grace.stage is :open { grace } else { none }
+}
+
+// Records that the charge failed today, for a renewal of `plan` that fell due on the day `due`.
+internal fn Failures.add(edit self, entry: Size, plan: Plan, due: Midnight, today: Midnight) {
   if @standing is some(first) {
     @verdicts[entry] = :retry(first)
     return
   }
 
-  @verdicts[entry] = :no_grace(:plan_has_none)
+  if @denial(plan, due, today) is some(why) {
+    @verdicts[entry] = :no_grace(why)
+  } else {
+    deadline = time.DayNumber.of(due + plan.grace_days) else fail PastCalendar {}
+    @verdicts[entry] = :grace(Grace { plan: plan.id, start: today, end: deadline, deadline })
+    @allowance = :used
+  }
+
   @standing = entry
 }
 
-// Ends the failure that stands, if there is one.
-internal fn Failures.settle(edit self) { @standing = none }
+fn Failures.denial(self, plan: Plan, due: Midnight, today: Midnight) -> Denial? {
+  if plan.grace_days == 0 { return :plan_has_none }
+  match @allowance {
+    :never_paid => :never_paid
+    :used => :already_given
+    :unused => if today >= due + plan.grace_days { :too_late } else { none }
+  }
+}
+
+internal fn Failures.note_payment(edit self) { @allowance = :unused }
+
+// Ends the failure that stands, if there is one, and stops its grace at the start of today.
+internal fn Failures.settle(edit self, stage: Stage, today: Midnight) {
+  @close_grace(stage, today)
+  @standing = none
+}
+
+// Lets the days before `day` pass.
+internal fn Failures.advance(edit self, day: Midnight) {
+  if @open_grace()?.deadline is some(deadline) and deadline < day {
+    @close_grace(:ran_out, deadline)
+  }
+}
+
+fn Failures.close_grace(edit self, stage: Stage, end: Midnight) {
+  if @standing is some(entry) and @open_grace() is some(grace) {
+    @verdicts[entry] = :grace(Grace { ..grace, end, stage })
+  }
+}

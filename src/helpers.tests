@@ -9,8 +9,8 @@ pub fn date(text: Str) -> time.Date { time.Date.parse(text) else panic("not a da
 pub fn catalog() -> Catalog {
   Catalog.new([
     Plan { id: "basic", features: ["read"] },
-    Plan { id: "pro", features: ["read", "export"], trial_days: 14 },
-    Plan { id: "yearly", features: ["read", "export"], months: 12, trial_days: 30 },
+    Plan { id: "pro", features: ["read", "export"], trial_days: 14, grace_days: 7 },
+    Plan { id: "yearly", features: ["read", "export"], months: 12, trial_days: 30, grace_days: 16 },
   ]) catch _ {
     panic("the ids are different")
   }

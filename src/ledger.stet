@@ -82,7 +82,7 @@ internal fn Ledger.deliver(edit self, limit: Midnight) {
   }
 }
 
-// Lets the days up to `end` pass without access. This uses up nothing.
+// Lets the days up to `end` pass without using any grant's days.
 internal fn Ledger.wait(edit self, end: Midnight, status: Status) {
   require @today() < end, status is not :access(_)
 

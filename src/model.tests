@@ -4,7 +4,7 @@ import time { Date }
 import ./account { Refusal }
 import ./actions { Action }
 import ./changes { Fate }
-import ./failures { Verdict }
+import ./failures { Grace, Stage, Verdict }
 import ./history { Event }
 
 const plan_ids: List<Text> = ["basic", "pro", "yearly"]
@@ -12,6 +12,9 @@ const plan_ids: List<Text> = ["basic", "pro", "yearly"]
 data Ticket { entry: Size, plan: Text }
 data Wish { entry: Size, plan: Text }
 pub data Pause { entry: Size, days: Int? }
+
+// A grace period that's open, and how many of its days have been lived.
+pub data Loan { entry: Size, plan: Text, first_day: Date, deadline: Date, days_used: Int = 0 }
 
 pub data Model {
   today: Date,
@@ -31,6 +34,9 @@ pub data Model {
   billing_day: Int = 1,
   billed_on: Date? = none,  // when the renewal fell due, while it's unpaid
   failed_in: Size? = none,
+  loan: Loan? = none,
+  payments: Int = 0,
+  payments_at_last_grace: Int? = none,
   verdicts: Map<Size, Verdict> = Map(),
 }
 
@@ -99,6 +105,9 @@ pub fn Model.live_a_day(edit self) {
   } else if not @tickets.is_empty() {
     ticket = @tickets.remove(0)
     @diary.push("{ticket.plan} from {ticket.entry}")
+  } else if @loan is some(loan) and @today != loan.deadline {
+    @diary.push("{loan.plan} by grace of {loan.entry}")
+    @loan = Loan { ..loan, days_used: loan.days_used + 1 }
   } else if @failed_in is some(entry) {
     @diary.push("failed in {entry}")
   } else if @canceled_by is some(entry) {
@@ -107,6 +116,7 @@ pub fn Model.live_a_day(edit self) {
     @diary.push(if @plan is none { "not_subscribed" } else { "unpaid" })
   }
 
+  if @loan?.deadline == @today { @close_loan(:ran_out) }
   @today = plus_days(@today, 1)
   @settle()
 }
@@ -157,7 +167,40 @@ fn Model.add_months(edit self, entry: Size, plan: Str, months: Int) {
 fn Model.pay(edit self, entry: Size, plan: Str) {
   @add_months(entry, plan, if plan == "yearly" { 12 } else { 1 })
   @plan = plan
+  @payments += 1
   @drop_next_plan(:bought(entry))
+}
+
+fn Loan.verdict(self, end: Date, stage: Stage) -> Verdict {
+  :grace(Grace {
+    plan: @plan,
+    start: @first_day.day_number(),
+    end: end.day_number(),
+    deadline: @deadline.day_number(),
+    stage,
+  })
+}
+
+fn Model.judge_failure(edit self, entry: Size) -> Verdict {
+  if @failed_in is some(first) { return :retry(first) }
+  plan = @renewal_plan() else panic("that was refused")
+  if plan == "basic" { return :no_grace(:plan_has_none) }
+  if @payments == 0 { return :no_grace(:never_paid) }
+  if @payments_at_last_grace == @payments { return :no_grace(:already_given) }
+  deadline =
+    plus_days(@billed_on else panic("that was refused"), if plan == "pro" { 7 } else { 16 })
+  if @today >= deadline { return :no_grace(:too_late) }
+
+  loan = Loan { entry, plan, first_day: @today, deadline }
+  @loan = loan
+  @payments_at_last_grace = @payments
+  loan.verdict(deadline, :open)
+}
+
+fn Model.close_loan(edit self, stage: Stage) {
+  if @loan.take() is some(loan) {
+    @verdicts[loan.entry] = loan.verdict(plus_days(loan.first_day, loan.days_used), stage)
+  }
 }
 
 // Returns the reason if the event is refused.
@@ -167,7 +210,10 @@ pub fn Model.play(edit self, entry: Size, event: Event) -> Refusal? {
     if @canceled_by is not none { return :canceled }
   }
 
-  if event is :renew | :subscribe(_) | :gift(_) | :cancel { @failed_in = none }
+  if event is :renew | :subscribe(_) | :gift(_) | :cancel {
+    @failed_in = none
+    @close_loan(:ended(entry))
+  }
 
   match event {
     :trial(trial) => {
@@ -188,12 +234,7 @@ pub fn Model.play(edit self, entry: Size, event: Event) -> Refusal? {
     :renew => @pay(entry, @renewal_plan() else panic("that was refused above"))
     :payment_failed => {
       if @billed_on is none { return :no_renewal_due }
-      @verdicts[entry] = if @failed_in is some(first) {
-        :retry(first)
-      } else {
-        :no_grace(:plan_has_none)
-      }
-
+      @verdicts[entry] = @judge_failure(entry)
       @failed_in = @failed_in else entry
     }
     :gift(gift) => @add_months(entry, gift.plan, gift.months)

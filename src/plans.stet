@@ -5,11 +5,15 @@ import ./ledger { Days }
 // No period can be longer than the calendar, which has 10,000 years.
 pub type Months = Int where 1 <= it <= 120_000
 
+// Grace is shorter than any month, so a renewal that pays for it always has days to add.
+pub type GraceDays = Int where 0 <= it <= 27
+
 pub data Plan is Json {
   id: Text,
   features: List<Text>,
   months: Months = 1,  // how long a paid period lasts
   trial_days: Days? = none,
+  grace_days: GraceDays = 0,  // how long after it's due a failed renewal may be paid
 }
 
 pub type Catalog { pub readonly plans: Map<Text, Plan> }

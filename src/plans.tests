@@ -21,3 +21,13 @@ test "a misspelled field or an empty period is refused" {
   field = each(`"month": 12`, `"months": 0`, `"trial_days": 0`)
   expect parse(`[{"id": "a", "features": [], ` + field + "}]") fails json.Error { .. }
 }
+
+test "a plan has from 0 to 27 days of grace, and none unless it says so" {
+  (field, days) = each(("", 0), (`, "grace_days": 0`, 0), (`, "grace_days": 27`, 27))
+  expect parse(`[{"id": "a", "features": []` + field + "}]").plans.get("a")?.grace_days == days
+}
+
+test "any other days of grace are refused" {
+  days = each("-1", "28", "1.5", `"7"`, "null")
+  expect parse(`[{"id": "a", "features": [], "grace_days": ` + days + "}]") fails json.Error { .. }
+}

@@ -2,11 +2,12 @@
 import time { Date }
 import ./account { Account, Refusal }
 import ./actions { Action }
+import ./failures { Verdict }
 import ./history { Entry }
 import ./ledger { Grant, Ledger }
 import ./plans { Catalog, Plan }
 import ./promises
-import ./timeline { Span, calendar_end, days_delivered }
+import ./timeline { Span, Status, calendar_end, days_delivered }
 
 pub type Outcome = accepted | refused(Refusal) | repeat(of_entry: Size)
 
@@ -315,11 +316,24 @@ pub fn Report.span_on(self, date: Date) -> Span {
 
 // Returns the plan that the customer has on a date, or none if they have no access then.
 pub fn Report.plan_on(self, date: Date) -> read Plan? {
-  claim (result is not none) == (@span_on(date).status is :access(_))
+  claim (result is not none) == (@span_on(date).status is :access(_) | :grace(_))
   claim if @span_on(date).status is :access(at) { result?.id == @ledger.grants.get(at)?.plan }
+  claim if @span_on(date).status is :grace(entry) {
+    result?.id == @account.failures.grace(entry)?.plan
+  }
 
-  :access(at) = @span_on(date).status else return none
-  @account.catalog.plans.get(@ledger.grants[at].plan) else panic("only known plans are granted")
+  id = try @plan_id(@span_on(date).status)
+  @account.catalog.plans.get(id) else panic("only known plans are granted")
+}
+
+// Returns the id of the plan that a status on this report's timeline gives, if it gives one.
+internal fn Report.plan_id(self, status: Status) -> Str? {
+  match status {
+    :access(at) => @ledger.grants[at].plan
+    :grace(entry) =>
+      (@account.failures.grace(entry) else panic("that entry opened a grace period")).plan
+    :paused(_) | :unpaid | :payment_failed(_) | :canceled(_) | :not_subscribed => none
+  }
 }
 
 pub fn Report.may_use(self, feature: Str, date: Date) -> Bool {
@@ -338,8 +352,8 @@ pub fn Report.next_renewal(self) -> Renewal? {
   claim if promises.chosen_plan(@records) is some(chosen) { result?.plan == chosen }
   claim if result is some(renewal) { (renewal.due is none) == @account.is_held() }
 
-  // It's due as soon as the last day of access or pause is over, or when the customer reactivated,
-  // if that's later.
+  // It's due as soon as the last granted or paused day is over, or when the customer reactivated,
+  // if that's later. Grace doesn't put it off.
   claim if result?.due is some(due) {
     due.day_number() == max(@ledger.covered_until(), promises.reactivated_on(@records))
   }
@@ -361,6 +375,11 @@ pub fn Report.next_renewal(self) -> Renewal? {
 pub fn Report.period_end(self) -> Date? {
   if @account.is_held() or @account.ledger.days_left == 0 { return none }
   Date.from_day_number(@account.period_end())
+}
+
+// Returns what has come of the entry with this number, if it's a failed payment that was accepted.
+pub fn Report.verdict(self, number: Size) -> read Verdict? {
+  @account.failures.verdicts.get(number)
 }
 
 pub fn Report.actions(self) -> List<Action> { actions.available(@account) }

@@ -248,6 +248,7 @@ fn jumbled(steps: [(Step, Filing)]) -> List<Entry> {
 fn Report.diary(self, last: Date) -> List<Text> {
   date(first_day).through(last).map(day => match @span_on(day).status {
     :access(at) => "{@plan_on(day)?.id else "no plan"} from {@ledger.grants[at].entry}"
+    :grace(entry) => "{@plan_on(day)?.id else "no plan"} by grace of {entry}"
     :paused(entry) => "paused by {entry}"
     :canceled(entry) => "canceled by {entry}"
     :unpaid => "unpaid"
@@ -271,7 +272,8 @@ fn expect_agreement(lived: Lived) {
   expect report.next_renewal()?.plan == model.renewal_plan()
 
   is_held = model.is_held()
-  while not is_held and (model.pause is not none or not model.tickets.is_empty()) {
+  while not is_held
+      and (model.pause is not none or not model.tickets.is_empty() or model.loan is not none) {
     model.live_a_day()
   }
 

@@ -11,6 +11,7 @@ pub type Midnight = Int where calendar_start <= it <= calendar_end
 // What holds on a day, and why. An `entry` is the number of the history's entry that caused it.
 pub type Status =
   | access(grant: Size)  // a day of the grant at this position in the ledger
+  | grace(entry: Size)   // access while a renewal is due, after the payment failed
   | paused(entry: Size)
   | unpaid  // a renewal is due
   | payment_failed(entry: Size)
@@ -54,10 +55,10 @@ pub spec fn days_delivered(spans: [Span], grant: Int) -> Int {
   })
 }
 
-// Nothing is owed for a day of access or of pause.
+// Nothing is owed for a granted day or a paused one. During grace, the renewal stays due.
 pub spec fn Status.is_covered(self) -> Bool { self is :access(_) | :paused(_) }
 
-// Returns the end of the latest day of access or pause.
+// Returns the end of the latest granted or paused day.
 pub spec fn covered_until(spans: [Span]) -> Int {
   claim every span in spans { not span.status.is_covered() or span.end <= result }
   claim result == calendar_start
