@@ -3,7 +3,7 @@ part account_terms
 
 import time
 import ./changes { Change, Fate, Kind, Queue, Request }
-import ./failures { Failures }
+import ./failures { Failures, Stage }
 import ./history { Event }
 import ./ledger { Days, Grant, Ledger, Source }
 import ./period { Period }
@@ -237,16 +237,24 @@ internal fn Account.apply(edit self, entry: Size, event: Event) {
       @pause = none
       @queue.settle_all(:replaced(entry))
       @charge(entry, first.plan)
+      @failures.settle_by_payment(:ended(entry), @today())
     }
     :renew => {
-      @charge(entry, @renewal_plan() else panic("a renewal with no subscription was refused"))
+      plan = @renewal_plan() else panic("a renewal with no subscription was refused")
+      grace_days = @failures.days_to_pay_for(plan, @today())
+      @charge(entry, plan, grace_days else 0)
+      stage: Stage = if grace_days is none { :ended(entry) } else { :paid_for(entry) }
+      @failures.settle_by_payment(stage, @today())
       _ = @queue.settle(:switch, :bought(entry))
     }
     :payment_failed => {
       plan = @renewal_plan() else panic("a failure with no subscription was refused")
       @failures.add(entry, @catalog.find(plan), @nothing_due_before, @today())
     }
-    :gift(gift) => @add_months(entry, :gift, gift.plan, gift.months)
+    :gift(gift) => {
+      @add_months(entry, :gift, gift.plan, gift.months)
+      @failures.settle(:ended(entry), @today())
+    }
     :pause(pause) => {
       @is_just_back = false
       @pause = Pause { entry, end: pause.end() }
@@ -263,19 +271,16 @@ internal fn Account.apply(edit self, entry: Size, event: Event) {
     } else {
       @schedule(entry, :switch(next.plan))
     }
-    :cancel => @schedule(entry, :cancel)
+    :cancel => {
+      @failures.settle(:ended(entry), @today())
+      @schedule(entry, :cancel)
+    }
     :reactivate => {
       if @subscription is :ended(plan, _) { @subscription = :live(plan) }
       _ = @queue.settle(:cancel, :withdrawn(entry))
       @nothing_due_before = @today()
     }
   }
-
-  if event is :subscribe(_) | :renew | :gift(_) | :cancel {
-    @failures.settle(:ended(entry), @today())
-  }
-
-  if event is :subscribe(_) | :renew { @failures.note_payment() }
 }
 
 // Queues a change, which takes effect at once if the period has already ended.
@@ -360,36 +365,46 @@ fn Account.end_period(edit self) {
 }
 
 // Adds a paid period of a plan, which the subscription is on from then on.
-fn Account.charge(edit self, entry: Size, plan: Str) {
-  @add_months(entry, :payment, plan, @catalog.find(plan).months)
+fn Account.charge(edit self, entry: Size, plan: Str, grace_days: Size = 0) {
+  @add_months(entry, :payment, plan, @catalog.find(plan).months, grace_days)
   @subscription = :live(plan)
 }
 
 // The months are counted from the day on which they're due to start. From then on they're a fixed
-// number of days, so nothing that delays them can make them shorter.
-fn Account.add_months(edit self, entry: Size, source: Source, plan: Str, months: Months) {
+// number of days, so nothing that delays them can make them shorter. If they pay for days of grace,
+// they started that many days ago, and only the rest are added.
+fn Account.add_months(
+  edit self,
+  entry: Size,
+  source: Source,
+  plan: Str,
+  months: Months,
+  grace_days: Size = 0,
+) {
   require source is not :trial
 
-  claim succeeds == has_months_from((old self).period_end(), months)
+  claim succeeds == has_months_from((old self).period_end() - grace_days, months)
   claim if succeeds {
     @ledger.grants.last() is some(grant)
       and @ledger.grants == old @ledger.grants + [grant]
       and grant.entry == entry
       and grant.source == source
       and grant.plan == plan
-      and 28 * months <= grant.days <= 31 * months
+      and grant.grace_days == grace_days
+      and 28 * months <= grace_days + grant.days <= 31 * months
       and @last_period is some(added)
-      and added.start.day_number() == (@pause?.end else @today()) + old @ledger.days_left
+      and added.start.day_number()
+        == (@pause?.end else @today()) + old @ledger.days_left - grace_days
       and added.is_billed_after(old @last_period)
       and added.months() == months
-      and added.days() == grant.days
+      and added.days() == grace_days + grant.days
       and @ledger.days_left == old @ledger.days_left + grant.days
   }
 
-  start = time.DayNumber.of(@period_end()) else fail PastCalendar {}
+  start = time.DayNumber.of(@period_end() - grace_days) else fail PastCalendar {}
   added = period.starting(time.Date.from_day_number(start), months, @last_period)
     else fail PastCalendar {}
-  @ledger.add(Grant { entry, source, plan, days: Days(added.days()) })
+  @ledger.add(Grant { entry, source, plan, days: Days(added.days() - grace_days), grace_days })
   @last_period = added
 }
 

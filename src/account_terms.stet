@@ -27,12 +27,15 @@ pub spec fn has_months_from(day: Int, months: Int) -> Bool {
 }
 
 // A trial has its plan's trial days. A payment or a gift has all the days of its months, which are
-// counted from `day` or later.
+// counted from `day` or later, or else from the first day of the grace that it paid for.
 pub spec fn has_all_its_days(grant: Grant, event: Event, day: Int, catalog: Catalog) -> Bool {
   plan = catalog.plans.get(grant.plan) else return false
   months = months_of(event, plan) else return plan.trial_days == grant.days
-  28 * months <= grant.days <= 31 * months and any added: Period {
-    added.start.day_number() >= day and added.months() == months and added.days() == grant.days
+  days = grant.grace_days + grant.days
+  28 * months <= days <= 31 * months and any added: Period {
+    added.start.day_number() >= day - grant.grace_days
+      and added.months() == months
+      and added.days() == days
   }
 }
 
@@ -91,9 +94,15 @@ spec fn Account.is_just_back_on(self, day: Int) -> Bool {
     or (@ledger.days_left > 0 and not @is_held() and @queue.has(:pause) and @renewal_day() == day)
 }
 
-// Returns the id of the plan that an event names or renews.
+// Returns the id of the plan that an event names, renews or fails to renew.
 spec fn Account.plan_for(self, event: Event) -> Text? {
-  if event is :renew { @renewal_plan() } else { event.plan() }
+  if event is :renew | :payment_failed { @renewal_plan() } else { event.plan() }
+}
+
+// Only a renewal pays for days of grace, and only if it buys that grace's plan in time.
+spec fn Account.grace_days_for(self, event: Event) -> Int {
+  grace = @failures.open_grace() else return 0
+  if event is :renew and @renewal_plan() == grace.plan { @today() - grace.start } else { 0 }
 }
 
 spec fn Account.lacks_plan_for(self, event: Event) -> Bool {
@@ -105,7 +114,7 @@ spec fn Account.lacks_months_for(self, event: Event) -> Bool {
   @plan_for(event) is some(id)
     and @catalog.plans.get(id) is some(plan)
     and months_of(event, plan) is some(months)
-    and not has_months_from(first_day, months)
+    and not has_months_from(first_day - @grace_days_for(event), months)
 }
 
 spec fn adds_its_grant(before: Account, after: Account, entry: Size, event: Event) -> Bool {
@@ -116,10 +125,11 @@ spec fn adds_its_grant(before: Account, after: Account, entry: Size, event: Even
     and grant.entry == entry
     and grant.source == source
     and before.plan_for(event) == grant.plan
+    and grant.grace_days == before.grace_days_for(event)
 }
 
 // Months are counted from the day after the days left, which a pause puts off unless the event ends
-// it.
+// it. Any days of grace that it pays for come first.
 spec fn counts_its_months(before: Account, after: Account, event: Event) -> Bool {
   if event is not (:subscribe(_) | :renew | :gift(_)) {
     return after.last_period == before.last_period
@@ -128,10 +138,11 @@ spec fn counts_its_months(before: Account, after: Account, event: Event) -> Bool
   after.ledger.grants.last() is some(grant)
     and after.catalog.plans.get(grant.plan) is some(plan)
     and after.last_period is some(added)
-    and added.start.day_number() == (after.pause?.end else after.today()) + before.ledger.days_left
+    and added.start.day_number() + grant.grace_days
+      == (after.pause?.end else after.today()) + before.ledger.days_left
     and added.is_billed_after(before.last_period)
     and months_of(event, plan) == added.months()
-    and grant.days == added.days()
+    and grant.grace_days + grant.days == added.days()
 }
 
 // A subscription starts, stops or starts again just when the customer says so.

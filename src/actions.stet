@@ -78,15 +78,20 @@ fn has_room(account: Account, action: Action) -> Bool {
     :start_trial(id) =>
       account.period_end() + (plan_of(account, id).trial_days else 0) < calendar_end
     :subscribe(id) => has_room_for_period(account, id)
-    :pay_renewal => account.renewal_plan() is some(id) and has_room_for_period(account, id)
+    :pay_renewal => account.renewal_plan() is some(id)
+      and has_room_for_period(
+        account,
+        id,
+        account.failures.days_to_pay_for(id, account.today()) else 0,
+      )
     :pause_at_period_end => account.period_end() + 1 < calendar_end
     :change_plan(_) | :pause | :resume | :cancel | :reactivate => true
   }
 }
 
 // Subscribing ends a pause, and a renewal isn't offered during one, so no pause is counted.
-fn has_room_for_period(account: Account, id: Str) -> Bool {
-  day = time.DayNumber.of(account.today() + account.ledger.days_left) else return false
+fn has_room_for_period(account: Account, id: Str, grace_days: Size = 0) -> Bool {
+  day = time.DayNumber.of(account.today() + account.ledger.days_left - grace_days) else return false
   period.starting(time.Date.from_day_number(day), plan_of(account, id).months, none) is not none
 }
 

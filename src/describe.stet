@@ -91,11 +91,12 @@ fn waiting_table(report: Report) -> Text {
 }
 
 fn history_table(report: Report) -> Text {
-  days_by_entry = Map.of(report.ledger.grants, grant => (grant.entry, grant.days))
+  days_by_entry =
+    Map.of(report.ledger.grants, grant => (grant.entry, (grant.days, grant.grace_days)))
   var rows: List<List<Text>> = [["Entry", "Date", "Event", "Outcome"]]
   for record in report.records {
-    outcome = if days_by_entry.get(record.number) is some(days) {
-      "added {days.with_noun("day", "days")}"
+    outcome = if days_by_entry.get(record.number) is some((days, grace_days)) {
+      added_text(days, grace_days)
     } else {
       outcome_text(report, record)
     }
@@ -104,6 +105,12 @@ fn history_table(report: Report) -> Text {
   }
 
   unicode.format_table(rows, [:right])
+}
+
+fn added_text(days: Int, grace_days: Int) -> Text {
+  added = "added {days.with_noun("day", "days")}"
+  if grace_days == 0 { return added }
+  "{added}, after {grace_days.with_noun("day", "days")} of grace"
 }
 
 fn outcome_text(report: Report, record: Record) -> Text {
@@ -124,6 +131,7 @@ fn verdict_text(verdict: Verdict) -> Text {
     :no_grace(why) => "no grace: {why.message}"
     :grace(grace) => match grace.stage {
       :open => "grace: pay by {Date.from_day_number(grace.deadline)}"
+      :paid_for(entry) => "grace paid for by entry {entry}"
       :ended(entry) => "grace ended by entry {entry}"
       :ran_out => "grace ran out"
     }

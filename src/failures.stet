@@ -12,7 +12,7 @@ pub table Denial | message: Str {
 }
 
 // Where a grace period stands. `by` is the number of a later entry.
-pub type Stage = open | ended(by: Size) | ran_out
+pub type Stage = open | paid_for(by: Size) | ended(by: Size) | ran_out
 
 // It gives its plan on the days from `start` up to, but not including, `end`.
 pub data Grace {
@@ -50,6 +50,13 @@ pub fn Failures.open_grace(self) -> read Grace? {
   if grace.stage is :open { grace } else { none }
 }
 
+// Returns how many days of grace a renewal of this plan would pay for today. It's none if there's
+// no grace that it would pay for.
+internal fn Failures.days_to_pay_for(self, plan: Str, today: Midnight) -> Size? {
+  grace = try @open_grace()
+  if grace.plan == plan { today - grace.start } else { none }
+}
+
 // Records that the charge failed today, for a renewal of `plan` that fell due on the day `due`.
 internal fn Failures.add(edit self, entry: Size, plan: Plan, due: Midnight, today: Midnight) {
   if @standing is some(first) {
@@ -77,12 +84,16 @@ fn Failures.denial(self, plan: Plan, due: Midnight, today: Midnight) -> Denial? 
   }
 }
 
-internal fn Failures.note_payment(edit self) { @allowance = :unused }
-
 // Ends the failure that stands, if there is one, and stops its grace at the start of today.
 internal fn Failures.settle(edit self, stage: Stage, today: Midnight) {
   @close_grace(stage, today)
   @standing = none
+}
+
+// A payment also earns the next grace period.
+internal fn Failures.settle_by_payment(edit self, stage: Stage, today: Midnight) {
+  @settle(stage, today)
+  @allowance = :unused
 }
 
 // Lets the days before `day` pass.

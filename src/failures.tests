@@ -2,6 +2,7 @@
 import ./describe
 import ./helpers { catalog, change_plan, date, entries, gift, pause, pause_later, subscribe, trial }
 import ./history { Event }
+import ./plans { Catalog, Plan }
 import ./report
 
 // Checks that the report has each of these lines, however its columns are padded.
@@ -102,6 +103,77 @@ test "grace can be paid for on its deadline, and has run out on the next day" {
   ])
 }
 
+test "a renewal pays for the grace days used, and adds the rest of the period" {
+  events = on_pro([failure("2027-02-01"), failure("2027-02-03"), ("2027-02-04", :renew)])
+  expect_lines("2027-02-04", events, [
+    "Next renewal pro, on 2027-03-01",
+    "2027-02-01 2027-02-03 3 pro grace (entry 2)",
+    "2027-02-04 2027-02-28 25 pro payment (entry 4)",
+    "2027-03-01 ... none renewal not paid",
+    "2 2027-02-01 payment failed grace paid for by entry 4",
+    "4 2027-02-04 renew added 25 days, after 3 days of grace",
+  ])
+}
+
+test "a renewal pays for grace from its first day through its deadline" {
+  (day, outcome) =
+    each(("2027-02-01", "added 28 days"), ("2027-02-08", "added 21 days, after 7 days of grace"))
+  expect_lines(day, on_pro([failure("2027-02-01"), (day, :renew)]), [
+    "Next renewal pro, on 2027-03-01",
+    "2 2027-02-01 payment failed grace paid for by entry 3",
+    "3 {day} renew {outcome}",
+  ])
+}
+
+test "the days before a failure stay unpaid, and aren't charged for" {
+  expect_lines("2027-02-05", on_pro([failure("2027-02-03"), ("2027-02-05", :renew)]), [
+    "Next renewal pro, on 2027-03-03",
+    "2027-02-01 2027-02-02 2 none renewal not paid",
+    "2027-02-03 2027-02-04 2 pro grace (entry 2)",
+    "3 2027-02-05 renew added 26 days, after 2 days of grace",
+  ])
+}
+
+test "paying for grace keeps the billing day, and a gift writes grace off" {
+  events = [
+    ("2027-01-31", subscribe("pro")),
+    failure("2027-02-28"),
+    ("2027-03-01", Event.renew),
+    failure("2027-03-31"),
+    ("2027-04-02", gift("basic", 1)),
+  ]
+  expect_lines("2027-04-02", events, [
+    "Next renewal pro, on 2027-05-02",
+    "2027-03-01 2027-03-30 30 pro payment (entry 3)",
+    "2027-03-31 2027-04-01 2 pro grace (entry 4)",
+    "2027-04-02 2027-05-01 30 basic gift (entry 5)",
+    "3 2027-03-01 renew added 30 days, after 1 day of grace",
+    "4 2027-03-31 payment failed grace ended by entry 5",
+  ])
+}
+
+test "back on the grace's plan, renewing pays for it and subscribing doesn't" {
+  (event, outcome, due) =
+    each((Event.renew, "paid for", "2027-03-01"), (subscribe("pro"), "ended", "2027-03-04"))
+  events = on_pro([
+    failure("2027-02-01"),
+    ("2027-02-02", change_plan("yearly")),
+    ("2027-02-03", change_plan("pro")),
+    ("2027-02-04", event),
+  ])
+  expect_lines("2027-02-04", events, [
+    "Next renewal pro, on {due}",
+    "2 2027-02-01 payment failed grace {outcome} by entry 5",
+  ])
+}
+
+test "the longest grace leaves a day of the shortest month" {
+  generous = Catalog.new([Plan { id: "pro", features: [], grace_days: 27 }])
+  listed = entries(on_pro([failure("2027-02-01"), ("2027-02-28", :renew)]))
+  expect describe.text(report.explain(generous, listed, date("2027-02-28")))
+    .ends_with("added 1 day, after 27 days of grace\n")
+}
+
 test "a renewal after the deadline buys a whole period from its own day" {
   events = on_pro([failure("2027-02-01"), ("2027-02-09", :renew)])
   expect_lines("2027-02-09", events, [
@@ -190,5 +262,19 @@ test "a deadline past the year 9999 is a mistake, unless there's no grace anyway
   expect report.explain(catalog(), listed, date("9999-12-31")) fails report.BadEntry {
     number: 4,
     problem: :past_calendar,
+  }
+}
+
+test "a renewal is offered if its period fits in the calendar from grace's first day" {
+  (day, is_offered) = each(("9999-11-30", true), ("9999-12-01", false))
+  events = failing_on(day, subscribe("pro"))
+  today = date("9999-12-03")
+  expect report.explain(catalog(), entries(events), today).actions().has(:pay_renewal) == is_offered
+
+  paid = entries(events + [("9999-12-03", Event.renew)])
+  if is_offered {
+    expect report.explain(catalog(), paid, today).next_renewal()?.due == date("9999-12-30")
+  } else {
+    expect report.explain(catalog(), paid, today) fails report.BadEntry { number: 5, .. }
   }
 }

@@ -8,7 +8,13 @@ pub type Source = trial | payment | gift
 pub type Days = Int where 1 <= it <= calendar_end - calendar_start
 
 // Days of a plan, which the history's entry with this number bought or gave.
-pub data Grant { entry: Size, source: Source, plan: Text, days: Days }
+pub data Grant {
+  entry: Size,
+  source: Source,
+  plan: Text,
+  days: Days,
+  grace_days: Size = 0,  // the days before those, which the customer had as grace and then paid for
+}
 
 pub type Ledger {
   pub readonly timeline: Timeline = Timeline.new(),

@@ -151,8 +151,9 @@ fn Model.drop_all(edit self, fate: Fate) {
   if @next_cancel.take() is some(entry) { @fates[entry] = fate }
 }
 
-fn Model.add_months(edit self, entry: Size, plan: Str, months: Int) {
-  var day = plus_days(@today, (@pause?.days else 0) + @tickets.size), months_begun = 0
+fn Model.add_months(edit self, entry: Size, plan: Str, months: Int, loan: Loan? = none) {
+  var day = loan?.first_day else plus_days(@today, (@pause?.days else 0) + @tickets.size)
+  var months_begun = 0
   if @last_period_end != day { @billing_day = day.day }
   while months_begun < months
       or day.day < min(@billing_day, time.days_in_month(day.year, day.month)) {
@@ -161,11 +162,12 @@ fn Model.add_months(edit self, entry: Size, plan: Str, months: Int) {
     if day.day == 1 { months_begun += 1 }
   }
 
+  @tickets.remove_range(0, loan?.days_used else 0)
   @last_period_end = day
 }
 
-fn Model.pay(edit self, entry: Size, plan: Str) {
-  @add_months(entry, plan, if plan == "yearly" { 12 } else { 1 })
+fn Model.pay(edit self, entry: Size, plan: Str, loan: Loan? = none) {
+  @add_months(entry, plan, if plan == "yearly" { 12 } else { 1 }, loan)
   @plan = plan
   @payments += 1
   @drop_next_plan(:bought(entry))
@@ -210,9 +212,10 @@ pub fn Model.play(edit self, entry: Size, event: Event) -> Refusal? {
     if @canceled_by is not none { return :canceled }
   }
 
+  repaid: Loan? = if event is :renew and @loan?.plan == @renewal_plan() { @loan } else { none }
   if event is :renew | :subscribe(_) | :gift(_) | :cancel {
     @failed_in = none
-    @close_loan(:ended(entry))
+    @close_loan(if repaid is none { :ended(entry) } else { :paid_for(entry) })
   }
 
   match event {
@@ -231,7 +234,7 @@ pub fn Model.play(edit self, entry: Size, event: Event) -> Refusal? {
       @drop_all(:replaced(entry))
       @pay(entry, first.plan)
     }
-    :renew => @pay(entry, @renewal_plan() else panic("that was refused above"))
+    :renew => @pay(entry, @renewal_plan() else panic("that was refused above"), repaid)
     :payment_failed => {
       if @billed_on is none { return :no_renewal_due }
       @verdicts[entry] = @judge_failure(entry)
