@@ -1,3 +1,4 @@
+import ./describe
 import ./helpers {
   catalog, change_plan, date, entries, gift, pause, pause_later, pause_until, subscribe, trial,
 }
@@ -473,4 +474,89 @@ test "every other end of a pause is a date" {
     == date("9999-12-30")
   expect report_on("9999-11-05", [start, ("9999-10-02", pause_later(60))]).next_renewal()?.due
     == date("9999-12-31")
+}
+
+test "agrees with the model on every short run of entries around a grace period" {
+  start = [
+    Step { wait: :same_day, move: :subscribe(:pro) },
+    Step { wait: each(Wait.to_period_end, Wait.days(37)), move: :payment_failed },
+  ]
+  waits: List<Wait> = [:same_day, :next_day, :days(7)]
+  tried: List<Move> = [
+    :subscribe(:pro),
+    :renew,
+    :payment_failed,
+    :gift(:basic, false),
+    :pause(3),
+    :change_plan(:basic),
+    :change_plan(:pro),
+    :cancel,
+    :reactivate,
+  ]
+  steps = waits.flat_map(wait => tried.map(move => Step { wait, move }))
+  for first in steps {
+    for second in steps {
+      for third in steps { expect_agreement(live(start + [first, second, third])) }
+    }
+  }
+}
+
+// Generated histories seldom reach grace. In these, the card is declined at each period's end, and
+// the customer makes two moves soon after.
+type Soon = Int where 0 <= it <= 9
+type Round = [(Soon, Move); 2]
+
+fn declined(rounds: [Round]) -> Lived {
+  var steps: List<Step> = [Step { wait: :same_day, move: :subscribe(:pro) }]
+  for round in rounds {
+    steps.push(Step { wait: :to_period_end, move: :payment_failed })
+    for (days, move) in round { steps.push(Step { wait: :days(days), move }) }
+  }
+
+  live(steps)
+}
+
+test "agrees with the model when the card is often declined" (rounds: List<Round>) {
+  expect_agreement(declined(rounds))
+}
+
+// This reads the timeline, so it doesn't share the model's rules about who gets grace.
+test "nobody has grace before paying, twice for one payment, or for too long" (
+  rounds: List<Round>,
+  steps: List<Step>,
+) {
+  for lived in [declined(rounds), live(steps)] {
+    report = explain(catalog(), lived.entries, lived.model.today)
+    payments = report.ledger.grants.filter(grant => grant.source is :payment)
+    var previous = 0
+    for span in report.spans() {
+      :grace(entry) = span.status else continue
+      expect payments.any(payment => previous < payment.entry < entry)
+      expect report.plan_on(span.first_date()) is some(plan) and span.days() <= plan.grace_days
+      previous = entry
+    }
+  }
+}
+
+test "paying for grace ends the period just where paying on its first day would have" (
+  rounds: List<Round>,
+  days_late: Soon,
+) {
+  lived = declined(rounds)
+  listed = lived.entries + [Entry { date: lived.model.today, event: subscribe("yearly") }]
+  due = explain(catalog(), listed, lived.model.today).next_renewal()?.due
+    else panic("they subscribed")
+  paid = due.plus_days(days_late) else panic("that's near today")
+  on_time = explain(catalog(), listed + [Entry { date: due, event: :renew }], paid)
+  retried = [Entry { date: due, event: :payment_failed }, Entry { date: paid, event: :renew }]
+  late = explain(catalog(), listed + retried, paid)
+  expect late.next_renewal() == on_time.next_renewal()
+  for day in due.through(paid) { expect late.plan_on(day)?.id == "yearly" }
+}
+
+test "days of grace change nothing in a history with no failed payment" (steps: List<Step>) {
+  lived = live(steps.filter(step => step.move is not :payment_failed))
+  graceless = Catalog.new(catalog().plans.values().map(plan => Plan { ..plan, grace_days: 0 }))
+  expect describe.text(explain(catalog(), lived.entries, lived.model.today))
+    == describe.text(explain(graceless, lived.entries, lived.model.today))
 }

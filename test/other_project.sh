@@ -13,7 +13,7 @@ import billing/access { BadEntry, Entry, Gift, Plan }
 
 fn main() {
   today = time.Date.parse("2027-02-10") else panic("that's a date")
-  catalog = access.parse_plans(`[{"id": "pro", "features": ["export"]}]`)
+  catalog = access.parse_plans(`[{"id": "pro", "features": ["export"], "grace_days": 7}]`)
   history = access.parse_history(`
     [
       {"date": "2027-02-01", "type": "subscribe", "plan": "pro"},
@@ -29,6 +29,21 @@ fn main() {
   Console.print("{report.records.all(record => record.outcome == :accepted)}")
   Console.print("{report.plan_on(today)?.id else "none"} {report.span_on(today).last_date()}")
   Console.print(access.describe(report).cut('\n').0)
+
+  declined = access.parse_history(`
+    [
+      {"date": "2027-01-07", "type": "subscribe", "plan": "pro"},
+      {"date": "2027-02-07", "type": "payment_failed"}
+    ]
+    `)
+
+  paid = access.explain(catalog, declined + [Entry { date: today, event: :renew }], today)
+  if paid.verdict(2) is some(:grace(grace)) and grace.stage == access.Stage.paid_for(3) {
+    Console.print("{time.Date.from_day_number(grace.deadline)} {paid.ledger.grants[1].grace_days}")
+  }
+
+  first_day = declined[1].date
+  Console.print("{paid.span_on(first_day).status is :grace(2)} {paid.may_use("export", first_day)}")
 
   other_plans = access.Catalog.new([Plan { id: "basic", features: [] }])
   _ = access.explain(other_plans, history, today) catch BadEntry(bad) {
@@ -46,5 +61,7 @@ true
 true
 pro 2027-02-28
 Date          2027-02-10
+2027-02-14 3
+true true
 entry 1: there's no plan with the id pro
 END
