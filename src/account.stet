@@ -169,9 +169,12 @@ internal fn Account.apply(edit self, entry: Size, event: Event) {
     (old self).refusal(event) is not none and identical(self, old self)
   }
 
-  // It can only fail in another way if its plan is unknown, or its months run past the calendar.
+  // It can only fail in another way if its plan is unknown, or its months or its deadline run past
+  // the calendar.
   claim if fails plans.UnknownPlan(_) { (old self).lacks_plan_for(event) }
-  claim if fails PastCalendar(_) { (old self).lacks_months_for(event) }
+  claim if fails PastCalendar(_) {
+    (old self).lacks_months_for(event) or (event is :payment_failed and (old self).lacks_deadline())
+  }
 
   // A trial, a payment or a gift adds one grant, with the right plan and number of days.
   claim @ledger.timeline == old @ledger.timeline
@@ -366,6 +369,8 @@ fn Account.end_period(edit self) {
 
 // Adds a paid period of a plan, which the subscription is on from then on.
 fn Account.charge(edit self, entry: Size, plan: Str, grace_days: Size = 0) {
+  proved require @today() - grace_days >= calendar_start
+
   @add_months(entry, :payment, plan, @catalog.find(plan).months, grace_days)
   @subscription = :live(plan)
 }
@@ -382,6 +387,7 @@ fn Account.add_months(
   grace_days: Size = 0,
 ) {
   require source is not :trial
+  proved require @today() - grace_days >= calendar_start
 
   claim succeeds == has_months_from((old self).period_end() - grace_days, months)
   claim if succeeds {
@@ -469,15 +475,31 @@ internal fn Account.advance(edit self, day: Midnight) {
       @ledger.deliver(day)
       @nothing_due_before = @ledger.today()
       if @ledger.days_left == 0 { @end_period() }
-    } else if @failures.standing is some(entry)
-        and @failures.grace(entry)?.end is some(end)
-        and @today() < end {
-      @ledger.wait(min(end, day), :grace(entry))
     } else {
-      @ledger.wait(day, @status_without_days())
+      @wait_without_days(day)
     }
   }
+}
 
+// Lets the days before `day` pass for an account with no days left and no pause. Any days of grace
+// come first.
+fn Account.wait_without_days(edit self, day: Midnight) {
+  proved require @today() < day, @pause is none
+
+  claim @today() == day and @ledger.covered_until() == (old @ledger).covered_until()
+  claim @ledger.days_left == old @ledger.days_left and @ledger.grants == old @ledger.grants
+  claim every earlier: Int, status: Status {
+    if (old @ledger).timeline.shows(earlier, status) { @ledger.timeline.shows(earlier, status) }
+  }
+
+  without_access = @status_without_days()
+  if @failures.standing is some(entry)
+      and @failures.open_grace() is some(grace)
+      and @today() < grace.deadline {
+    @ledger.wait(min(grace.deadline, day), :grace(entry))
+  }
+
+  if @today() < day { @ledger.wait(day, without_access) }
   @failures.advance(day)
 }
 

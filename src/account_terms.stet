@@ -117,6 +117,12 @@ spec fn Account.lacks_months_for(self, event: Event) -> Bool {
     and not has_months_from(first_day - @grace_days_for(event), months)
 }
 
+spec fn Account.lacks_deadline(self) -> Bool {
+  @renewal_plan() is some(id)
+    and @catalog.plans.get(id) is some(plan)
+    and @nothing_due_before + plan.grace_days >= calendar_end
+}
+
 spec fn adds_its_grant(before: Account, after: Account, entry: Size, event: Event) -> Bool {
   source = source_of(event) else return after.ledger == before.ledger
   after.ledger.grants.last() is some(grant)
