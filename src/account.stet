@@ -3,7 +3,7 @@ part account_terms
 
 import time
 import ./changes { Change, Fate, Kind, Queue, Request }
-import ./failures { Failures, Stage }
+import ./failures { Failures, Grace, Stage }
 import ./history { Event }
 import ./ledger { Days, Grant, Ledger, Source }
 import ./period { Period }
@@ -122,6 +122,11 @@ pub fn Account.refusal(self, event: Event) -> Refusal? {
     (result is none) == (@subscription is not :never_started and not @is_canceled())
   }
 
+  // A payment can fail just when a renewal is due.
+  claim if event is :payment_failed {
+    (result is none) == (@renewal_plan() is not none and @ledger.days_left == 0 and @pause is none)
+  }
+
   match event {
     :trial(trial) => @trial_refusal(trial.plan)
     :renew | :cancel => @subscription_refusal()
@@ -216,6 +221,10 @@ internal fn Account.apply(edit self, entry: Size, event: Event) {
   claim if succeeds {
     @nothing_due_before == if event is :reactivate { @today() } else { old @nothing_due_before }
   }
+
+  // So do a failure and its grace.
+  claim if succeeds { sets_failures(old self, self, entry, event) }
+  claim if succeeds and (old self).has_no_stale_failure() { @has_no_stale_failure() }
 
   // No change vanishes, and none appears that wasn't asked for.
   claim if succeeds { queues_its_change(old self, self, entry, event) }
@@ -441,6 +450,10 @@ internal fn Account.advance(edit self, day: Midnight) {
   claim (old @ledger).covered_until() <= @ledger.covered_until()
   claim @nothing_due_before == max(old @nothing_due_before, @ledger.covered_until())
 
+  claim if (old self).has_sound_grace() {
+    @has_sound_grace() and failures.runs_out_by(old @failures, @failures, day)
+  }
+
   spec expected = @days_left_on(day)
   while @today() < day {
     invariant @days_left_on(day) == expected
@@ -460,6 +473,15 @@ internal fn Account.advance(edit self, day: Midnight) {
     invariant if @ledger.days_left > 0 {
       @is_held() == (old self).is_held()
         and (@is_held() or @period_end() == (old self).period_end())
+    }
+
+    invariant if (old self).has_sound_grace() {
+      @has_sound_grace()
+        and if @today() < day {
+          identical(@failures, old @failures)
+        } else {
+          failures.runs_out_by(old @failures, @failures, day)
+        }
     }
 
     @is_just_back = false
@@ -492,6 +514,9 @@ fn Account.wait_without_days(edit self, day: Midnight) {
     if (old @ledger).timeline.shows(earlier, status) { @ledger.timeline.shows(earlier, status) }
   }
 
+  claim failures.runs_out_by(old @failures, @failures, day)
+  claim if (old self).has_sound_grace() { @has_sound_grace() }
+
   without_access = @status_without_days()
   if @failures.standing is some(entry)
       and @failures.open_grace() is some(grace)
@@ -507,6 +532,7 @@ fn Account.wait_without_days(edit self, day: Midnight) {
 internal fn Account.left_alone(self) -> Account {
   claim succeeds == @fits_calendar()
   claim if succeeds { keeps_paused_days(self, result) }
+  claim if succeeds and @has_sound_grace() { @failures.are_shown_on(result.ledger.timeline) }
   claim if succeeds {
     result.today() == calendar_end
       and result.ledger.grants == @ledger.grants

@@ -99,10 +99,18 @@ spec fn Account.plan_for(self, event: Event) -> Text? {
   if event is :renew | :payment_failed { @renewal_plan() } else { event.plan() }
 }
 
-// Only a renewal pays for days of grace, and only if it buys that grace's plan in time.
+// Only a renewal pays for grace, and only if it buys that grace's plan while it's open.
+pub spec fn Account.grace_paid_by(self, event: Event) -> Grace? {
+  :grace(grace) = try @failures.verdicts.get(try @failures.standing) else return none
+  if event is :renew and grace.stage is :open and @renewal_plan() == grace.plan {
+    grace
+  } else {
+    none
+  }
+}
+
 spec fn Account.grace_days_for(self, event: Event) -> Int {
-  grace = @failures.open_grace() else return 0
-  if event is :renew and @renewal_plan() == grace.plan { @today() - grace.start } else { 0 }
+  if @grace_paid_by(event) is some(grace) { @today() - grace.start } else { 0 }
 }
 
 spec fn Account.lacks_plan_for(self, event: Event) -> Bool {
@@ -233,5 +241,44 @@ spec fn settles_at_period_end(before: Account, after: Account) -> Bool {
 spec fn keeps_paused_days(before: Account, after: Account) -> Bool {
   every day: Int, entry: Size {
     if before.is_paused_on(day, entry) { after.is_paused_on(day, entry) }
+  }
+}
+
+// A failure stands only while a subscriber has no days left and no pause.
+pub spec fn Account.has_no_stale_failure(self) -> Bool {
+  @failures.standing is none
+    or (@subscription is not :never_started and @ledger.days_left == 0 and @pause is none)
+}
+
+// The failures are up to date, and the timeline has just the days of grace that they give.
+pub spec fn Account.has_sound_grace(self) -> Bool {
+  @has_no_stale_failure()
+    and @failures.are_as_of(@ledger.timeline.end)
+    and @failures.are_shown_on(@ledger.timeline)
+}
+
+// A failure is judged by the renewal that's due. A payment, a gift or a cancellation ends it, along
+// with its grace, and only a payment earns more.
+pub spec fn sets_failures(before: Account, after: Account, entry: Size, event: Event) -> Bool {
+  today = before.ledger.timeline.end
+  match event {
+    :payment_failed => before.renewal_plan() is some(id)
+      and before.catalog.plans.get(id) is some(plan)
+      and failures.adds_failure(
+        before.failures, after.failures, entry, plan, before.nothing_due_before, today,
+      )
+    :subscribe(_) | :renew | :gift(_) | :cancel => {
+      stage: Stage = if before.grace_paid_by(event) is none {
+        :ended(entry)
+      } else {
+        :paid_for(entry)
+      }
+
+      failures.closes_grace(before.failures, after.failures, stage, today)
+        and after.failures.standing is none
+        and after.failures.is_grace_earned()
+          == (event is :subscribe(_) | :renew or before.failures.is_grace_earned())
+    }
+    else => identical(after.failures, before.failures)
   }
 }

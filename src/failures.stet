@@ -1,8 +1,10 @@
 // An account's failed payments, which of them get a grace period, and how that ends.
+part failures_terms
+
 import time
 import ./account { PastCalendar }
 import ./plans { Plan }
-import ./timeline { Midnight }
+import ./timeline { Midnight, Timeline, calendar_end }
 
 pub table Denial | message: Str {
   plan_has_none  | "the plan has none"
@@ -59,6 +61,9 @@ internal fn Failures.days_to_pay_for(self, plan: Str, today: Midnight) -> Size? 
 
 // Records that the charge failed today, for a renewal of `plan` that fell due on the day `due`.
 internal fn Failures.add(edit self, entry: Size, plan: Plan, due: Midnight, today: Midnight) {
+  claim if succeeds { adds_failure(old self, self, entry, plan, due, today) }
+  claim if fails { due + plan.grace_days >= calendar_end }
+
   if @standing is some(first) {
     @verdicts[entry] = :retry(first)
     return
@@ -86,18 +91,25 @@ fn Failures.denial(self, plan: Plan, due: Midnight, today: Midnight) -> Denial? 
 
 // Ends the failure that stands, if there is one, and stops its grace at the start of today.
 internal fn Failures.settle(edit self, stage: Stage, today: Midnight) {
+  claim closes_grace(old self, self, stage, today) and @standing is none
+  claim @is_grace_earned() == (old self).is_grace_earned()
+
   @close_grace(stage, today)
   @standing = none
 }
 
 // A payment also earns the next grace period.
 internal fn Failures.settle_by_payment(edit self, stage: Stage, today: Midnight) {
+  claim closes_grace(old self, self, stage, today) and @standing is none and @is_grace_earned()
+
   @settle(stage, today)
   @allowance = :unused
 }
 
 // Lets the days before `day` pass.
 internal fn Failures.advance(edit self, day: Midnight) {
+  claim runs_out_by(old self, self, day)
+
   if @open_grace()?.deadline is some(deadline) and deadline < day {
     @close_grace(:ran_out, deadline)
   }

@@ -75,6 +75,9 @@ internal fn Ledger.deliver(edit self, limit: Midnight) {
   claim old @days_left - @days_left == @today() - old @today()
   claim @covered_until() == @today()
   claim @grants == old @grants
+  claim every day: Int, entry: Size {
+    @timeline.has_grace(day, entry) == (old @timeline).has_grace(day, entry)
+  }
 
   owed = @grants[@current].days - @used
   days = min(owed, limit - @today())
@@ -96,6 +99,11 @@ internal fn Ledger.wait(edit self, end: Midnight, status: Status) {
   claim @covered_until() == if status is :paused(_) { end } else { (old self).covered_until() }
   claim @timeline.spans.last() is some(last) and last.status == status
   claim @days_left == old @days_left and @grants == old @grants
+  claim every day: Int, entry: Size {
+    @timeline.has_grace(day, entry)
+      == ((old @timeline).has_grace(day, entry)
+        or (status == :grace(entry) and old @today() <= day < end))
+  }
 
   @timeline.extend(end, status)
 }

@@ -46,6 +46,15 @@ pub spec fn Timeline.shows(self, day: Int, status: Status) -> Bool {
     and every span in @spans { not (span.start <= day < span.end) or span.status == status }
 }
 
+// This is true if some span gives the day as grace, after the failure in this entry.
+pub spec fn Timeline.has_grace(self, day: Int, entry: Size) -> Bool {
+  opaque
+
+  any span in @spans {
+    span.start <= day < span.end and span.status == :grace(entry)
+  }
+}
+
 // Counts the days on which a grant gives access.
 pub spec fn days_delivered(spans: [Span], grant: Int) -> Int {
   spans.sum(span => if span.status is :access(given) and given == grant {
@@ -81,6 +90,11 @@ internal fn Timeline.extend(edit self, end: Midnight, status: Status) {
   claim every day in old @end..end { @shows(day, status) }
   claim every day: Int, earlier: Status {
     if (old self).shows(day, earlier) { @shows(day, earlier) }
+  }
+
+  claim every day: Int, entry: Size {
+    @has_grace(day, entry)
+      == ((old self).has_grace(day, entry) or (status == :grace(entry) and old @end <= day < end))
   }
 
   claim every grant: Int {
