@@ -3,6 +3,7 @@ import time { Date }
 import ./account { Account, Refusal }
 import ./actions { Action }
 import ./failures { Verdict }
+import ./grace_promises
 import ./history { Entry }
 import ./ledger { Grant, Ledger }
 import ./plans { Catalog, Plan }
@@ -45,6 +46,11 @@ pub type Report {
       }
     }
   }
+
+  // It has just the days of the account's grace periods. A payment earned each of those, and a
+  // failure opened it.
+  claim @account.failures.are_shown_on(@ledger.timeline)
+  claim grace_promises.are_kept(@records, @account)
 
   // No two records have the same number, so a grant's entry names just one.
   claim every j in 0..@records.size {
@@ -113,6 +119,41 @@ pub proof fn no_renewal_is_coming_after_canceling(report: Report, canceled: Size
   claim report.next_renewal() is none
 
   promises.stays_canceled(report.records, canceled, report.records.size)
+}
+
+// A date is grace only within its plan's days of grace, counted from a failure that came after a
+// payment of mine.
+pub proof fn grace_is_short_and_follows_a_payment(report: Report, date: Date, entry: Size) {
+  require report.span_on(date).status == :grace(entry)
+
+  claim any at, record in report.records {
+    record.number == entry
+      and record.entry.event is :payment_failed
+      and report.plan_on(date) is some(plan)
+      and 0 <= date.day_number() - record.entry.date.day_number() < plan.grace_days
+      and any paid in 0..at { grace_promises.is_payment(report.records[paid]) }
+  }
+
+  prove report.ledger.timeline.has_grace(date.day_number(), entry)
+}
+
+// If two entries both gave me grace, I paid between them. `first` and `second` are positions in the
+// records.
+pub proof fn one_grace_for_each_payment(
+  report: Report,
+  first: Size,
+  second: Size,
+  a: Date,
+  b: Date,
+) {
+  require first < second < report.records.size
+  require report.span_on(a).status == :grace(report.records[first].number)
+  require report.span_on(b).status == :grace(report.records[second].number)
+
+  claim any paid in first + 1..second { grace_promises.is_payment(report.records[paid]) }
+
+  prove report.ledger.timeline.has_grace(a.day_number(), report.records[first].number)
+  prove report.ledger.timeline.has_grace(b.day_number(), report.records[second].number)
 }
 
 pub data BadEntry { number: Size, problem: Problem }
@@ -190,6 +231,7 @@ pub fn explain(catalog: Catalog, entries: [Entry], date: Date) -> Report {
 
     // A report's claims about its records hold after every entry.
     invariant identical(state.catalog, catalog) and promises.are_kept(records, state)
+    invariant grace_promises.are_kept(records, state)
 
     entry = entries[at]
     number = at + 1
@@ -236,11 +278,12 @@ fn add_record(
   entry: Entry,
   first: Size,
 ) {
-  proved require promises.are_kept(records, state)
+  proved require promises.are_kept(records, state), grace_promises.are_kept(records, state)
   proved require every record in records { record.number != number }
 
   claim identical(state.catalog, old state.catalog)
   claim if succeeds { promises.are_kept(records, state) }
+  claim if succeeds { grace_promises.are_kept(records, state) }
   claim if succeeds {
     records.last() is some(record)
       and records == old records + [record]
@@ -278,16 +321,20 @@ fn add_record(
 
   prove promises.no_change_vanishes(records, state.queue)
   prove promises.waiting_changes_were_asked_for(records, state.queue)
+  proof grace_promises.an_entry_keeps_them(earlier, records[earlier.size], before, state)
 }
 
 // Lets the days before `date` pass, which breaks no promise about the records so far.
 fn pass_time(edit state: Account, date: Date, records: ProofOnly<List<Record>>) {
-  proved require promises.are_kept(records, state)
+  proved require promises.are_kept(records, state), grace_promises.are_kept(records, state)
 
   claim promises.are_kept(records, state)
+  claim grace_promises.are_kept(records, state)
   claim state.today() == date.day_number() and identical(state.catalog, old state.catalog)
 
+  spec before = state
   state.advance(date.day_number())
+  proof grace_promises.time_keeps_them(records, before, state)
 }
 
 fn play(edit state: Account, number: Size, entry: Entry) -> Outcome {

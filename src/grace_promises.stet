@@ -1,0 +1,119 @@
+// The terms in which a report makes its claims about grace. None of this is run.
+import ./account { Account, sets_failures }
+import ./failures { Failures }
+import ./plans { Catalog }
+import ./report { Record }
+
+pub spec fn is_payment(record: Record) -> Bool {
+  record.outcome is :accepted and record.entry.event is :subscribe(_) | :renew
+}
+
+pub spec fn ends_grace(record: Record) -> Bool {
+  record.outcome is :accepted and record.entry.event is :subscribe(_) | :renew | :gift(_) | :cancel
+}
+
+pub spec fn opened_grace(record: Record, failed: Failures) -> Bool {
+  failed.verdicts.get(record.number) is some(:grace(_))
+}
+
+// Returns the position of the latest payment, or -1 if there's been none.
+pub spec fn last_payment(records: [Record]) -> Int {
+  claim result == -1 or (0 <= result < records.size and is_payment(records[result]))
+
+  last = records.last() else return -1
+  if is_payment(last) { records.size - 1 } else { last_payment(records[..records.size - 1]) }
+}
+
+// There's a payment before this position, and no grace period between the two.
+pub spec fn is_earned_at(records: [Record], at: Int, failed: Failures) -> Bool {
+  if not (0 <= at <= records.size) { return false }
+  paid = last_payment(records[..at])
+  paid >= 0 and every between in paid..at { not opened_grace(records[between], failed) }
+}
+
+pub spec fn grace_is_earned(records: [Record], failed: Failures) -> Bool {
+  every at, record in records {
+    if opened_grace(record, failed) { is_earned_at(records, at, failed) }
+  }
+}
+
+// Grace starts on the date of a failure that was accepted. It's over within its plan's days of
+// grace, and by the next payment, gift or cancellation.
+pub spec fn grace_is_bounded(records: [Record], failed: Failures, catalog: Catalog) -> Bool {
+  every at, record in records {
+    if failed.verdicts.get(record.number) is some(:grace(grace)) {
+      record.outcome is :accepted
+        and record.entry.event is :payment_failed
+        and grace.start == record.entry.date.day_number()
+        and catalog.plans.get(grace.plan) is some(plan)
+        and grace.end <= grace.deadline <= grace.start + plan.grace_days
+        and every later in at + 1..records.size {
+          not ends_grace(records[later]) or grace.end <= records[later].entry.date.day_number()
+        }
+    }
+  }
+}
+
+pub spec fn verdicts_have_records(records: [Record], failed: Failures) -> Bool {
+  every entry: Size {
+    failed.verdicts.get(entry) is none or any record in records { record.number == entry }
+  }
+}
+
+// What holds between an account's grace and the records that made it, after every entry.
+pub spec fn are_kept(records: [Record], state: Account) -> Bool {
+  opaque
+
+  state.has_sound_grace()
+    and verdicts_have_records(records, state.failures)
+    and grace_is_earned(records, state.failures)
+    and grace_is_bounded(records, state.failures, state.catalog)
+    and (not state.failures.is_grace_earned()
+      or is_earned_at(records, records.size, state.failures))
+}
+
+pub proof fn time_keeps_them(records: [Record], before: Account, after: Account) {
+  require are_kept(records, before), identical(after.catalog, before.catalog)
+  require if before.has_sound_grace() {
+    after.has_sound_grace() and failures.runs_out_by(before.failures, after.failures, after.today())
+  }
+
+  claim are_kept(records, after) by {
+    unfold are_kept(records, after) 1
+    unfold are_kept(records, before) 1
+  }
+}
+
+pub proof fn an_entry_keeps_them(
+  earlier: [Record],
+  record: Record,
+  before: Account,
+  after: Account,
+) {
+  require are_kept(earlier, before), identical(after.catalog, before.catalog)
+  require every other in earlier { other.number != record.number }
+  require before.today() == record.entry.date.day_number()
+  require after.ledger.timeline == before.ledger.timeline
+  require if record.outcome is :accepted {
+    sets_failures(before, after, record.number, record.entry.event)
+      and (after.has_no_stale_failure() or not before.has_no_stale_failure())
+  } else {
+    identical(after, before)
+  }
+
+  spec records = earlier + [record]
+
+  claim are_kept(records, after)
+
+  prove before.failures.verdicts.get(record.number) is none
+  prove every at in 0..=earlier.size { records[..at] == earlier[..at] }
+  prove after.failures.are_as_of(after.today())
+  prove after.failures.are_shown_on(after.ledger.timeline)
+  prove verdicts_have_records(records, after.failures)
+  prove every other in earlier {
+    opened_grace(other, after.failures) == opened_grace(other, before.failures)
+  }
+
+  prove grace_is_earned(records, after.failures)
+  prove grace_is_bounded(records, after.failures, after.catalog)
+}
