@@ -57,6 +57,13 @@ pub type Report {
     every i in 0..j { @records[i].number != @records[j].number }
   }
 
+  // They're in order of date.
+  claim every j in 0..@records.size {
+    every i in 0..j {
+      @records[i].entry.date.day_number() <= @records[j].entry.date.day_number()
+    }
+  }
+
   // A renewal is accepted just when the customer has subscribed, and hasn't canceled since.
   claim promises.outcomes_follow_standing(@records)
   claim promises.has_standing(@account, promises.standing_after(@records))
@@ -119,6 +126,35 @@ pub proof fn no_renewal_is_coming_after_canceling(report: Report, canceled: Size
   claim report.next_renewal() is none
 
   promises.stays_canceled(report.records, canceled, report.records.size)
+}
+
+// Nor do I get a day of grace from the day that I cancel, until I come back.
+pub proof fn no_grace_after_canceling(report: Report, canceled: Size, date: Date) {
+  require canceled < report.records.size
+  require report.records[canceled].entry.event is :cancel
+  require report.records[canceled].outcome is :accepted
+  require report.records[canceled].entry.date.day_number() <= date.day_number()
+  require every at in canceled..report.records.size {
+    report.records[at].entry.date.day_number() > date.day_number()
+      or report.records[at].entry.event is not (:reactivate | :subscribe(_))
+  }
+
+  claim report.span_on(date).status is not :grace(_)
+
+  if report.span_on(date).status is :grace(entry) {
+    prove report.ledger.timeline.has_grace(date.day_number(), entry)
+    prove grace_promises.verdicts_have_records(report.records, report.account.failures)
+        and grace_promises.grace_is_bounded(
+          report.records, report.account.failures, report.account.catalog,
+        ) by {
+      unfold grace_promises.are_kept(report.records, report.account) 1
+    }
+
+    if report.records.find_where(record => record.number == entry) is some(failed)
+        and failed > canceled {
+      promises.stays_canceled(report.records, canceled, failed)
+    }
+  }
 }
 
 // A date is grace only within its plan's days of grace, counted from a failure that came after a
