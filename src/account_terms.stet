@@ -131,7 +131,7 @@ spec fn Account.lacks_deadline(self) -> Bool {
     and @nothing_due_before + plan.grace_days >= calendar_end
 }
 
-spec fn adds_its_grant(before: Account, after: Account, entry: Size, event: Event) -> Bool {
+pub spec fn adds_its_grant(before: Account, after: Account, entry: Size, event: Event) -> Bool {
   source = source_of(event) else return after.ledger == before.ledger
   after.ledger.grants.last() is some(grant)
     and after.ledger.grants == before.ledger.grants + [grant]

@@ -1,6 +1,7 @@
 // The terms in which a report makes its claims about grace. None of this is run.
-import ./account { Account, sets_failures }
-import ./failures { Failures }
+import ./account { Account, adds_its_grant, sets_failures }
+import ./failures { Failures, Grace }
+import ./ledger { Grant }
 import ./plans { Catalog }
 import ./report { Record }
 
@@ -54,6 +55,44 @@ pub spec fn grace_is_bounded(records: [Record], failed: Failures, catalog: Catal
   }
 }
 
+// The grant is a payment for the grace's plan, and counts just the days that the grace gave.
+pub spec fn pays_for(grant: Grant, grace: Grace) -> Bool {
+  grace.stage == :paid_for(grant.entry)
+    and grant.source is :payment
+    and grant.plan == grace.plan
+    and grant.grace_days == grace.end - grace.start
+}
+
+// No grant is cut short for grace that the customer didn't have, or that was written off.
+pub spec fn counted_grace_was_given(grants: [Grant], failed: Failures) -> Bool {
+  every grant in grants {
+    grant.grace_days == 0 or any entry: Size {
+      failed.verdicts.get(entry) is some(:grace(grace)) and pays_for(grant, grace)
+    }
+  }
+}
+
+pub spec fn paid_grace_is_counted(grants: [Grant], failed: Failures) -> Bool {
+  every entry: Size {
+    if failed.verdicts.get(entry) is some(:grace(grace)) and grace.stage is :paid_for(_) {
+      any grant in grants { pays_for(grant, grace) }
+    }
+  }
+}
+
+// No payment pays for two grace periods.
+pub spec fn payers_differ(records: [Record], failed: Failures) -> Bool {
+  every entry: Size {
+    if failed.verdicts.get(entry) is some(:grace(grace)) and grace.stage is :paid_for(payer) {
+      (any record in records { record.number == payer }) and every other: Size {
+        if failed.verdicts.get(other) is some(:grace(second)) and second.stage == grace.stage {
+          other == entry
+        }
+      }
+    }
+  }
+}
+
 pub spec fn verdicts_have_records(records: [Record], failed: Failures) -> Bool {
   every entry: Size {
     failed.verdicts.get(entry) is none or any record in records { record.number == entry }
@@ -68,12 +107,16 @@ pub spec fn are_kept(records: [Record], state: Account) -> Bool {
     and verdicts_have_records(records, state.failures)
     and grace_is_earned(records, state.failures)
     and grace_is_bounded(records, state.failures, state.catalog)
+    and counted_grace_was_given(state.ledger.grants, state.failures)
+    and paid_grace_is_counted(state.ledger.grants, state.failures)
+    and payers_differ(records, state.failures)
     and (not state.failures.is_grace_earned()
       or is_earned_at(records, records.size, state.failures))
 }
 
 pub proof fn time_keeps_them(records: [Record], before: Account, after: Account) {
   require are_kept(records, before), identical(after.catalog, before.catalog)
+  require after.ledger.grants == before.ledger.grants
   require if before.has_sound_grace() {
     after.has_sound_grace() and failures.runs_out_by(before.failures, after.failures, after.today())
   }
@@ -96,6 +139,7 @@ pub proof fn an_entry_keeps_them(
   require after.ledger.timeline == before.ledger.timeline
   require if record.outcome is :accepted {
     sets_failures(before, after, record.number, record.entry.event)
+      and adds_its_grant(before, after, record.number, record.entry.event)
       and (after.has_no_stale_failure() or not before.has_no_stale_failure())
   } else {
     identical(after, before)
@@ -116,4 +160,8 @@ pub proof fn an_entry_keeps_them(
 
   prove grace_is_earned(records, after.failures)
   prove grace_is_bounded(records, after.failures, after.catalog)
+  prove counted_grace_was_given(before.ledger.grants, after.failures)
+  prove counted_grace_was_given(after.ledger.grants, after.failures)
+  prove paid_grace_is_counted(after.ledger.grants, after.failures)
+  prove payers_differ(records, after.failures)
 }

@@ -48,7 +48,7 @@ pub type Report {
   }
 
   // It has just the days of the account's grace periods. A payment earned each of those, and a
-  // failure opened it.
+  // failure opened it. A grant counts just the days of the one that it paid for, if any.
   claim @account.failures.are_shown_on(@ledger.timeline)
   claim grace_promises.are_kept(@records, @account)
 
