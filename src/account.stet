@@ -459,12 +459,10 @@ internal fn Account.advance(edit self, day: Midnight) {
     invariant @days_left_on(day) == expected
     invariant keeps_paused_days(old self, self)
     invariant @is_just_back_on(day) == (old self).is_just_back_on(day)
-    invariant @renewal_plan() == (old self).renewal_plan()
     invariant if (old self).has_no_late_changes() and not (old self).is_held() {
       not @is_held() and @renewal_day() == (old self).renewal_day()
     }
 
-    invariant (old @ledger).covered_until() <= @ledger.covered_until()
     invariant @nothing_due_before == max(old @nothing_due_before, @ledger.covered_until())
     invariant @is_canceled() == (old self).is_canceled()
     invariant (@subscription is :never_started) == (old @subscription is :never_started)

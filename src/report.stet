@@ -144,11 +144,9 @@ pub proof fn no_grace_after_canceling(report: Report, canceled: Size, date: Date
   if report.span_on(date).status is :grace(entry) {
     prove report.ledger.timeline.has_grace(date.day_number(), entry)
     prove grace_promises.verdicts_have_records(report.records, report.account.failures)
-        and grace_promises.grace_is_bounded(
-          report.records, report.account.failures, report.account.catalog,
-        ) by {
-      unfold grace_promises.are_kept(report.records, report.account) 1
-    }
+      and grace_promises.grace_is_bounded(
+        report.records, report.account.failures, report.account.catalog,
+      )
 
     if report.records.find_where(record => record.number == entry) is some(failed)
         and failed > canceled {
@@ -171,6 +169,17 @@ pub proof fn grace_is_short_and_follows_a_payment(report: Report, date: Date, en
   }
 
   prove report.ledger.timeline.has_grace(date.day_number(), entry)
+
+  // The date is in that entry's grace period, whose plan it gives.
+  spec failed = report.account.failures
+  prove failed.verdicts.get(entry) is some(:grace(grace))
+    and grace.start <= date.day_number() < grace.end
+    and report.plan_on(date) == report.account.catalog.plans.get(grace.plan)
+
+  // The entry has a record, so its grace keeps to the rules.
+  prove grace_promises.verdicts_have_records(report.records, failed)
+    and grace_promises.grace_is_earned(report.records, failed)
+    and grace_promises.grace_is_bounded(report.records, failed, report.account.catalog)
 }
 
 // If two entries both gave me grace, I paid between them. `first` and `second` are positions in the
