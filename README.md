@@ -1,9 +1,9 @@
 # Subscription Access Timeline
 
 A library, with a small command, that says what a subscriber may use on any date, and why. Give it
-the plans and one account's history of trials, renewals, pauses, gifts, plan changes and
-cancellations. It returns an unbroken timeline, the changes that are waiting for the period's end,
-the next renewal, the actions that the customer can take, and what came of each entry.
+the plans and one account's history of trials, renewals, failed payments, pauses, gifts, plan
+changes and cancellations. It returns an unbroken timeline, the changes that are waiting for the
+period's end, the next renewal, the actions that the customer can take, and what came of each entry.
 
 ## The command
 
@@ -28,7 +28,8 @@ is 1 for a mistake in a file, 2 for a wrong option or an unreadable file, and 3 
 ## The files
 
 **Plans** are a JSON list, as in [samples/plans.json](samples/plans.json). Each has an `id` and its
-`features`, and may have `months` for each period (1 if it's left out) and `trial_days`.
+`features`, and may have `months` for each period (1 if it's left out), `trial_days` and
+`grace_days` (from 0 to 27, and 0 if it's left out).
 
 **A history** is a JSON list, as in [samples/history.json](samples/history.json). Each entry has a
 `date` and a `type`, and may have an `id`, so that one that's recorded twice counts once.
@@ -38,6 +39,7 @@ is 1 for a mistake in a file, 2 for a wrong option or an unreadable file, and 3 
 | `trial` | `plan` | Adds the plan's trial days, and starts a subscription. |
 | `subscribe` | `plan` | Adds a paid period, and starts a subscription afresh. |
 | `renew` | | Adds a paid period of the plan that the subscription renews on. |
+| `payment_failed` | | Records that a renewal that's due was declined, and may open a grace period. |
 | `gift` | `plan`, `months` | Adds gifted months. |
 | `pause` | `until` (optional) | Stops access at once, and holds the days left. `until` is the first day back. |
 | `resume` | | Ends a pause, or else withdraws one that's waiting, unless it only records a return. |
@@ -56,6 +58,25 @@ while it would only record a return.
 
 Days are delivered in the order that they were added, and the period ends when they run out. An entry
 that breaks a rule is refused, and the report says why. [NOTES.md](NOTES.md) has the finer rules.
+
+## Failed payments and grace
+
+A failure stands until a payment, a gift or a cancellation is accepted. Meanwhile, days without
+access name it, and a further failure is only a retry.
+
+Any other failure opens a grace period on the plan that the subscription renews on. Its deadline is
+the day that the renewal fell due, plus that plan's `grace_days`. There's no grace if the plan has
+none, the account has never paid, grace was already given since the last payment, or the failure is
+on or after the deadline.
+
+Grace gives its plan from the failure's date through the day before the deadline. Those aren't days
+left, so the renewal stays due. It ends in one of three ways:
+
+| What happens | The failure's outcome | The grace days used |
+|-|-|-|
+| A `renew` of the grace's plan, on or before the deadline | grace paid for by entry N | They're the first days of the period that it buys. |
+| Any other payment, a gift or a cancellation by then | grace ended by entry N | They're written off. |
+| The deadline passes | grace ran out | They're written off. |
 
 ## The library
 
@@ -76,11 +97,17 @@ pub fn may_export(plans_json: Str, history_json: Str, today: time.Date) -> Bool 
 A report also has `spans()`, `span_on(date)`, `plan_on(date)`, `next_renewal()`, `period_end()`,
 `actions()`, `records` and `account.queue`. `access.describe` puts it into words.
 
+`verdict(number)` says what has come of a failed payment: it's a retry, it got no grace and why, or it
+opened a `Grace`, with its plan, days, deadline and stage. A day of grace has the status
+`:grace(entry)`, and not `:access`, so ask `plan_on` or `may_use` whether a date has access. A
+grant's `grace_days` are those that it paid for, and its `days` are the rest.
+
 ## What's proved, and what's only tested
 
 The rules are numbered as in [NOTES.md](NOTES.md). The proofs start from plans and entries that have
 already been read, and most end at the report that `explain` returns. Those claims are in
-[src/report.stet](src/report.stet), in the terms of [src/promises.stet](src/promises.stet).
+[src/report.stet](src/report.stet), in the terms of [src/promises.stet](src/promises.stet) and
+[src/grace_promises.stet](src/grace_promises.stet).
 
 What's marked "at each step" is proved only of what one entry, or the passing of some days, does to
 an account. That `explain` takes just the steps that the history calls for is only tested.
@@ -88,7 +115,7 @@ an account. That `explain` takes just the steps that the history calls for is on
 | Rule | Proved | Only tested |
 |-|-|-|
 | The history | Every entry up to the report's date has one record, and happens on its own date, in order. An entry is ignored only if it's an exact copy, id and all, of one that counted. No id counts twice. | How many later entries were left out. |
-| 1. Every day, once | Each accepted trial, payment and gift has one grant, and nothing else has any. A trial has its plan's trial days. A payment or a gift has 28 to 31 days for each month. At each step, those are exactly the days of its calendar months, counted from the day that it's due to start. Each granted day is on the timeline once, or is still owed during a pause with no end. | Which dates a grant's days fall on, and looking up a feature in a day's plan. |
+| 1. Every day, once | Each accepted trial, payment and gift has one grant, and nothing else has any. A trial has its plan's trial days. A payment or a gift has 28 to 31 days for each month, counting any grace that it paid for. At each step, those are exactly the days of its calendar months, counted from the day that it's due to start. Each granted day is on the timeline once, or is still owed during a pause with no end. | Which dates a grant's days fall on, and looking up a feature in a day's plan. |
 | 1. On its plan | A grant is for the plan that its entry names, and its days give that plan. A renewal, whether paid or still to come, is for the plan that the customer last chose. | Which plan renews after a reactivation, until the customer chooses again. |
 | 2. Pauses | From an accepted `pause` until it ends, every date is shown as paused by that entry, and gives no access. It ends on its `until`, unless that's 9999-12-31, or sooner with an accepted `resume`, `subscribe` or `pause`, or a cancellation that takes effect at once. At each step, the count of days left stands still during a pause of either kind, and falls by one on every other day while any are left. | That the report shows a pause at the period's end on the right dates, and that access comes back on the day that a pause ends. |
 | 3. Canceling | After a cancellation, and until the customer reactivates or subscribes again, there's no next renewal, no grant but gifts, and every charge is marked for a refund. A subscriber who hasn't canceled can always renew and cancel, and one who has can reactivate. A gift or a new subscription is never refused. | Just when a trial, a pause, a resumption or a plan change is accepted, and the reason given for any refusal. |
@@ -97,7 +124,10 @@ an account. That `explain` takes just the steps that the history calls for is on
 | 6. Changes | An accepted plan change, pause at the period's end or cancellation is waiting, took effect, or names a later entry that was accepted and is of a kind that can replace, withdraw or buy it. A change back to the current plan is instead named by the change that it withdrew. At each step, a change that's still waiting when the days run out takes effect that day, and no fate is altered. The queue holds only what was asked for, and never two plan changes, two pauses, or anything beside a cancellation. | Whether an entry that could settle a waiting change, such as a `resume`, does so, and which word the fate uses. The date that `period_end()` shows. |
 | 7. Actions | An offered action is accepted, and leaves the account's days within the calendar. For a pause, that's one with no end, or one of a day at the period's end. At each step, it does what its name says: a trial, a subscription or a renewal adds one grant of that kind and plan, and then renews on that plan. The others leave the days alone, and change the plan, pause, queue a pause, end or withdraw one, cancel or reactivate. Canceling, resuming and reactivating are offered to every account that's renewing, paused or canceled, respectively. | Which of the other actions are offered, and the words that name each one. |
 | 8. Returns | At each step, a `resume` on the day that a pause ends by itself is accepted and changes nothing else, unless a `resume` or a `pause` was already accepted that day. One that cuts a pause short leaves every waiting change alone. | That the report is then the same with that `resume` as without it, and that it isn't offered. |
-| The next renewal | It's due on the day after the timeline's last day of access or pause, or on the day of the latest reactivation if that's later. So it's never due while there are days left. It has no date only during a pause with no end. | |
+| 9. Who gets grace | A date is grace only within its plan's `grace_days`, counted from a failure that came after a payment. Between any two failures that gave grace, there's a payment. The timeline has just the days of each `Grace`. At each step, a failure is accepted just when a renewal is due, and opens grace just when the rules above say so, with that plan and deadline. | Which reason is given for no grace, and which entry a retry names. |
+| 10. Paying for grace | A grant counts grace days only if it's the payment that paid for that grace, and then it has the same plan and counts just the days that the grace gave. No payment pays for two. At each step, grace is paid for, ended or runs out just as the table above says, and a period that pays for it is counted from its first day, billing day included. | That the next renewal is then just where paying on that first day would have put it. |
+| 11. No grace after canceling | No date is grace from an accepted cancellation until the customer reactivates or subscribes again. | |
+| The next renewal | It's due on the day after the timeline's last granted or paused day, or on the day of the latest reactivation if that's later. So it's never due while there are days left, and grace doesn't put it off. It has no date only during a pause with no end. | |
 
 These are also only tested: that `explain` returns a report for a sound history and names the right
 entry of a bad one, reading the files, the report's words and the exit codes. Of a report's methods,
@@ -105,9 +135,10 @@ only `next_renewal` is proved free of panics. Elsewhere sums, indexes and the fu
 lines are checked at run time.
 
 The tests compare reports with a model that lives one day at a time and sorts nothing: on the
-timeline, outcomes and reasons, waiting changes, fates, actions, the period's end and the next
-renewal. They do so for generated histories, in order and jumbled with ids and repeats, and for all
-35,937 ways to follow a trial with three steps from a fixed list. Generated histories are also
-compared with and without a recorded return, and with their endless pauses written both ways. A
-script runs the command on 480,000 entries that span 9,998 years, and another calls the library from
-a new project.
+timeline, outcomes and reasons, waiting changes, fates, verdicts, actions, the period's end and the
+next renewal. They do so for generated histories, in order and jumbled with ids and repeats, for all
+46,656 ways to follow a trial with three steps from a fixed list, and for 39,366 such ways to follow
+a failed payment. Generated histories are also compared with and without a recorded return, with
+their endless pauses written both ways, and, if no payment fails, with and without `grace_days`. Two
+scripts each run the command on 480,000 entries that span 9,998 years, and another calls the library
+from a new project.
