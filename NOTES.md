@@ -1,12 +1,20 @@
 # Notes
 
+## Open question
+
+**May an agent extend a trial that's over?** The ticket for `extend_trial` refuses only an account
+that never had a trial. But starting a trial again, after days that were unpaid, canceled, paid for
+or given, is a second trial, which rule 5 forbids. So for now it's "refused: the trial is over". The
+last date for an extension is the day after the trial's last, when it still carries straight on. To
+allow later ones, the owner would have to relax rule 5, and say where their days go.
+
 ## Rules that must always hold
 
 1. I get every day that I paid for or was given, once, on the plan that it was for.
 2. Pausing never costs me a day: no day of mine is used while I'm paused.
 3. Once I cancel, nothing renews until I myself reactivate or subscribe again.
 4. Every date has exactly one answer: the timeline has no gaps and no overlaps.
-5. Nobody gets a second trial.
+5. Nobody gets a second trial. So an extension never starts one again once it's over.
 6. A change that I asked for never vanishes: it waits, takes effect, or names what replaced it.
 7. An action that I'm offered is one that I can take, and it does what its name says.
 8. Recording my return from one pause never takes away another, or moves my renewal.
@@ -14,6 +22,8 @@
    next, never longer than its plan's `grace_days`.
 10. Each payment gives me exactly its period, on its plan, counting the grace days that it paid for.
 11. Once I cancel, I get no grace day until I reactivate or subscribe again.
+12. An extension that's accepted gives me exactly its days, on my trial's plan.
+13. An extension never costs me a day that I paid for or was given, or changes an earlier date.
 
 ## Other rules
 
@@ -33,19 +43,22 @@
   that's waiting, if there is one, and puts off a waiting pause.
 - A renewal that's missed with no `payment_failed` has no grace period. Access stops on the day that
   it was due, and a late payment buys a whole period from the day that it's made.
-- A missed renewal stays due from the day that it was missed, until a gift or a reactivation moves
-  it. A reactivation does so even on the day of the cancellation that it undoes.
+- A missed renewal stays due from the day that it was missed, until a gift, an extension or a
+  reactivation moves it. A reactivation does so even on the day of the cancellation that it undoes.
 - A grace period's deadline is counted from the day that the renewal is due when the payment fails.
   A failure that got no grace doesn't use it up. So one that was too late can be followed by one
   that gets grace, once a gift or a reactivation has moved that day.
-- Only an accepted `renew` or `subscribe` is a payment. A trial, a gift or a charge that's marked for
-  a refund earns no grace.
+- Only an accepted `renew` or `subscribe` is a payment. A trial, an extension, a gift or a charge
+  that's marked for a refund earns no grace.
 - A customer who changes plan during grace, and then changes back, pays for that grace by renewing.
   A `subscribe` never pays for it, even on the same plan.
 - A renewal on an account that never had a trial or subscribed is refused and marked for a refund,
   so a history has to be complete.
 - A charge after a cancellation is refused, gives no days, and is marked for a refund.
 - A former subscriber gets no trial, even if they never had one.
+- An extension on the day after the trial's last comes after the changes that took effect that
+  morning, and doesn't undo them. Its days wait for a pause that began then, and go before any paid
+  or gifted days that were to start then. Like a gift, it ends a failure that stands.
 - `subscribe` is accepted at any time. It ends a pause, replaces every waiting change, and undoes a
   cancellation. It's offered only to customers who have no renewal coming.
 - Every `change_plan`, up or down, waits for the period's end.
