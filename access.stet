@@ -43,6 +43,8 @@ pub type OfPlan = history.OfPlan
 pub type Gift = history.Gift
 pub type Pause = history.Pause
 pub type Break = history.Break
+pub type Extension = history.Extension
+pub type ExtensionDays = history.ExtensionDays
 
 // What comes out.
 pub type Report = report.Report

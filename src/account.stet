@@ -30,6 +30,8 @@ pub table Refusal   | message: Str {
   canceled          | "the subscription is canceled"
   not_canceled      | "the subscription isn't canceled"
   no_renewal_due    | "no renewal is due"
+  no_trial          | "the account has had no trial"
+  trial_is_over     | "the trial is over"
 }
 
 pub data PastCalendar {}
@@ -47,20 +49,21 @@ pub type Account {
   pub readonly is_just_back: Bool = false,
   pub readonly queue: Queue = Queue.new(),
   pub readonly failures: Failures = Failures.new(),
-  has_had_trial: Bool = false,
+  pub readonly trial: Size? = none,  // the position of its grant in the ledger, if it's had one
   last_period: Period? = none,
   // The end of the latest granted or paused day, or the day of a reactivation after that.
   pub readonly nothing_due_before: Midnight = calendar_start,
 }
   // No account gets a second trial.
-  claim @ledger.grants.count(grant => grant.source is :trial) == if @has_had_trial { 1 } else { 0 }
+  claim @ledger.grants.count(grant => grant.source is :trial) == if @trial is none { 0 } else { 1 }
+  claim if @trial is some(at) { @ledger.grants.get(at)?.source == :trial }
   claim if @pause?.end is some(end) { end > @ledger.today() }
   claim if @is_just_back { @pause is none }
   claim @subscription is :live(_) or every kind: Kind { not @queue.has(kind) }
   claim @ledger.covered_until() <= @nothing_due_before <= @ledger.today()
 
   // These keep the sums of days from overflowing. Only a trial's days may run past the calendar.
-  claim @ledger.days_left <= (calendar_end - calendar_start) * if @has_had_trial { 2 } else { 1 }
+  claim @ledger.days_left <= (calendar_end - calendar_start) * if @trial is none { 1 } else { 2 }
   claim if @pause?.end is some(end) { end <= @ledger.today() + (calendar_end - calendar_start) }
 
   // Whatever happens to the account, a request's fate stays as it was recorded.
@@ -141,6 +144,7 @@ pub fn Account.refusal(self, event: Event) -> Refusal? {
       else if @ledger.days_left == 0 { :no_days_left } else { none }
     :change_plan(next) => @subscription_refusal()
       else if @renewal_plan() == next.plan { :same_plan } else { none }
+    :extend_trial(_) => @extension_refusal()
   }
 }
 
@@ -152,10 +156,16 @@ fn Account.subscription_refusal(self) -> Refusal? {
 }
 
 fn Account.trial_refusal(self, plan: Str) -> Refusal? {
-  if @has_had_trial { return :second_trial }
+  if @trial is not none { return :second_trial }
   if @subscription is not :never_started { return :not_new }
   if @catalog.plans.get(plan)?.trial_days is none { return :plan_has_no_trial }
   none
+}
+
+// Starting a trial again once it's over would be a second trial.
+fn Account.extension_refusal(self) -> Refusal? {
+  at = @trial else return :no_trial
+  if @ledger.can_extend(at) { none } else { :trial_is_over }
 }
 
 fn Account.pause_refusal(self, end: Int?) -> Refusal? {
@@ -241,8 +251,8 @@ internal fn Account.apply(edit self, entry: Size, event: Event) {
   match event {
     :trial(trial) => {
       days = @catalog.find(trial.plan).trial_days else panic("a plan with no trial was refused")
+      @trial = @ledger.grants.size
       @ledger.add(Grant { entry, source: :trial, plan: trial.plan, days })
-      @has_had_trial = true
       @subscription = :live(trial.plan)
     }
     :subscribe(first) => {
@@ -291,6 +301,13 @@ internal fn Account.apply(edit self, entry: Size, event: Event) {
       if @subscription is :ended(plan, _) { @subscription = :live(plan) }
       _ = @queue.settle(:cancel, :withdrawn(entry))
       @nothing_due_before = @today()
+    }
+    :extend_trial(extension) => {
+      at = @trial else panic("an extension with no trial was refused")
+
+      // A pause may yet be cut short, so it isn't counted until there's a report to make.
+      if @today() + @ledger.days_left + extension.days >= calendar_end { fail PastCalendar {} }
+      @ledger.extend(at, extension.days)
     }
   }
 }

@@ -91,8 +91,10 @@ fn waiting_table(report: Report) -> Text {
 }
 
 fn history_table(report: Report) -> Text {
-  days_by_entry =
-    Map.of(report.ledger.grants, grant => (grant.entry, (grant.days, grant.grace_days)))
+  days_by_entry = Map.of(
+    report.ledger.grants,
+    grant => (grant.entry, (grant.days - grant.extension_days, grant.grace_days)),
+  )
   var rows: List<List<Text>> = [["Entry", "Date", "Event", "Outcome"]]
   for record in report.records {
     outcome = if days_by_entry.get(record.number) is some((days, grace_days)) {
@@ -107,7 +109,7 @@ fn history_table(report: Report) -> Text {
   unicode.format_table(rows, [:right])
 }
 
-fn added_text(days: Int, grace_days: Int) -> Text {
+fn added_text(days: Int, grace_days: Int = 0) -> Text {
   added = "added {days.with_noun("day", "days")}"
   if grace_days == 0 { return added }
   "{added}, after {grace_days.with_noun("day", "days")} of grace"
@@ -119,6 +121,7 @@ fn outcome_text(report: Report, record: Record) -> Text {
     :refused(why) if record.needs_refund() => "REFUND DUE: {why.message}"
     :refused(why) => "refused: {why.message}"
     :repeat(first) => "ignored: it repeats entry {first}"
+    :accepted if record.entry.event is :extend_trial(extension) => added_text(extension.days)
     :accepted if report.verdict(record.number) is some(verdict) => verdict_text(verdict)
     :accepted if queue.waiting.any(request => request.entry == record.number) => "waiting"
     :accepted => if queue.fates.get(record.number) is some(fate) { fate_text(fate) } else { "done" }
@@ -160,6 +163,7 @@ fn event_text(event: Event) -> Text {
     :change_plan(next) => change_text(:switch(next.plan))
     :cancel => change_text(:cancel)
     :reactivate => "reactivate"
+    :extend_trial(extension) => "extend the trial by {extension.days.with_noun("day", "days")}"
   }
 }
 

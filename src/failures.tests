@@ -1,16 +1,11 @@
 // Failed payments and grace, as an agent reads them in the report.
 import ./describe
-import ./helpers { catalog, change_plan, date, entries, gift, pause, pause_later, subscribe, trial }
+import ./helpers {
+  catalog, change_plan, date, entries, expect_lines, gift, pause, pause_later, subscribe, trial,
+}
 import ./history { Event }
 import ./plans { Catalog, Plan }
 import ./report
-
-// Checks that the report has each of these lines, however its columns are padded.
-fn expect_lines(day: Str, events: [(Str, Event)], expected: [Str]) {
-  described = describe.text(report.explain(catalog(), entries(events), date(day)))
-  lines = described.lines().map(line => line.words().list().join(" "))
-  for line in expected { expect lines.has(line) }
-}
 
 fn failure(day: Str) -> (Str, Event) { (day, :payment_failed) }
 

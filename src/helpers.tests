@@ -1,8 +1,10 @@
-// Plans, events and dates for the tests.
+// Plans, events and dates for the tests, and a check of a report's words.
 import time
-import ./history { Break, Entry, Event, Gift, OfPlan, Pause }
+import ./describe
+import ./history { Break, Entry, Event, Extension, ExtensionDays, Gift, OfPlan, Pause }
 import ./ledger { Days }
 import ./plans { Catalog, Months, Plan }
+import ./report
 
 pub fn date(text: Str) -> time.Date { time.Date.parse(text) else panic("not a date") }
 
@@ -17,6 +19,7 @@ pub fn catalog() -> Catalog {
 }
 
 pub fn trial(plan: Str) -> Event { :trial(OfPlan { plan }) }
+pub fn extend_trial(days: ExtensionDays) -> Event { :extend_trial(Extension { days }) }
 pub fn subscribe(plan: Str) -> Event { :subscribe(OfPlan { plan }) }
 pub fn gift(plan: Str, months: Months) -> Event { :gift(Gift { plan, months }) }
 
@@ -27,4 +30,11 @@ pub fn change_plan(plan: Str) -> Event { :change_plan(OfPlan { plan }) }
 
 pub fn entries(events: [(Str, Event)]) -> List<Entry> {
   events.map(((day, event)) => Entry { date: date(day), event })
+}
+
+// Checks that the report has each of these lines, however its columns are padded.
+pub fn expect_lines(day: Str, events: [(Str, Event)], expected: [Str]) {
+  described = describe.text(report.explain(catalog(), entries(events), date(day)))
+  lines = described.lines().map(line => line.words().list().join(" "))
+  for line in expected { expect lines.has(line) }
 }

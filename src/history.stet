@@ -18,11 +18,14 @@ pub type Event =
   | change_plan(OfPlan)
   | cancel
   | reactivate
+  | extend_trial(Extension)  // an agent gave more days of the trial
 
 pub data OfPlan { plan: Text }
 pub data Gift { plan: Text, months: Months }
 pub data Pause { until: time.Date? = none }  // the first day back, if it's known
 pub data Break { days: Days }
+pub type ExtensionDays = Int where 1 <= it <= 90
+pub data Extension { days: ExtensionDays }
 pub Event is Json { tag = :member("type") }
 
 // Returns the first day back, or none if the pause lasts until the customer resumes. Many billing
@@ -43,7 +46,8 @@ pub fn Event.plan(self) -> Str? {
       | :resume
       | :pause_at_period_end(_)
       | :cancel
-      | :reactivate => none
+      | :reactivate
+      | :extend_trial(_) => none
   }
 }
 

@@ -12,7 +12,9 @@ test "each kind of entry is read" {
       {"date": "2027-01-09", "type": "change_plan", "plan": "basic"},
       {"date": "2027-01-10", "type": "cancel"},
       {"date": "2027-01-11", "type": "reactivate"},
-      {"date": "2027-01-12", "type": "payment_failed"}
+      {"date": "2027-01-12", "type": "payment_failed"},
+      {"date": "2027-01-13", "type": "extend_trial", "days": 1},
+      {"date": "2027-01-14", "type": "extend_trial", "days": 90}
     ]
     `)
   expect entries.map(entry => entry.event) == [
@@ -28,6 +30,8 @@ test "each kind of entry is read" {
     :cancel,
     :reactivate,
     :payment_failed,
+    :extend_trial(Extension { days: 1 }),
+    :extend_trial(Extension { days: 90 }),
   ]
   expect "{entries[2].date}" == "2027-01-03" and entries[2].id == "invoice-7"
 }

@@ -14,6 +14,7 @@ pub data Grant {
   plan: Text,
   days: Days,
   grace_days: Size = 0,  // the days before those, which the customer had as grace and then paid for
+  extension_days: Size = 0,  // how many of a trial's `days` were added by later entries
 }
 
 pub type Ledger {
@@ -65,6 +66,18 @@ internal fn Ledger.add(edit self, take grant: Grant) {
 
   @days_left += grant.days
   @grants.push(grant)
+}
+
+// This is true if more days of the grant would carry on from those that it has.
+internal fn Ledger.can_extend(self, at: Size) -> Bool { at >= @current }
+
+// Adds days to the end of a grant, which puts off the grants behind it.
+internal fn Ledger.extend(edit self, at: Size, days: Days) {
+  require at < @grants.size, @can_extend(at)
+
+  @grants[at].days += days
+  @grants[at].extension_days += days
+  @days_left += days
 }
 
 // Delivers the oldest grant's days, until they run out or `limit` is reached.

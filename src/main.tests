@@ -71,6 +71,19 @@ test "a history that can't be answered exits with 1, and says why" with scenario
   })
 }
 
+test "an extension that isn't of 1 to 90 days is a mistake in the file" with scenarios {
+  days = each(`, "days": 0`, `, "days": 91`, `, "days": -1`, `, "days": 1.5`, `, "days": null`, "")
+  with_samples(() => {
+    trial = `{"date": "2027-01-01", "type": "trial", "plan": "pro"}`
+    write_file(
+      "history",
+      "[{trial}, \{\"date\": \"2027-01-10\", \"type\": \"extend_trial\"{days}}]",
+    )
+    result = run_command("plans history --on 2027-01-10")
+    expect result.exit_code == 1 and result.stdout == "" and result.stderr.contains("days")
+  })
+}
+
 test "entries with a blank id all count, as they do without one" with scenarios {
   (first, second) = each(
     (`"type": "gift", "plan": "pro", "months": 1`, `"type": "gift", "plan": "pro", "months": 1`),

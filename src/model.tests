@@ -21,7 +21,7 @@ pub data Model {
   diary: List<Text> = [],  // a line for each day that has passed
   tickets: List<Ticket> = [],
   plan: Text? = none,
-  has_had_trial: Bool = false,
+  trial: Ticket? = none,
   canceled_by: Size? = none,
   next_plan: Wish? = none,
   next_pause: Pause? = none,
@@ -220,13 +220,13 @@ pub fn Model.play(edit self, entry: Size, event: Event) -> Refusal? {
 
   match event {
     :trial(trial) => {
-      if @has_had_trial { return :second_trial }
+      if @trial is not none { return :second_trial }
       if @plan is not none { return :not_new }
       if trial.plan == "basic" { return :plan_has_no_trial }
       days = if trial.plan == "pro" { 14 } else { 30 }
       @tickets.grow_by(days, Ticket { entry, plan: trial.plan })
       @plan = trial.plan
-      @has_had_trial = true
+      @trial = Ticket { entry, plan: trial.plan }
     }
     :subscribe(first) => {
       @canceled_by = none
@@ -278,6 +278,11 @@ pub fn Model.play(edit self, entry: Size, event: Event) -> Refusal? {
     :reactivate => {
       if @canceled_by.take() is none { return :not_canceled }
       @drop_all(:withdrawn(entry))
+    }
+    :extend_trial(extension) => {
+      ticket = @trial else return :no_trial
+      at = @tickets.find(ticket) else return :trial_is_over
+      for _ in 0..extension.days { @tickets.insert(at, ticket) }
     }
   }
 

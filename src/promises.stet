@@ -98,7 +98,7 @@ pub spec fn is_judged_rightly(record: Record, standing: Standing) -> Bool {
     :trial(_) => not is_accepted or standing is :never_subscribed
     :change_plan(_) | :pause_at_period_end(_) | :payment_failed =>
       not is_accepted or standing is :renewing
-    :pause(_) | :resume => true
+    :pause(_) | :resume | :extend_trial(_) => true
   }
 }
 
