@@ -308,6 +308,7 @@ internal fn Account.apply(edit self, entry: Size, event: Event) {
       // A pause may yet be cut short, so it isn't counted until there's a report to make.
       if @today() + @ledger.days_left + extension.days >= calendar_end { fail PastCalendar {} }
       @ledger.extend(at, extension.days)
+      @failures.settle(:ended(entry), @today())
     }
   }
 }

@@ -118,6 +118,42 @@ test "a trial that's over doesn't start again, whatever came after it" {
   expect report_on(day, extended).account == report_on(day, events).account
 }
 
+test "a trial that ran out yesterday carries straight on" {
+  expect_lines("2027-01-15", on_trial([("2027-01-15", extend_trial(7))]), [
+    "Days left 7",
+    "Next renewal pro, on 2027-01-22",
+    "2027-01-01 2027-01-21 21 pro trial (entry 1)",
+  ])
+}
+
+test "it goes before paid days that were to start that morning" {
+  payment = each(("2027-01-05", subscribe("pro")), ("2027-01-15", Event.renew))
+  expect_lines("2027-01-15", on_trial([payment, ("2027-01-15", extend_trial(7))]), [
+    "2027-01-01 2027-01-21 21 pro trial (entry 1)",
+    "2027-01-22 2027-02-21 31 pro payment (entry 2)",
+  ])
+}
+
+test "it doesn't undo a change that took effect that morning" {
+  (change, line) = each(
+    (Event.cancel, "2027-01-22 ... none canceled (entry 2)"),
+    (change_plan("basic"), "Next renewal basic, on 2027-01-22"),
+    (pause_later(5), "2027-01-20 2027-01-26 7 pro trial (entry 1)"),
+  )
+  events = on_trial([("2027-01-05", change), ("2027-01-15", extend_trial(7))])
+  expect_lines("2027-01-15", events, [line, "Days left 7"])
+  expect report_on("2027-01-15", events).account.queue.fates.get(2)
+    == :took_effect(date("2027-01-15").day_number())
+}
+
+test "it ends a failure from that morning, since the renewal is no longer due" {
+  events = on_trial([("2027-01-15", :payment_failed), ("2027-01-15", extend_trial(7))])
+  expect_lines("2027-01-15", events, ["2027-01-22 ... none renewal not paid"])
+  expect_lines("2027-01-22", events + [("2027-01-22", Event.payment_failed)], [
+    "4 2027-01-22 payment failed no grace: the account has never paid",
+  ])
+}
+
 test "a trial that's held by a pause isn't over" {
   events =
     on_trial([("2027-01-14", pause()), ("2030-01-01", extend_trial(2)), ("2030-02-01", :resume)])

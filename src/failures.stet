@@ -33,7 +33,7 @@ type Allowance = never_paid | unused | used
 
 pub type Failures {
   pub readonly verdicts: Map<Size, Verdict> = Map(),  // by the failure's entry
-  // The entry of the failure that no payment, gift or cancellation has followed yet.
+  // The entry of the failure that no payment, gift, extension or cancellation has followed yet.
   pub readonly standing: Size? = none,
   allowance: Allowance = :never_paid,
 }

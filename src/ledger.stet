@@ -68,12 +68,21 @@ internal fn Ledger.add(edit self, take grant: Grant) {
   @grants.push(grant)
 }
 
-// This is true if more days of the grant would carry on from those that it has.
-internal fn Ledger.can_extend(self, at: Size) -> Bool { at >= @current }
+// This is true if more days of the grant would carry on from those that it has: some are still
+// owed, or the last was yesterday.
+internal fn Ledger.can_extend(self, at: Size) -> Bool {
+  at >= @current or @timeline.spans.last()?.status == :access(at)
+}
 
 // Adds days to the end of a grant, which puts off the grants behind it.
 internal fn Ledger.extend(edit self, at: Size, days: Days) {
   require at < @grants.size, @can_extend(at)
+
+  if at < @current {
+    // It ran out yesterday, so the next grant hasn't begun.
+    @current = at
+    @used = @grants[at].days
+  }
 
   @grants[at].days += days
   @grants[at].extension_days += days

@@ -281,8 +281,10 @@ pub fn Model.play(edit self, entry: Size, event: Event) -> Refusal? {
     }
     :extend_trial(extension) => {
       ticket = @trial else return :no_trial
-      at = @tickets.find(ticket) else return :trial_is_over
-      for _ in 0..extension.days { @tickets.insert(at, ticket) }
+      was_on_trial_yesterday = @diary.last() == "{ticket.plan} from {ticket.entry}"
+      if not @tickets.has(ticket) and not was_on_trial_yesterday { return :trial_is_over }
+      for _ in 0..extension.days { @tickets.insert(@tickets.find(ticket) else 0, ticket) }
+      @failed_in = none
     }
   }
 
