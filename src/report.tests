@@ -1,8 +1,9 @@
 import ./describe
 import ./helpers {
-  catalog, change_plan, date, entries, gift, pause, pause_later, pause_until, subscribe, trial,
+  catalog, change_plan, date, entries, extend_trial, gift, pause, pause_later, pause_until,
+  subscribe, trial,
 }
-import ./history { Event }
+import ./history { Event, ExtensionDays }
 import ./model { Model }
 
 fn report_on(day: Str, events: [(Str, Event)]) -> Report {
@@ -153,6 +154,7 @@ type Move =
   | change_plan(PlanId)
   | cancel
   | reactivate
+  | extend_trial(ExtensionDays)
 
 fn Wait.days_for(self, model: Model) -> Int {
   // The period's end gets no nearer during a pause with no end. Waiting out all its days at every
@@ -183,6 +185,7 @@ fn Move.event(self, today: Date) -> Event {
     :change_plan(plan) => change_plan(plan.name)
     :cancel => :cancel
     :reactivate => :reactivate
+    :extend_trial(days) => extend_trial(days)
   }
 }
 
@@ -559,4 +562,88 @@ test "days of grace change nothing in a history with no failed payment" (steps: 
   graceless = Catalog.new(catalog().plans.values().map(plan => Plan { ..plan, grace_days: 0 }))
   expect describe.text(explain(catalog(), lived.entries, lived.model.today))
     == describe.text(explain(graceless, lived.entries, lived.model.today))
+}
+
+test "agrees with the model on every short run of entries around an extension" {
+  before_trial: List<Move> = if each(false, true) { [:gift(:basic, false)] } else { [] }
+  start = (before_trial + [Move.trial(:pro)]).map(move => Step { wait: :same_day, move })
+
+  // With nothing before it, the trial's last day comes after 13 days.
+  waits: List<Wait> = [:same_day, :next_day, :days(13), :days(14), :to_period_end]
+  steps = waits.flat_map(wait => (moves + [Move.extend_trial(2)]).map(move => Step { wait, move }))
+  for first in steps {
+    for wait in waits {
+      extension = Step { wait, move: :extend_trial(1) }
+      for last in steps { expect_agreement(live(start + [first, extension, last])) }
+    }
+  }
+}
+
+// Generated histories seldom extend a trial in time. In these, an agent tries to after every move.
+type Plea { days_later: Soon, move: Move, wait: Wait, days: ExtensionDays }
+
+fn extended(has_gift_first: Bool, pleas: [Plea]) -> Lived {
+  var steps = List<Step>()
+  if has_gift_first {
+    steps.push(Step { wait: :same_day, move: :gift(:basic, false) })
+  }
+
+  steps.push(Step { wait: :same_day, move: :trial(:pro) })
+  for plea in pleas {
+    steps.push(Step { wait: :days(plea.days_later), move: plea.move })
+    steps.push(Step { wait: plea.wait, move: :extend_trial(plea.days) })
+  }
+
+  live(steps)
+}
+
+test "agrees with the model when a trial is often extended" (has_gift: Bool, pleas: List<Plea>) {
+  expect_agreement(extended(has_gift, pleas))
+}
+
+// Counts the days that the timeline gives for each entry's grant, and those that are still owed.
+fn Report.days_by_entry(self) -> Map<Size, Int> {
+  var days = Map<Size, Int>()
+  for at, grant in @ledger.grants { days[grant.entry] = @ledger.days_owed(at) }
+  for span in @spans() {
+    if span.status is :access(at) {
+      days.get_or_insert(@ledger.grants[at].entry, 0) += span.days()
+    }
+  }
+
+  days
+}
+
+// This compares the reports on either side of each extension, so it shares nothing with the model.
+test "an extension adds just its days, and costs no other day" (has_gift: Bool, pleas: List<Plea>) {
+  listed = extended(has_gift, pleas).entries
+  trial_entry = if has_gift { 2 } else { 1 }
+  for index, entry in listed {
+    :extend_trial(extension) = entry.event else continue
+    before = explain(catalog(), listed[..index], entry.date)
+    after = explain(catalog(), listed[..index + 1], entry.date)
+    if after.records[index].outcome is not :accepted {
+      expect after.account == before.account and after.ledger == before.ledger
+      continue
+    }
+
+    var expected = before.days_by_entry()
+    expected.get_or_insert(trial_entry, 0) += extension.days
+    expect after.days_by_entry() == expected
+    expect after.ledger.grants.map(grant => grant.plan)
+      == before.ledger.grants.map(grant => grant.plan)
+
+    yesterday = entry.date.plus_days(-1) else panic("that's near today")
+    expect after.diary(yesterday) == before.diary(yesterday)
+    expect after.next_renewal()?.due == before.next_renewal()?.due?.plus_days(extension.days)
+  }
+}
+
+test "only a pause ever comes between two days of a trial" (has_gift: Bool, pleas: List<Plea>) {
+  lived = extended(has_gift, pleas)
+  report = explain(catalog(), lived.entries, lived.model.today)
+  var runs = report.spans().map(span => span.status).filter(status => status is not :paused(_))
+  runs.dedup()
+  expect runs.count(status => status is :access(at) and report.ledger.grants[at].source is :trial)
+    <= 1
 }

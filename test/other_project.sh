@@ -9,11 +9,14 @@ stet add "$library" billing/access
 
 cat > src/main.stet <<'END'
 import time
-import billing/access { BadEntry, Entry, Gift, Plan }
+import billing/access { BadEntry, Entry, Extension, Gift, Plan }
 
 fn main() {
   today = time.Date.parse("2027-02-10") else panic("that's a date")
-  catalog = access.parse_plans(`[{"id": "pro", "features": ["export"], "grace_days": 7}]`)
+  catalog = access.parse_plans(`
+    [{"id": "pro", "features": ["export"], "trial_days": 14, "grace_days": 7}]
+    `)
+
   history = access.parse_history(`
     [
       {"date": "2027-02-01", "type": "subscribe", "plan": "pro"},
@@ -45,6 +48,17 @@ fn main() {
   first_day = declined[1].date
   Console.print("{paid.span_on(first_day).status is :grace(2)} {paid.may_use("export", first_day)}")
 
+  trying = access.parse_history(`[{"date": "2027-02-01", "type": "trial", "plan": "pro"}]`)
+  extension = Entry { date: today, event: :extend_trial(Extension { days: 7 }) }
+  extended = access.explain(catalog, trying + [extension], today)
+  if extended.account.trial is some(at) {
+    trial = extended.ledger.grants[at]
+    Console.print("{trial.days} {trial.extension_days} {extended.span_on(today).last_date()}")
+  }
+
+  refused = access.explain(catalog, [extension], today)
+  Console.print("{refused.records[0].outcome == :refused(:no_trial)}")
+
   other_plans = access.Catalog.new([Plan { id: "basic", features: [] }])
   _ = access.explain(other_plans, history, today) catch BadEntry(bad) {
     Console.print("{bad}")
@@ -63,5 +77,7 @@ pro 2027-02-28
 Date          2027-02-10
 2027-02-14 3
 true true
+21 7 2027-02-21
+true
 entry 1: there's no plan with the id pro
 END
