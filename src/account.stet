@@ -5,7 +5,7 @@ import time
 import ./changes { Change, Fate, Kind, Queue, Request }
 import ./failures { Failures, Grace, Stage }
 import ./history { Event }
-import ./ledger { Days, Grant, Ledger, Source }
+import ./ledger { Days, Grant, Ledger, Source, is_extended }
 import ./period { Period }
 import ./plans { Catalog, Months, Plan }
 import ./timeline { Midnight, Status, calendar_end, calendar_start }
@@ -184,14 +184,17 @@ internal fn Account.apply(edit self, entry: Size, event: Event) {
     (old self).refusal(event) is not none and identical(self, old self)
   }
 
-  // It can only fail in another way if its plan is unknown, or its months or its deadline run past
+  // It can only fail in another way if its plan is unknown, or its days or its deadline run past
   // the calendar.
   claim if fails plans.UnknownPlan(_) { (old self).lacks_plan_for(event) }
   claim if fails PastCalendar(_) {
-    (old self).lacks_months_for(event) or (event is :payment_failed and (old self).lacks_deadline())
+    (old self).lacks_months_for(event)
+      or (event is :payment_failed and (old self).lacks_deadline())
+      or (event is :extend_trial(extension) and (old self).lacks_days(extension.days))
   }
 
-  // A trial, a payment or a gift adds one grant, with the right plan and number of days.
+  // A trial, a payment or a gift adds one grant, with the right plan and number of days. An
+  // extension adds its days to the trial's grant. No event changes an earlier date.
   claim @ledger.timeline == old @ledger.timeline
   claim if succeeds { adds_its_grant(old self, self, entry, event) }
   claim if succeeds { counts_its_months(old self, self, event) }
@@ -218,9 +221,9 @@ internal fn Account.apply(edit self, entry: Size, event: Event) {
     @is_canceled() and @ledger == old @ledger
   }
 
-  // Only the customer can undo that. Until then, nothing but a gift adds days.
+  // Only the customer can undo that. Until then, nothing but a gift or an extension adds days.
   claim if (old self).is_canceled() and event is not (:reactivate | :subscribe(_)) {
-    @is_canceled() and (event is :gift(_) or @ledger == old @ledger)
+    @is_canceled() and (event is :gift(_) | :extend_trial(_) or @ledger == old @ledger)
   }
 
   // The subscription, the pauses and the next renewal change just as the event says.

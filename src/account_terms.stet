@@ -26,11 +26,13 @@ pub spec fn has_months_from(day: Int, months: Int) -> Bool {
   day < calendar_end and start.year * 12 + start.month + months <= 120_000
 }
 
-// A trial has its plan's trial days. A payment or a gift has all the days of its months, which are
-// counted from `day` or later, or else from the first day of the grace that it paid for.
+// A trial has its plan's trial days, besides any extensions. A payment or a gift has all the days
+// of its months, which are counted from `day` or later, or else from the first day of the grace
+// that it paid for.
 pub spec fn has_all_its_days(grant: Grant, event: Event, day: Int, catalog: Catalog) -> Bool {
   plan = catalog.plans.get(grant.plan) else return false
-  months = months_of(event, plan) else return plan.trial_days == grant.days
+  months = months_of(event, plan)
+    else return plan.trial_days is some(days) and grant.days == days + grant.extension_days
   days = grant.grace_days + grant.days
   28 * months <= days <= 31 * months and any added: Period {
     added.start.day_number() >= day - grant.grace_days
@@ -125,6 +127,10 @@ spec fn Account.lacks_months_for(self, event: Event) -> Bool {
     and not has_months_from(first_day - @grace_days_for(event), months)
 }
 
+spec fn Account.lacks_days(self, days: Int) -> Bool {
+  @today() + @ledger.days_left + days >= calendar_end
+}
+
 spec fn Account.lacks_deadline(self) -> Bool {
   @renewal_plan() is some(id)
     and @catalog.plans.get(id) is some(plan)
@@ -132,6 +138,12 @@ spec fn Account.lacks_deadline(self) -> Bool {
 }
 
 pub spec fn adds_its_grant(before: Account, after: Account, entry: Size, event: Event) -> Bool {
+  if event is :extend_trial(extension) {
+    return before.trial is some(at)
+      and is_extended(before.ledger.grants, after.ledger.grants, at, extension.days)
+      and after.ledger.days_left == before.ledger.days_left + extension.days
+  }
+
   source = source_of(event) else return after.ledger == before.ledger
   after.ledger.grants.last() is some(grant)
     and after.ledger.grants == before.ledger.grants + [grant]
@@ -140,6 +152,7 @@ pub spec fn adds_its_grant(before: Account, after: Account, entry: Size, event: 
     and grant.source == source
     and before.plan_for(event) == grant.plan
     and grant.grace_days == before.grace_days_for(event)
+    and grant.extension_days == 0
 }
 
 // Months are counted from the day after the days left, which a pause puts off unless the event ends
@@ -257,8 +270,8 @@ pub spec fn Account.has_sound_grace(self) -> Bool {
     and @failures.are_shown_on(@ledger.timeline)
 }
 
-// A failure is judged by the renewal that's due. A payment, a gift or a cancellation ends it, along
-// with its grace, and only a payment earns more.
+// A failure is judged by the renewal that's due. A payment, a gift, an extension or a cancellation
+// ends it, along with its grace, and only a payment earns more.
 pub spec fn sets_failures(before: Account, after: Account, entry: Size, event: Event) -> Bool {
   today = before.ledger.timeline.end
   match event {
@@ -267,7 +280,7 @@ pub spec fn sets_failures(before: Account, after: Account, entry: Size, event: E
       and failures.adds_failure(
         before.failures, after.failures, entry, plan, before.nothing_due_before, today,
       )
-    :subscribe(_) | :renew | :gift(_) | :cancel => {
+    :subscribe(_) | :renew | :gift(_) | :extend_trial(_) | :cancel => {
       stage: Stage = if before.grace_paid_by(event) is none {
         :ended(entry)
       } else {

@@ -35,6 +35,21 @@ pub type Ledger {
       == if 0 <= at < @current { @grants[at].days } else if at == @current { @used } else { 0 }
   }
 
+  // Yesterday's grant is still being delivered, or else the next one hasn't begun.
+  claim if @timeline.spans.last()?.status is some(:access(at)) {
+    at == @current or (at + 1 == @current and @used == 0)
+  }
+
+// The grant at this position has that many more days, and nothing else about any grant has changed.
+pub spec fn is_extended(before: [Grant], after: [Grant], at: Int, days: Int) -> Bool {
+  before.get(at) is some(was)
+    and after.get(at) is some(now)
+    and after == before[..at] + [now] + before[at + 1..]
+    and now == Grant { ..was, days: now.days, extension_days: now.extension_days }
+    and now.days == was.days + days
+    and now.extension_days == was.extension_days + days
+}
+
 internal fn Ledger.new() -> Ledger { Ledger {} }
 
 // The first day that the timeline doesn't have yet.
@@ -77,6 +92,10 @@ internal fn Ledger.can_extend(self, at: Size) -> Bool {
 // Adds days to the end of a grant, which puts off the grants behind it.
 internal fn Ledger.extend(edit self, at: Size, days: Days) {
   require at < @grants.size, @can_extend(at)
+
+  claim is_extended(old @grants, @grants, at, days)
+  claim @days_left == old @days_left + days
+  claim @timeline == old @timeline
 
   if at < @current {
     // It ran out yesterday, so the next grant hasn't begun.

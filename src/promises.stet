@@ -1,6 +1,8 @@
 // The terms in which `report.explain` makes its claims. They say what a customer can count on, by
 // the history and what came of it. None of this is run.
-import ./account { Account, change_of, end_of_pause, has_all_its_days, is_settled_by, source_of }
+import ./account {
+  Account, adds_its_grant, change_of, end_of_pause, has_all_its_days, is_settled_by, source_of,
+}
 import ./changes { Change, Fate, Queue, Request }
 import ./history { Entry }
 import ./ledger { Grant }
@@ -72,6 +74,35 @@ pub spec fn grants_are_earned(grants: [Grant], records: [Record], catalog: Catal
         and if record.entry.event is :renew and chosen_plan(records[..at]) is some(plan) {
           grant.plan == plan
         }
+    }
+  }
+}
+
+// An extension leaves each grant with its entry, and with all that it earned.
+pub proof fn an_extension_keeps_grants(
+  records: [Record],
+  record: Record,
+  before: Account,
+  after: Account,
+) {
+  require grants_are_earned(before.ledger.grants, records, before.catalog)
+  require if record.outcome is :accepted {
+    adds_its_grant(before, after, record.number, record.entry.event)
+  }
+
+  claim if record.outcome is :accepted and record.entry.event is :extend_trial(_) {
+    grants_are_earned(after.ledger.grants, records, before.catalog)
+      and after.ledger.grants.map(grant => grant.entry)
+        == before.ledger.grants.map(grant => grant.entry)
+  }
+
+  if record.outcome is :accepted
+      and record.entry.event is :extend_trial(_)
+      and before.trial is some(at) {
+    prove every other in records {
+      if is_grant_for(before.ledger.grants[at], other, before.catalog) {
+        is_grant_for(after.ledger.grants[at], other, before.catalog)
+      }
     }
   }
 }

@@ -352,7 +352,9 @@ fn add_record(
   prove records[..earlier.size] == earlier
   prove promises.is_judged_rightly(records[earlier.size], promises.standing_after(earlier))
   prove promises.grants_are_earned(before.ledger.grants, records, state.catalog)
+  proof promises.an_extension_keeps_grants(records, records[earlier.size], before, state)
   prove state.ledger.grants == before.ledger.grants
+    or entry.event is :extend_trial(_)
     or state.ledger.grants.last() is some(grant)
       and promises.is_grant_for(grant, records[earlier.size], state.catalog)
   prove promises.grants_are_earned(state.ledger.grants, records, state.catalog)
