@@ -130,6 +130,13 @@ pub fn Account.refusal(self, event: Event) -> Refusal? {
     (result is none) == (@renewal_plan() is not none and @ledger.days_left == 0 and @pause is none)
   }
 
+  // A trial can be extended just while it has days left, or if its last day was yesterday.
+  claim if event is :extend_trial(_) {
+    (result is none)
+      == (@trial is some(at)
+        and (@ledger.days_owed(at) > 0 or @ledger.timeline.spans.last()?.status == :access(at)))
+  }
+
   match event {
     :trial(trial) => @trial_refusal(trial.plan)
     :renew | :cancel => @subscription_refusal()
@@ -197,6 +204,10 @@ internal fn Account.apply(edit self, entry: Size, event: Event) {
   // extension adds its days to the trial's grant. No event changes an earlier date.
   claim @ledger.timeline == old @ledger.timeline
   claim if succeeds { adds_its_grant(old self, self, entry, event) }
+  claim if succeeds {
+    if event is :trial(_) { @trial == old @ledger.grants.size } else { @trial == old @trial }
+  }
+
   claim if succeeds { counts_its_months(old self, self, event) }
   claim if succeeds and source_of(event) is not none {
     @ledger.grants.last() is some(grant) and has_all_its_days(grant, event, @today(), @catalog)

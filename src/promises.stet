@@ -78,6 +78,20 @@ pub spec fn grants_are_earned(grants: [Grant], records: [Record], catalog: Catal
   }
 }
 
+// Adds up the days of the extensions that were accepted.
+pub spec fn extension_days(records: [Record]) -> Int {
+  records.sum(record => match record.entry.event {
+    :extend_trial(extension) if record.outcome is :accepted => extension.days
+    else => 0
+  })
+}
+
+// The trial's grant has just the days of those extensions. With no trial, there were none.
+pub spec fn extensions_are_granted(records: [Record], state: Account) -> Bool {
+  at = state.trial else return extension_days(records) == 0
+  state.ledger.grants.get(at) is some(grant) and grant.extension_days == extension_days(records)
+}
+
 // An extension leaves each grant with its entry, and with all that it earned.
 pub proof fn an_extension_keeps_grants(
   records: [Record],
@@ -231,6 +245,7 @@ pub spec fn are_kept(records: [Record], state: Account) -> Bool {
   state.ledger.grants.map(grant => grant.entry)
       == records.filter(record => gives_days(record)).map(record => record.number)
     and grants_are_earned(state.ledger.grants, records, state.catalog)
+    and extensions_are_granted(records, state)
     and outcomes_follow_standing(records)
     and has_standing(state, standing_after(records))
     and no_change_vanishes(records, state.queue)

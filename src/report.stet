@@ -37,6 +37,7 @@ pub type Report {
 
   // Each grant has the plan and the days that its entry paid for or gave.
   claim promises.grants_are_earned(@ledger.grants, @records, @account.catalog)
+  claim promises.extensions_are_granted(@records, @account)
 
   // The timeline shows each accepted `pause`, on every day until it ends.
   claim every at, record in @records {
@@ -83,6 +84,26 @@ pub proof fn every_day_is_delivered(report: Report, at: Size) {
   require at < report.ledger.grants.size, not report.account.is_held()
 
   claim days_delivered(report.ledger.timeline.spans, at) == report.ledger.grants[at].days
+}
+
+// I get my trial's days and those of every extension that was accepted, on my trial's plan, and no
+// more. Any that aren't on the timeline are still owed, during a pause with no end.
+pub proof fn extensions_give_just_their_days(report: Report) {
+  spec extended = promises.extension_days(report.records)
+
+  claim if report.account.trial is some(at) {
+    any record in report.records {
+      record.outcome is :accepted
+        and record.entry.event is :trial(named)
+        and report.ledger.grants[at].entry == record.number
+        and report.ledger.grants[at].plan == named.plan
+        and report.account.catalog.plans.get(named.plan)?.trial_days is some(days)
+        and days_delivered(report.ledger.timeline.spans, at) + report.ledger.days_owed(at)
+          == days + extended
+    }
+  } else {
+    extended == 0
+  }
 }
 
 // No day of mine is used while I'm paused. `paused` is a position in the records.
@@ -366,6 +387,7 @@ fn add_record(
     }
   }
 
+  prove promises.extensions_are_granted(records, state)
   prove promises.no_change_vanishes(records, state.queue)
   prove promises.waiting_changes_were_asked_for(records, state.queue)
   proof grace_promises.an_entry_keeps_them(earlier, records[earlier.size], before, state)
