@@ -536,7 +536,7 @@ internal fn Account.advance(edit self, day: Midnight) {
 // Lets the days before `day` pass for an account with no days left and no pause. Any days of grace
 // come first.
 fn Account.wait_without_days(edit self, day: Midnight) {
-  proved require @today() < day, @pause is none
+  proved require @today() < day, @pause is none, @ledger.days_left == 0
 
   claim @today() == day and @ledger.covered_until() == (old @ledger).covered_until()
   claim @ledger.days_left == old @ledger.days_left and @ledger.grants == old @ledger.grants

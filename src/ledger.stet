@@ -2,6 +2,7 @@
 // Grants are delivered one at a time, oldest first, so two of them never share a day.
 import ./timeline {
   Midnight, Status, Timeline, calendar_end, calendar_start, covered_until, days_delivered,
+  last_unpaused, times_begun,
 }
 
 pub type Source = trial | payment | gift
@@ -38,6 +39,16 @@ pub type Ledger {
   // Yesterday's grant is still being delivered, or else the next one hasn't begun.
   claim if @timeline.spans.last()?.status is some(:access(at)) {
     at == @current or (at + 1 == @current and @used == 0)
+  }
+
+  // A grant's days begin just once, so only a pause ever comes between two of them.
+  claim every at: Size {
+    times_begun(@timeline.spans, at)
+      == if at < @current or (at == @current and @used > 0) { 1 } else { 0 }
+  }
+  claim if @used > 0 { last_unpaused(@timeline.spans) == :access(@current) }
+  claim if last_unpaused(@timeline.spans) is some(:access(at)) {
+    at < @current or (at == @current and @used > 0)
   }
 
 // The grant at this position has that many more days, and nothing else about any grant has changed.
@@ -135,6 +146,7 @@ internal fn Ledger.deliver(edit self, limit: Midnight) {
 // Lets the days up to `end` pass without using any grant's days.
 internal fn Ledger.wait(edit self, end: Midnight, status: Status) {
   require @today() < end, status is not :access(_)
+  proved require status is :paused(_) or @days_left == 0
 
   claim @today() == end
   claim @covered_until() == if status is :paused(_) { end } else { (old self).covered_until() }

@@ -106,6 +106,24 @@ pub proof fn extensions_give_just_their_days(report: Report) {
   }
 }
 
+// No extension starts my trial again. Only a pause ever comes between two of its days.
+pub proof fn a_trial_never_starts_again(
+  report: Report,
+  a: Size,
+  between: Size,
+  b: Size,
+  trial: Size,
+) {
+  spec spans = report.ledger.timeline.spans
+
+  require a < between < b < spans.size, report.account.trial == trial
+  require spans[a].status == :access(trial) and spans[b].status == :access(trial)
+
+  claim spans[between].status == :access(trial) or spans[between].status is :paused(_)
+
+  timeline.a_break_is_a_new_beginning(spans, a, between, b, trial)
+}
+
 // No day of mine is used while I'm paused. `paused` is a position in the records.
 pub proof fn no_access_while_paused(report: Report, paused: Size, date: Date) {
   require promises.pause_covers(report.records, paused, date.day_number(), report.account.queue)

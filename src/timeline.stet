@@ -64,6 +64,48 @@ pub spec fn days_delivered(spans: [Span], grant: Int) -> Int {
   })
 }
 
+// Returns the status of the latest day that wasn't paused.
+pub spec fn last_unpaused(spans: [Span]) -> Status? {
+  last = spans.last() else return none
+  if last.status is :paused(_) { last_unpaused(spans[..spans.size - 1]) } else { last.status }
+}
+
+// Counts the times that a grant's days begin. Coming back from a pause isn't a new beginning.
+pub spec fn times_begun(spans: [Span], grant: Size) -> Int {
+  claim result >= 0 and (result > 0 or last_unpaused(spans) != :access(grant))
+
+  last = spans.last() else return 0
+  earlier = spans[..spans.size - 1]
+  begins = last.status == :access(grant) and last_unpaused(earlier) != last.status
+  times_begun(earlier, grant) + if begins { 1 } else { 0 }
+}
+
+// A grant's days begin twice if any day between two of them is neither one of its own nor paused.
+pub proof fn a_break_is_a_new_beginning(
+  spans: [Span],
+  a: Size,
+  between: Size,
+  b: Size,
+  grant: Size,
+) {
+  require a < spans.size, spans[a].status == :access(grant)
+  decreases spans.size
+
+  spec is_broken = a < between < spans.size
+    and spans[between].status != :access(grant)
+    and spans[between].status is not :paused(_)
+
+  claim times_begun(spans, grant) >= 1
+  claim if is_broken and last_unpaused(spans) == :access(grant) { times_begun(spans, grant) >= 2 }
+  claim if is_broken and between < b < spans.size and spans[b].status == :access(grant) {
+    times_begun(spans, grant) >= 2
+  }
+
+  if a < spans.size - 1 {
+    a_break_is_a_new_beginning(spans[..spans.size - 1], a, between, b, grant)
+  }
+}
+
 // Nothing is owed for a granted day or a paused one. During grace, the renewal stays due.
 pub spec fn Status.is_covered(self) -> Bool { self is :access(_) | :paused(_) }
 
@@ -101,6 +143,14 @@ internal fn Timeline.extend(edit self, end: Midnight, status: Status) {
     days_delivered(@spans, grant)
       == days_delivered(old @spans, grant)
         + if status is :access(given) and given == grant { end - old @end } else { 0 }
+  }
+
+  claim last_unpaused(@spans)
+    == if status is :paused(_) { last_unpaused(old @spans) } else { some(status) }
+  claim every grant: Size {
+    times_begun(@spans, grant)
+      == times_begun(old @spans, grant)
+        + if status == :access(grant) and last_unpaused(old @spans) != status { 1 } else { 0 }
   }
 
   if @spans.last() is some(last) and last.status == status {
