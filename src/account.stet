@@ -488,6 +488,7 @@ internal fn Account.advance(edit self, day: Midnight) {
 
   spec expected = @days_left_on(day)
   while @today() < day {
+    // However far the loop has got, the same number of days will be left in the end.
     invariant @days_left_on(day) == expected
     invariant keeps_paused_days(old self, self)
     invariant @is_just_back_on(day) == (old self).is_just_back_on(day)
@@ -495,6 +496,7 @@ internal fn Account.advance(edit self, day: Midnight) {
       not @is_held() and @renewal_day() == (old self).renewal_day()
     }
 
+    // Only granted and paused days put off the renewal.
     invariant @nothing_due_before == max(old @nothing_due_before, @ledger.covered_until())
     invariant @is_canceled() == (old self).is_canceled()
     invariant (@subscription is :never_started) == (old @subscription is :never_started)
@@ -505,6 +507,7 @@ internal fn Account.advance(edit self, day: Midnight) {
         and (@is_held() or @period_end() == (old self).period_end())
     }
 
+    // Grace can run out only on the last pass, which is the one with no days left.
     invariant if (old self).has_sound_grace() {
       @has_sound_grace()
         and if @today() < day {

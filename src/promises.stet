@@ -109,16 +109,6 @@ pub proof fn an_extension_keeps_grants(
       and after.ledger.grants.map(grant => grant.entry)
         == before.ledger.grants.map(grant => grant.entry)
   }
-
-  if record.outcome is :accepted
-      and record.entry.event is :extend_trial(_)
-      and before.trial is some(at) {
-    prove every other in records {
-      if is_grant_for(before.ledger.grants[at], other, before.catalog) {
-        is_grant_for(after.ledger.grants[at], other, before.catalog)
-      }
-    }
-  }
 }
 
 pub type Standing = never_subscribed | renewing | canceled
