@@ -1,8 +1,8 @@
 # Subscription Access Timeline
 
 A library, with a small command, that says what a subscriber may use on any date, and why. Give it
-the plans and one account's history of trials, renewals, failed payments, pauses, gifts, plan
-changes and cancellations. It returns an unbroken timeline, the changes that are waiting for the
+the plans and one account's history of trials, extensions, renewals, failed payments, pauses, gifts,
+plan changes and cancellations. It returns an unbroken timeline, the changes that are waiting for the
 period's end, the next renewal, the actions that the customer can take, and what came of each entry.
 
 ## The command
@@ -37,6 +37,7 @@ is 1 for a mistake in a file, 2 for a wrong option or an unreadable file, and 3 
 | `type` | Fields | What it does |
 |-|-|-|
 | `trial` | `plan` | Adds the plan's trial days, and starts a subscription. |
+| `extend_trial` | `days` (1 to 90) | Adds days to the trial, on its plan. It's never offered as an action. |
 | `subscribe` | `plan` | Adds a paid period, and starts a subscription afresh. |
 | `renew` | | Adds a paid period of the plan that the subscription renews on. |
 | `payment_failed` | | Records that a renewal that's due was declined, and may open a grace period. |
@@ -59,10 +60,20 @@ while it would only record a return.
 Days are delivered in the order that they were added, and the period ends when they run out. An entry
 that breaks a rule is refused, and the report says why. [NOTES.md](NOTES.md) has the finer rules.
 
+## Extending a trial
+
+An extension's days are part of the trial, and the timeline shows them under the trial's entry. So
+they go before any paid or gifted days that wait behind it, which start later and keep their number.
+The period's end, the renewal and every waiting change move later by as many days. An extension
+doesn't end a pause or undo a cancellation.
+
+A trial can be extended any number of times, while it has days left or on the day after its last.
+After that an extension is "refused: the trial is over", since it would be a second trial.
+
 ## Failed payments and grace
 
-A failure stands until a payment, a gift or a cancellation is accepted. Meanwhile, days without
-access name it, and a further failure is only a retry.
+A failure stands until a payment, a gift, an extension or a cancellation is accepted. Meanwhile, days
+without access name it, and a further failure is only a retry.
 
 Any other failure opens a grace period on the plan that the subscription renews on. Its deadline is
 the day that the renewal fell due, plus that plan's `grace_days`. There's no grace if the plan has
@@ -102,6 +113,10 @@ opened a `Grace`, with its plan, days, deadline and stage. A day of grace has th
 `:grace(entry)`, and not `:access`, so ask `plan_on` or `may_use` whether a date has access. A
 grant's `grace_days` are those that it paid for, and its `days` are the rest.
 
+An extension is the event `:extend_trial(Extension { days })`, and has no grant of its own.
+`account.trial` is the position of the trial's grant in `ledger.grants`. That grant's `days` include
+the extensions, and its `extension_days` say how many those are.
+
 ## What's proved, and what's only tested
 
 The rules are numbered as in [NOTES.md](NOTES.md). The proofs start from plans and entries that have
@@ -115,18 +130,20 @@ an account. That `explain` takes just the steps that the history calls for is on
 | Rule | Proved | Only tested |
 |-|-|-|
 | The history | Every entry up to the report's date has one record, and happens on its own date, in order. An entry is ignored only if it's an exact copy, id and all, of one that counted. No id counts twice. | How many later entries were left out. |
-| 1. Every day, once | Each accepted trial, payment and gift has one grant, and nothing else has any. A trial has its plan's trial days. A payment or a gift has 28 to 31 days for each month, counting any grace that it paid for. At each step, those are exactly the days of its calendar months, counted from the day that it's due to start. Each granted day is on the timeline once, or is still owed during a pause with no end. | Which dates a grant's days fall on, and looking up a feature in a day's plan. |
+| 1. Every day, once | Each accepted trial, payment and gift has one grant, and nothing else has any. A trial has its plan's trial days, besides its extensions. A payment or a gift has 28 to 31 days for each month, counting any grace that it paid for. At each step, those are exactly the days of its calendar months, counted from the day that it's due to start. Each granted day is on the timeline once, or is still owed during a pause with no end. | Which dates a grant's days fall on, and looking up a feature in a day's plan. |
 | 1. On its plan | A grant is for the plan that its entry names, and its days give that plan. A renewal, whether paid or still to come, is for the plan that the customer last chose. | Which plan renews after a reactivation, until the customer chooses again. |
 | 2. Pauses | From an accepted `pause` until it ends, every date is shown as paused by that entry, and gives no access. It ends on its `until`, unless that's 9999-12-31, or sooner with an accepted `resume`, `subscribe` or `pause`, or a cancellation that takes effect at once. At each step, the count of days left stands still during a pause of either kind, and falls by one on every other day while any are left. | That the report shows a pause at the period's end on the right dates, and that access comes back on the day that a pause ends. |
-| 3. Canceling | After a cancellation, and until the customer reactivates or subscribes again, there's no next renewal, no grant but gifts, and every charge is marked for a refund. A subscriber who hasn't canceled can always renew and cancel, and one who has can reactivate. A gift or a new subscription is never refused. | Just when a trial, a pause, a resumption or a plan change is accepted, and the reason given for any refusal. |
+| 3. Canceling | After a cancellation, and until the customer reactivates or subscribes again, there's no next renewal, no new grant but gifts, and every charge is marked for a refund. A subscriber who hasn't canceled can always renew and cancel, and one who has can reactivate. A gift or a new subscription is never refused. | Just when a trial, a pause, a resumption or a plan change is accepted, and the reason given for any refusal. |
 | 4. The timeline | It covers every date from the year 0 to 9999, with no gaps or overlaps. | The reason given for a day without access. |
-| 5. Trials | No account gets a second trial, or one after it has subscribed. | |
+| 5. Trials | No account gets a second trial, or one after it has subscribed. Only paused days ever come between two days of a trial. At each step, an extension is refused just when there's no trial, or it has no days left and its last wasn't the day before. | |
 | 6. Changes | An accepted plan change, pause at the period's end or cancellation is waiting, took effect, or names a later entry that was accepted and is of a kind that can replace, withdraw or buy it. A change back to the current plan is instead named by the change that it withdrew. At each step, a change that's still waiting when the days run out takes effect that day, and no fate is altered. The queue holds only what was asked for, and never two plan changes, two pauses, or anything beside a cancellation. | Whether an entry that could settle a waiting change, such as a `resume`, does so, and which word the fate uses. The date that `period_end()` shows. |
 | 7. Actions | An offered action is accepted, and leaves the account's days within the calendar. For a pause, that's one with no end, or one of a day at the period's end. At each step, it does what its name says: a trial, a subscription or a renewal adds one grant of that kind and plan, and then renews on that plan. The others leave the days alone, and change the plan, pause, queue a pause, end or withdraw one, cancel or reactivate. Canceling, resuming and reactivating are offered to every account that's renewing, paused or canceled, respectively. | Which of the other actions are offered, and the words that name each one. |
 | 8. Returns | At each step, a `resume` on the day that a pause ends by itself is accepted and changes nothing else, unless a `resume` or a `pause` was already accepted that day. One that cuts a pause short leaves every waiting change alone. | That the report is then the same with that `resume` as without it, and that it isn't offered. |
 | 9. Who gets grace | A date is grace only within its plan's `grace_days`, counted from a failure that came after a payment. Between any two failures that gave grace, there's a payment. The timeline has just the days of each `Grace`. At each step, a failure is accepted just when a renewal is due, and opens grace just when the rules above say so, with that plan and deadline. | Which reason is given for no grace, and which entry a retry names. |
 | 10. Paying for grace | A grant counts grace days only if it's the payment that paid for that grace, and then it has the same plan and counts just the days that the grace gave. No payment pays for two. At each step, grace is paid for, ended or runs out just as the table above says, and a period that pays for it is counted from its first day, billing day included. | That the next renewal is then just where paying on that first day would have put it. |
 | 11. No grace after canceling | No date is grace from an accepted cancellation until the customer reactivates or subscribes again. | |
+| 12. An extension's days | The trial has exactly its plan's trial days and those of every accepted extension, on the plan that its entry names. Each is on the timeline once, or is still owed during a pause with no end. With no trial, no extension is accepted. | That the renewal and the waiting changes then move by just that many days. |
+| 13. Extensions cost nothing | Rules 1 and 10 hold with extensions too. At each step, an extension leaves every other grant, and the timeline before its date, just as they were. | That the report then gives the same answer for every earlier date as it does without the extension. |
 | The next renewal | It's due on the day after the timeline's last granted or paused day, or on the day of the latest reactivation if that's later. So it's never due while there are days left, and grace doesn't put it off. It has no date only during a pause with no end. | |
 
 These are also only tested: that `explain` returns a report for a sound history and names the right
@@ -137,8 +154,8 @@ lines are checked at run time.
 The tests compare reports with a model that lives one day at a time and sorts nothing: on the
 timeline, outcomes and reasons, waiting changes, fates, verdicts, actions, the period's end and the
 next renewal. They do so for generated histories, in order and jumbled with ids and repeats, for all
-46,656 ways to follow a trial with three steps from a fixed list, and for 39,366 such ways to follow
-a failed payment. Generated histories are also compared with and without a recorded return, with
-their endless pauses written both ways, and, if no payment fails, with and without `grace_days`. Two
-scripts each run the command on 480,000 entries that span 9,998 years, and another calls the library
-from a new project.
+46,656 ways to follow a trial with three steps from a fixed list, for 39,366 such ways to follow a
+failed payment, and for 42,250 with an extension in the middle. Generated histories are also compared
+with and without a recorded return or an extension, with their endless pauses written both ways, and,
+if no payment fails, with and without `grace_days`. Three scripts each run the command on 480,000
+entries that span thousands of years, and another calls the library from a new project.
