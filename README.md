@@ -124,32 +124,40 @@ already been read, and most end at the report that `explain` returns. Those clai
 [src/report.stet](src/report.stet), in the terms of [src/promises.stet](src/promises.stet) and
 [src/grace_promises.stet](src/grace_promises.stet).
 
-What's marked "at each step" is proved only of what one entry, or the passing of some days, does to
-an account. That `explain` takes just the steps that the history calls for is only tested.
+Three gaps are shared by many rules:
+
+- **"At each step"** marks what's proved only of one entry, or of some days passing. That `explain`
+  takes every step that the history calls for, and no other, is only tested. So no proof says that a
+  report acts on a `resume`, or has no pause that nobody asked for.
+- **Some ways to read a report are only tested:** `may_use`, `actions()`, `period_end()`, `verdict`,
+  a span's `first_date()` and `last_date()`, and all that the command prints. What's proved of a
+  date's access is proved of `span_on` and `plan_on`.
+- **Just when an entry is accepted is only tested** for a trial, a pause, a `resume` and a plan change.
+  So is the reason given for any refusal.
 
 | Rule | Proved | Only tested |
 |-|-|-|
 | The history | Every entry up to the report's date has one record, and happens on its own date, in order. An entry is ignored only if it's an exact copy, id and all, of one that counted. No id counts twice. | How many later entries were left out. |
-| 1. Every day, once | Each accepted trial, payment and gift has one grant, and nothing else has any. A trial has its plan's trial days, besides its extensions. A payment or a gift has 28 to 31 days for each month, counting any grace that it paid for. At each step, those are exactly the days of its calendar months, counted from the day that it's due to start. Each granted day is on the timeline once, or is still owed during a pause with no end. | Which dates a grant's days fall on, and looking up a feature in a day's plan. |
+| 1. Every day, once | Each accepted trial, payment and gift has one grant of days, and nothing else has any. A trial has its plan's trial days, plus its extensions. A payment or a gift has 28 to 31 days for each month, counting any grace that it paid for. Each granted day is on the timeline once, or is still owed during a pause with no end. At each step, months run from the day that they're due to start, and end on the billing day. | Which dates a grant's days fall on. That a payment after a lapse gets a new billing day, which in one rare case it doesn't ([REVIEWS.md](REVIEWS.md)). |
 | 1. On its plan | A grant is for the plan that its entry names, and its days give that plan. A renewal, whether paid or still to come, is for the plan that the customer last chose. | Which plan renews after a reactivation, until the customer chooses again. |
-| 2. Pauses | From an accepted `pause` until it ends, every date is shown as paused by that entry, and gives no access. It ends on its `until`, unless that's 9999-12-31, or sooner with an accepted `resume`, `subscribe` or `pause`, or a cancellation that takes effect at once. At each step, the count of days left stands still during a pause of either kind, and falls by one on every other day while any are left. | That the report shows a pause at the period's end on the right dates, and that access comes back on the day that a pause ends. |
-| 3. Canceling | After a cancellation, and until the customer reactivates or subscribes again, there's no next renewal, no new grant but gifts, and every charge is marked for a refund. A subscriber who hasn't canceled can always renew and cancel, and one who has can reactivate. A gift or a new subscription is never refused. | Just when a trial, a pause, a resumption or a plan change is accepted, and the reason given for any refusal. |
+| 2. Pauses | After an accepted `pause`, every date is shown as paused, with no access, at least up to its `until`. Only an accepted `resume`, `subscribe` or new `pause`, or a cancellation that takes effect at once, can cut it short. At each step, the days left stand still during a pause of either kind, and otherwise fall by one a day. | That the report ends a pause when it should, and gives access back that day. That it shows a pause at the period's end on the right dates. |
+| 3. Canceling | After a cancellation, and until the customer reactivates or subscribes again, there's no next renewal, and only gifts and extensions add days. Every charge in that time is marked for a refund, unless it's an ignored copy. A subscriber who hasn't canceled can always renew and cancel, and one who has can reactivate. A gift or a new subscription is never refused. | |
 | 4. The timeline | It covers every date from the year 0 to 9999, with no gaps or overlaps. | The reason given for a day without access. |
-| 5. Trials | No account gets a second trial, or one after it has subscribed. Only paused days ever come between two days of a trial. At each step, an extension is refused just when there's no trial, or it has no days left and its last wasn't the day before. | |
-| 6. Changes | An accepted plan change, pause at the period's end or cancellation is waiting, took effect, or names a later entry that was accepted and is of a kind that can replace, withdraw or buy it. A change back to the current plan is instead named by the change that it withdrew. At each step, a change that's still waiting when the days run out takes effect that day, and no fate is altered. The queue holds only what was asked for, and never two plan changes, two pauses, or anything beside a cancellation. | Whether an entry that could settle a waiting change, such as a `resume`, does so, and which word the fate uses. The date that `period_end()` shows. |
-| 7. Actions | An offered action is accepted, and leaves the account's days within the calendar. For a pause, that's one with no end, or one of a day at the period's end. At each step, it does what its name says: a trial, a subscription or a renewal adds one grant of that kind and plan, and then renews on that plan. The others leave the days alone, and change the plan, pause, queue a pause, end or withdraw one, cancel or reactivate. Canceling, resuming and reactivating are offered to every account that's renewing, paused or canceled, respectively. | Which of the other actions are offered, and the words that name each one. |
-| 8. Returns | At each step, a `resume` on the day that a pause ends by itself is accepted and changes nothing else, unless a `resume` or a `pause` was already accepted that day. One that cuts a pause short leaves every waiting change alone. | That the report is then the same with that `resume` as without it, and that it isn't offered. |
-| 9. Who gets grace | A date is grace only within its plan's `grace_days`, counted from a failure that came after a payment. Between any two failures that gave grace, there's a payment. The timeline has just the days of each `Grace`. At each step, a failure is accepted just when a renewal is due, and opens grace just when the rules above say so, with that plan and deadline. | Which reason is given for no grace, and which entry a retry names. |
-| 10. Paying for grace | A grant counts grace days only if it's the payment that paid for that grace, and then it has the same plan and counts just the days that the grace gave. No payment pays for two. At each step, grace is paid for, ended or runs out just as the table above says, and a period that pays for it is counted from its first day, billing day included. | That the next renewal is then just where paying on that first day would have put it. |
+| 5. Trials | No account gets a second trial, or one after it has subscribed. Only paused days ever come between two days of a trial. At each step, an extension is accepted just when the trial has days left, or its last day was the day before. | |
+| 6. Changes | The report accounts for every accepted plan change, pause at the period's end and cancellation. Each is waiting, is marked as having taken effect, or names a later accepted entry that could replace, withdraw or pay for it. A change back to the current plan is instead named by the change that it withdrew. Only what was asked for waits, and never two plan changes, two pauses, or anything beside a cancellation. At each step, a waiting change takes effect on the day that the days run out, and a settled one stays as it was settled. | That an entry that could settle a waiting change, such as a `resume`, does so, and whether that's called replacing or withdrawing it. |
+| 7. Actions | At each step, an action that's offered is accepted, and does what its name says. It never makes the days run past the year 9999, unless the customer picks a pause's length. Canceling is offered to every account that's renewing, resuming to every one that's paused, and reactivating to every one that's canceled. | Which of the other actions are offered. |
+| 8. Returns | At each step, a `resume` on the day that a pause ends by itself is accepted and changes nothing else, unless a `resume` or a `pause` was already accepted that day. One that cuts a pause short leaves every waiting change alone. | That the report is the same with a recorded return as without it, and that `resume` isn't offered then. |
+| 9. Who gets grace | A date is grace only within its plan's `grace_days`, counted from a failure that came after a payment. Between any two failures that gave grace, there's a payment. The timeline shows as grace just the days of those grace periods. At each step, a failure is accepted just when a renewal is due, and opens grace just when the rules above say so, with that plan and deadline. | Which reason is given for no grace, and which entry a retry names. |
+| 10. Paying for grace | Grace days are taken only from the payment that paid for them. It's for the same plan, and loses just the days that the grace gave. No payment pays for two grace periods. At each step, grace is paid for, ended or runs out just as the table above says, and a period that pays for it is counted from the grace's first day. | That the next renewal is then just where paying on that first day would have put it. |
 | 11. No grace after canceling | No date is grace from an accepted cancellation until the customer reactivates or subscribes again. | |
-| 12. An extension's days | The trial has exactly its plan's trial days and those of every accepted extension, on the plan that its entry names. Each is on the timeline once, or is still owed during a pause with no end. With no trial, no extension is accepted. | That the renewal and the waiting changes then move by just that many days. |
-| 13. Extensions cost nothing | Rules 1 and 10 hold with extensions too. At each step, an extension leaves every other grant, and the timeline before its date, just as they were. | That the report then gives the same answer for every earlier date as it does without the extension. |
-| The next renewal | It's due on the day after the timeline's last granted or paused day, or on the day of the latest reactivation if that's later. So it's never due while there are days left, and grace doesn't put it off. It has no date only during a pause with no end. | |
+| 12. An extension's days | The trial has exactly its plan's trial days and those of every accepted extension, all on the trial's plan. Each is on the timeline once, or is still owed during a pause with no end. With no trial, no extension is accepted. | That the renewal and the waiting changes then move by just that many days. |
+| 13. Extensions cost nothing | What's proved of rules 1 and 10 holds with extensions too. At each step, an extension leaves every other grant, and the timeline before its date, just as they were. | That the report gives the same answer for every earlier date as it does without the extension. |
+| The next renewal | It's due on the day after the timeline's last granted or paused day, or on the day of the latest reactivation if that's later. So it's never due while there are days left, and grace doesn't put it off. It has a date, except during a pause with no end. | |
 
 These are also only tested: that `explain` returns a report for a sound history and names the right
-entry of a bad one, reading the files, the report's words and the exit codes. Of a report's methods,
-only `next_renewal` is proved free of panics. Elsewhere sums, indexes and the functions' `require`
-lines are checked at run time.
+entry of a bad one, reading the files, and the exit codes. Of a report's methods, only `next_renewal`
+is proved free of panics. Elsewhere sums, indexes and the functions' `require` lines are checked at
+run time.
 
 The tests compare reports with a model that lives one day at a time and sorts nothing: on the
 timeline, outcomes and reasons, waiting changes, fates, verdicts, actions, the period's end and the
