@@ -1,5 +1,74 @@
 # Reviews
 
+## 2027-01-07, a second review, at 81df67f
+
+One more small bug, which is the reverse of the first review's. That one, below, is still there. All
+the cases use samples/plans.json, and dates are in 2027 unless they say otherwise.
+
+### Bug: a pause that's undone at once can lose the billing day, and 3 days with it
+
+    [
+      {"date": "2026-12-31", "type": "subscribe", "plan": "pro"},
+      {"date": "2027-01-10", "type": "pause", "until": "2027-01-20"},
+      {"date": "2027-01-10", "type": "gift", "plan": "pro", "months": 1},
+      {"date": "2027-01-10", "type": "resume"},
+      {"date": "2027-02-28", "type": "renew"}
+    ]
+
+- **The right answer,** with `--on 2027-02-28`: entry 5 is "added 31 days", and the next renewal is on
+  March 31. No day was paused, and the timeline's periods start on December 31, January 31 and
+  February 28, with nothing between them. NOTES.md says that such periods "keep their billing day, as
+  in January 31, February 28, March 31". Its rule for a month that's given during a pause fixes the
+  gift's length, which is 28 days either way.
+- **What it did:** entry 5 is "added 28 days", and the next renewal is on March 28. Later renewals
+  stay on the 28th. With no `pause` and `resume`, or with the gift listed after them, the timeline is
+  the same through February 27, and it rightly gives March 31.
+- It does the same with a `renew` in place of the gift.
+- It's rare, and bills the customer up to 3 days early, with no warning. Check it along with the first
+  review's bug: that one keeps a billing day across a gap, and this one drops it where there's none.
+
+### For the owner to decide
+
+Each of these follows README.md or NOTES.md, but could hurt someone. They're numbered on from the first
+review's list. Each starts with a `subscribe` on January 1, to pro unless it says otherwise.
+
+11. **A pause never starts while each charge comes a day early.** Ask on January 5 for 30 days' pause at
+    the period's end. Renewals on January 31, February 28 and March 31 are all accepted, none is marked
+    for a refund, and the pause that was due on February 1 now waits for May 1.
+12. **A card that's declined a day early gets no grace.** A `payment_failed` on January 31 is "refused:
+    no renewal is due", though a `renew` that day is accepted. Access stops on February 1, and the
+    reason is only "renewal not paid".
+13. **Undoing a cancellation doesn't bring back a pause that had begun.** With a 90-day pause from
+    February 1, a `cancel` and a `reactivate` on February 10 move the renewal from May 2 to that day.
+14. **A return that's recorded twice, with no `id`, takes away a waiting pause.** Ask for 30 days' pause
+    at the period's end, and pause on January 10. Two `resume` entries on January 20 are both "done",
+    and the renewal is on February 11 and not March 13.
+15. **Recording the start of a waiting pause can make it endless.** With a 30-day pause from February 1,
+    a `pause` with no `until` that day replaces its end. On June 1 there's still no access, and no
+    renewal date.
+16. **Grace can be on a better plan than was ever paid for.** On basic, which has no grace, a change to
+    yearly and a failure on February 1 give 16 days with export. A `subscribe` to basic on February 17
+    writes them off.
+
+### What was tried
+
+The first review compared reports with a model, on the sample plans. This one mostly compared reports
+with each other, on other plans.
+
+- 10,000 random histories, on plans of 1 to 12 months, with trials of 1 to 400 days and grace of 0 to
+  27, at the ends of months, and around 2028 and 2100. No entry changed an earlier date, and each
+  forecast came true. Refused entries, retries, copies and the order of dates made no difference. Every
+  offered action was accepted. Extensions of 4 and 5 days matched one of 9, and moved the renewal by 9.
+  They didn't meet the bug above, which was found by reading.
+- Every type of entry with each other type's fields, and with its own in every order (820 files). Also
+  timestamps and other ways to write a date, escaped names, and null, blank and odd ids.
+- Files that were swapped, linked or a folder, a closed output, and plan ids that are wide or empty.
+- From a new project: `span_on`, `may_use`, `first_date()` and `last_date()` on every date of the
+  calendar, for histories of up to 240,000 entries. They agreed with each other and with the grants.
+  That project's `stet test` and `stet prove` passed.
+- 300,000 entries as plan changes, as cancellations with failures, as pauses and with long ids, and
+  plans with 100,000 features. Each took under 2 seconds and 400 MB.
+
 ## 2027-01-07, at bea11e1
 
 One small bug. All the cases use samples/plans.json, and dates are in 2027 unless they say otherwise.
