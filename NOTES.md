@@ -1,13 +1,5 @@
 # Notes
 
-## Open question
-
-**May an agent extend a trial that's over?** The ticket for `extend_trial` refuses only an account
-that never had a trial. But starting a trial again, after days that were unpaid, canceled, paid for
-or given, is a second trial, which rule 5 forbids. So for now it's "refused: the trial is over". The
-last date for an extension is the day after the trial's last, when it still carries straight on. To
-allow later ones, the owner would have to relax rule 5, and say where their days go.
-
 ## Rules that must always hold
 
 1. I get every day that I paid for or was given, once, on the plan that it was for.
@@ -56,6 +48,8 @@ allow later ones, the owner would have to relax rule 5, and say where their days
   so a history has to be complete.
 - A charge after a cancellation is refused, gives no days, and is marked for a refund.
 - A former subscriber gets no trial, even if they never had one.
+- A trial that's over can't be extended, though the day after its last still counts. There's no cap
+  on how many extensions it gets, or on their total.
 - An extension on the day after the trial's last comes after the changes that took effect that
   morning, and doesn't undo them. Its days wait for a pause that began then, and go before any paid
   or gifted days that were to start then. Like a gift, it ends a failure that stands.
