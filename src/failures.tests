@@ -1,7 +1,8 @@
 // Failed payments and grace, as an agent reads them in the report.
 import ./describe
 import ./helpers {
-  catalog, change_plan, date, entries, expect_lines, gift, pause, pause_later, subscribe, trial,
+  catalog, change_plan, date, entries, expect_lines, gift, pause, pause_later, pause_until,
+  subscribe, trial,
 }
 import ./history { Event }
 import ./plans { Catalog, Plan }
@@ -24,7 +25,7 @@ test "a failure is refused wherever a renewal is, but isn't marked for a refund"
   )
 }
 
-test "a failure is refused with days left, or during a pause" {
+test "a failure is refused well before the renewal, or during a pause with no end" {
   event = each(gift("pro", 1), pause(), pause_later(10))
   expect_lines(
     "2027-02-01",
@@ -234,9 +235,93 @@ test "grace carries on after a plan change, and is written off by a renewal of t
 test "a trial earns no grace" {
   events = [("2027-01-01", trial("pro")), failure("2027-01-14"), failure("2027-01-15")]
   expect_lines("2027-01-15", events, [
-    "2027-01-15 ... none payment failed (entry 3)",
-    "2 2027-01-14 payment failed refused: no renewal is due",
-    "3 2027-01-15 payment failed no grace: the account has never paid",
+    "2027-01-15 ... none payment failed (entry 2)",
+    "2 2027-01-14 payment failed no grace: the account has never paid",
+    "3 2027-01-15 payment failed retry of entry 2",
+  ])
+}
+
+test "a failure a day early gets grace from the day that the renewal falls due" {
+  events = on_pro([failure("2027-01-31")])
+  expect_lines("2027-01-31", events, [
+    "Access pro: payment (entry 1)",
+    "Days left 1",
+    "Next renewal pro, on 2027-02-01",
+    "2027-02-01 2027-02-07 7 pro grace (entry 2)",
+    "2027-02-08 ... none payment failed (entry 2)",
+    "2 2027-01-31 payment failed grace: pay by 2027-02-08",
+  ])
+  expect_lines("2027-02-04", events + [("2027-02-04", Event.renew)], [
+    "Next renewal pro, on 2027-03-01",
+    "2027-02-01 2027-02-03 3 pro grace (entry 2)",
+    "3 2027-02-04 renew added 25 days, after 3 days of grace",
+  ])
+}
+
+test "a failure two days early is refused, and grace can be paid for before it begins" {
+  events = on_pro([failure("2027-01-30"), failure("2027-01-31"), ("2027-01-31", :renew)])
+  expect_lines("2027-01-31", events, [
+    "Next renewal pro, on 2027-03-01",
+    "2027-01-01 2027-01-31 31 pro payment (entry 1)",
+    "2027-02-01 2027-02-28 28 pro payment (entry 4)",
+    "2027-03-01 ... none renewal not paid",
+    "2 2027-01-30 payment failed refused: no renewal is due",
+    "3 2027-01-31 payment failed grace paid for by entry 4",
+    "4 2027-01-31 renew added 28 days",
+  ])
+}
+
+test "a pause that moves the renewal ends a failure that came a day early" {
+  events = on_pro([failure("2027-01-31"), ("2027-01-31", pause_until("2027-02-10"))])
+  expect_lines("2027-01-31", events, [
+    "2027-02-10 2027-02-10 1 pro payment (entry 1)",
+    "2027-02-11 ... none renewal not paid",
+    "2 2027-01-31 payment failed grace ended by entry 3",
+  ])
+
+  event = each(pause(), pause_later(1))
+  expect_lines("2027-01-31", on_pro([failure("2027-01-31"), ("2027-01-31", event)]), [
+    "2 2027-01-31 payment failed grace ended by entry 3",
+  ])
+}
+
+// The customer is paused from February 1 through March 2, so the renewal falls due on March 3.
+fn on_a_break(events: [(Str, Event)]) -> List<(Str, Event)> {
+  [("2027-01-01", subscribe("pro")), ("2027-01-05", pause_later(30))] + events
+}
+
+test "a failure is a day early on the last day of a pause, and not on the day before it" {
+  expect_lines("2027-03-02", on_a_break([failure("2027-01-31"), failure("2027-03-02")]), [
+    "2027-02-01 2027-03-02 30 none paused (entry 2)",
+    "2027-03-03 2027-03-09 7 pro grace (entry 4)",
+    "3 2027-01-31 payment failed refused: no renewal is due",
+    "4 2027-03-02 payment failed grace: pay by 2027-03-10",
+  ])
+}
+
+test "a failure stands through a pause or a return that leaves the renewal where it was" {
+  (day, event, outcome) = each(
+    ("2027-03-02", pause_until("2027-03-03"), "grace: pay by 2027-03-10"),
+    ("2027-03-03", Event.resume, "grace: pay by 2027-03-10"),
+    ("2027-03-02", pause_until("2027-03-04"), "grace ended by entry 4"),
+    ("2027-03-02", Event.resume, "grace ended by entry 4"),
+  )
+  expect_lines(day, on_a_break([failure("2027-03-02"), (day, event)]), [
+    "3 2027-03-02 payment failed {outcome}",
+  ])
+}
+
+test "a failure is refused during a pause with no end, even one that holds a single day" {
+  expect_lines("2027-01-31", on_pro([("2027-01-31", pause()), failure("2027-01-31")]), [
+    "3 2027-01-31 payment failed refused: no renewal is due",
+  ])
+}
+
+test "grace that's ended before it begins has still been given" {
+  event = each(gift("pro", 1), pause_later(28))
+  events = on_pro([failure("2027-01-31"), ("2027-01-31", event), failure("2027-03-01")])
+  expect_lines("2027-03-01", events, [
+    "4 2027-03-01 payment failed no grace: already given since the last payment",
   ])
 }
 
