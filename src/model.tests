@@ -66,6 +66,14 @@ pub fn Model.period_end(self) -> Date? {
   future.today
 }
 
+// Returns the date of the bill that's unpaid, or of one that goes out tomorrow.
+fn Model.billed_by_tomorrow(self) -> Date? {
+  if @billed_on is not none { return @billed_on }
+  var tomorrow = copy self
+  tomorrow.live_a_day()
+  tomorrow.billed_on
+}
+
 pub fn Model.actions(self) -> List<Action> {
   has_days = not @tickets.is_empty()
   var offered = List<Action>()
@@ -183,17 +191,16 @@ fn Loan.verdict(self, end: Date, stage: Stage) -> Verdict {
   })
 }
 
-fn Model.judge_failure(edit self, entry: Size) -> Verdict {
+fn Model.judge_failure(edit self, entry: Size, due: Date) -> Verdict {
   if @failed_in is some(first) { return :retry(first) }
   plan = @renewal_plan() else panic("that was refused")
   if plan == "basic" { return :no_grace(:plan_has_none) }
   if @payments == 0 { return :no_grace(:never_paid) }
   if @payments_at_last_grace == @payments { return :no_grace(:already_given) }
-  deadline =
-    plus_days(@billed_on else panic("that was refused"), if plan == "pro" { 7 } else { 16 })
+  deadline = plus_days(due, if plan == "pro" { 7 } else { 16 })
   if @today >= deadline { return :no_grace(:too_late) }
 
-  loan = Loan { entry, plan, first_day: @today, deadline }
+  loan = Loan { entry, plan, first_day: max(@today, due), deadline }
   @loan = loan
   @payments_at_last_grace = @payments
   loan.verdict(deadline, :open)
@@ -218,6 +225,7 @@ pub fn Model.play(edit self, entry: Size, event: Event) -> Refusal? {
     @close_loan(if repaid is none { :ended(entry) } else { :paid_for(entry) })
   }
 
+  declined_bill: Date? = if @failed_in is none { none } else { @billed_by_tomorrow() }
   match event {
     :trial(trial) => {
       if @trial is not none { return :second_trial }
@@ -236,8 +244,8 @@ pub fn Model.play(edit self, entry: Size, event: Event) -> Refusal? {
     }
     :renew => @pay(entry, @renewal_plan() else panic("that was refused above"), repaid)
     :payment_failed => {
-      if @billed_on is none { return :no_renewal_due }
-      @verdicts[entry] = @judge_failure(entry)
+      due = @billed_by_tomorrow() else return :no_renewal_due
+      @verdicts[entry] = @judge_failure(entry, due)
       @failed_in = @failed_in else entry
     }
     :gift(gift) => @add_months(entry, gift.plan, gift.months)
@@ -290,5 +298,12 @@ pub fn Model.play(edit self, entry: Size, event: Event) -> Refusal? {
 
   if event is :pause(_) | :resume { @paused_or_resumed_on = @today }
   @settle()
+  if event is :pause(_) | :pause_at_period_end(_) | :resume
+      and declined_bill is not none
+      and declined_bill != @billed_by_tomorrow() {
+    @failed_in = none
+    @close_loan(:ended(entry))
+  }
+
   none
 }

@@ -504,16 +504,64 @@ test "agrees with the model on every short run of entries around a grace period"
   }
 }
 
-// Generated histories seldom reach grace. In these, the card is declined at each period's end, and
-// the customer makes two moves soon after.
+test "agrees with the model on every short run of entries after a failure that's a day early" {
+  (earlier, wait) = each(
+    (Move.change_plan(:yearly), Wait.to_last_day),
+    (Move.pause_later(2), Wait.days(33)),  // the last day of that pause
+    (Move.pause(3), Wait.days(33)),
+  )
+  start = [
+    Step { wait: :same_day, move: :subscribe(:pro) },
+    Step { wait: :same_day, move: earlier },
+    Step { wait, move: :payment_failed },
+  ]
+  waits: List<Wait> = [:same_day, :next_day]
+  steps = waits.flat_map(days => (moves + [Move.pause(1)]).map(move => Step { wait: days, move }))
+  for first in steps {
+    for second in steps {
+      for third in steps { expect_agreement(live(start + [first, second, third])) }
+    }
+  }
+}
+
+// This compares reports with each other, so it shares no rule with the model.
+test "a card that's declined a day early gets the same grace as on the day" (
+  steps: List<Step>,
+  days_late: Length,
+) {
+  lived = live([Step { wait: :same_day, move: :subscribe(:pro) }] + steps)
+  due = explain(catalog(), lived.entries, lived.model.today).next_renewal()?.due else return
+  if due <= lived.model.today { return }
+
+  eve = due.plus_days(-1) else panic("that's near today")
+  early = lived.entries + [Entry { date: eve, event: :payment_failed }]
+  on_the_day = lived.entries + [Entry { date: due, event: :payment_failed }]
+  paid = Entry { date: due.plus_days(days_late) else panic("that's near today"), event: :renew }
+  for later in [List<Entry>(), [paid]] {
+    report = explain(catalog(), early + later, paid.date)
+    expected = explain(catalog(), on_the_day + later, paid.date)
+    expect report.account == expected.account and report.ledger == expected.ledger
+  }
+
+  // Nothing changes on its own day.
+  before = explain(catalog(), lived.entries, eve)
+  after = explain(catalog(), early, eve)
+  expect after.span_on(eve) == before.span_on(eve)
+  expect after.account.ledger.days_left == before.account.ledger.days_left
+  expect after.actions() == before.actions() and after.next_renewal() == before.next_renewal()
+}
+
+// Generated histories seldom reach grace. In these, the card is declined at each period's end or on
+// its last day, and the customer makes two moves soon after.
 type Soon = Int where 0 <= it <= 9
-type Round = [(Soon, Move); 2]
+type Round { is_early: Bool, moves: [(Soon, Move); 2] }
 
 fn declined(rounds: [Round]) -> Lived {
   var steps: List<Step> = [Step { wait: :same_day, move: :subscribe(:pro) }]
   for round in rounds {
-    steps.push(Step { wait: :to_period_end, move: :payment_failed })
-    for (days, move) in round { steps.push(Step { wait: :days(days), move }) }
+    wait: Wait = if round.is_early { :to_last_day } else { :to_period_end }
+    steps.push(Step { wait, move: :payment_failed })
+    for (days, move) in round.moves { steps.push(Step { wait: :days(days), move }) }
   }
 
   live(steps)
