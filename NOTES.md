@@ -16,6 +16,8 @@
 11. Once I cancel, I get no grace day until I reactivate or subscribe again.
 12. An extension that's accepted gives me exactly its days, on my trial's plan.
 13. An extension never costs me a day that I paid for or was given, or changes an earlier date.
+14. If my card is declined a day early, and nothing else happens, I get the same grace as if it were
+    declined on the day.
 
 ## Other rules
 
@@ -37,9 +39,12 @@
   it was due, and a late payment buys a whole period from the day that it's made.
 - A missed renewal stays due from the day that it was missed, until a gift, an extension or a
   reactivation moves it. A reactivation does so even on the day of the cancellation that it undoes.
-- A grace period's deadline is counted from the day that the renewal is due when the payment fails.
+- A grace period's deadline is counted from the renewal's date as it stands when the payment fails.
   A failure that got no grace doesn't use it up. So one that was too late can be followed by one
   that gets grace, once a gift or a reactivation has moved that day.
+- A failure that comes a day early uses up the grace that it gets, even if a gift, a cancellation or
+  a pause ends that grace before its first day. A `resume` or a `pause` that leaves the renewal on
+  the same date doesn't end it.
 - Only an accepted `renew` or `subscribe` is a payment. A trial, an extension, a gift or a charge
   that's marked for a refund earns no grace.
 - A customer who changes plan during grace, and then changes back, pays for that grace by renewing.

@@ -40,7 +40,7 @@ is 1 for a mistake in a file, 2 for a wrong option or an unreadable file, and 3 
 | `extend_trial` | `days` (1 to 90) | Adds days to the trial, on its plan. It's never offered as an action. |
 | `subscribe` | `plan` | Adds a paid period, and starts a subscription afresh. |
 | `renew` | | Adds a paid period of the plan that the subscription renews on. |
-| `payment_failed` | | Records that a renewal that's due was declined, and may open a grace period. |
+| `payment_failed` | | Records that a renewal was declined, and may open a grace period. |
 | `gift` | `plan`, `months` | Adds gifted months. |
 | `pause` | `until` (optional) | Stops access at once, and holds the days left. `until` is the first day back. |
 | `resume` | | Ends a pause, or else withdraws one that's waiting, unless it only records a return. |
@@ -72,21 +72,26 @@ After that an extension is "refused: the trial is over", since it would be a sec
 
 ## Failed payments and grace
 
-A failure stands until a payment, a gift, an extension or a cancellation is accepted. Meanwhile, days
-without access name it, and a further failure is only a retry.
+A failure is accepted while a renewal is due, and on the day before its date, even if that's a
+pause's last day. One that comes a day early doesn't change that day's access, the days left, the
+actions or the renewal's date. Any earlier, or during a pause with no end, it's refused.
+
+A failure stands until a payment, a gift, an extension or a cancellation is accepted, or until a pause
+of either kind or a `resume` moves the renewal. Meanwhile, days without access name it, and a further
+failure is only a retry.
 
 Any other failure opens a grace period on the plan that the subscription renews on. Its deadline is
-the day that the renewal fell due, plus that plan's `grace_days`. There's no grace if the plan has
+the day that the renewal falls due, plus that plan's `grace_days`. There's no grace if the plan has
 none, the account has never paid, grace was already given since the last payment, or the failure is
 on or after the deadline.
 
-Grace gives its plan from the failure's date through the day before the deadline. Those aren't days
-left, so the renewal stays due. It ends in one of three ways:
+Grace gives its plan from the failure's date, or from the renewal's if that's later, through the day
+before the deadline. Those aren't days left, so the renewal stays due. It ends in one of three ways:
 
 | What happens | The failure's outcome | The grace days used |
 |-|-|-|
 | A `renew` of the grace's plan, on or before the deadline | grace paid for by entry N | They're the first days of the period that it buys. |
-| Any other payment, a gift or a cancellation by then | grace ended by entry N | They're written off. |
+| Anything else that ends the failure by then | grace ended by entry N | They're written off. |
 | The deadline passes | grace ran out | They're written off. |
 
 ## The library

@@ -110,6 +110,11 @@ pub fn Account.renewal_day(self) -> Int {
   @period_end() + @waiting_pause_days()
 }
 
+// Returns that day if it's no later than tomorrow. Some billing systems charge a day early.
+fn Account.due_by_tomorrow(self) -> Int? {
+  if @is_held() or @renewal_day() > @today() + 1 { none } else { @renewal_day() }
+}
+
 // This is true if the days left, and any pause after them, end before the calendar does.
 pub fn Account.fits_calendar(self) -> Bool { @period_end() + @waiting_pause_days() < calendar_end }
 
@@ -125,9 +130,9 @@ pub fn Account.refusal(self, event: Event) -> Refusal? {
     (result is none) == (@subscription is not :never_started and not @is_canceled())
   }
 
-  // A payment can fail just when a renewal is due.
+  // A payment can fail just when a renewal is due, or on the day before.
   claim if event is :payment_failed {
-    (result is none) == (@renewal_plan() is not none and @ledger.days_left == 0 and @pause is none)
+    (result is none) == (@renewal_plan() is not none and @is_chargeable())
   }
 
   // A trial can be extended just while it has days left, or if its last day was yesterday.
@@ -141,7 +146,7 @@ pub fn Account.refusal(self, event: Event) -> Refusal? {
     :trial(trial) => @trial_refusal(trial.plan)
     :renew | :cancel => @subscription_refusal()
     :payment_failed => @subscription_refusal()
-      else if @ledger.days_left > 0 or @pause is not none { :no_renewal_due } else { none }
+      else if @due_by_tomorrow() is none { :no_renewal_due } else { none }
     :reactivate => if @is_canceled() { none } else { :not_canceled }
     :subscribe(_) | :gift(_) => none
     :pause(pause) => @pause_refusal(pause.end())
@@ -262,6 +267,7 @@ internal fn Account.apply(edit self, entry: Size, event: Event) {
   if event.plan() is some(id) { _ = @catalog.find(id) }
   if @refusal(event) is some(reason) { fail reason }
 
+  due = @due_by_tomorrow()
   match event {
     :trial(trial) => {
       days = @catalog.find(trial.plan).trial_days else panic("a plan with no trial was refused")
@@ -285,7 +291,7 @@ internal fn Account.apply(edit self, entry: Size, event: Event) {
     }
     :payment_failed => {
       plan = @renewal_plan() else panic("a failure with no subscription was refused")
-      @failures.add(entry, @catalog.find(plan), @nothing_due_before, @today())
+      @failures.add(entry, @catalog.find(plan), @renewal_day(), @today())
     }
     :gift(gift) => {
       @add_months(entry, :gift, gift.plan, gift.months)
@@ -324,6 +330,11 @@ internal fn Account.apply(edit self, entry: Size, event: Event) {
       @ledger.extend(at, extension.days)
       @failures.settle(:ended(entry), @today())
     }
+  }
+
+  // A failure that came a day early doesn't follow its renewal to another date.
+  if event is :pause(_) | :pause_at_period_end(_) | :resume and @due_by_tomorrow() != due {
+    @failures.settle(:ended(entry), @today())
   }
 }
 

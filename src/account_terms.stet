@@ -112,7 +112,7 @@ pub spec fn Account.grace_paid_by(self, event: Event) -> Grace? {
 }
 
 spec fn Account.grace_days_for(self, event: Event) -> Int {
-  if @grace_paid_by(event) is some(grace) { @today() - grace.start } else { 0 }
+  if @grace_paid_by(event) is some(grace) { max(@today() - grace.start, 0) } else { 0 }
 }
 
 spec fn Account.lacks_plan_for(self, event: Event) -> Bool {
@@ -134,7 +134,7 @@ spec fn Account.lacks_days(self, days: Int) -> Bool {
 spec fn Account.lacks_deadline(self) -> Bool {
   @renewal_plan() is some(id)
     and @catalog.plans.get(id) is some(plan)
-    and @nothing_due_before + plan.grace_days >= calendar_end
+    and @renewal_day() + plan.grace_days >= calendar_end
 }
 
 pub spec fn adds_its_grant(before: Account, after: Account, entry: Size, event: Event) -> Bool {
@@ -257,10 +257,24 @@ spec fn keeps_paused_days(before: Account, after: Account) -> Bool {
   }
 }
 
-// A failure stands only while a subscriber has no days left and no pause.
+// From tomorrow on, the account has no days left and no pause.
+spec fn Account.is_chargeable(self) -> Bool {
+  if @pause is some(pause) {
+    pause.end == @today() + 1 and @ledger.days_left == 0 and not @queue.has(:pause)
+  } else {
+    @ledger.days_left == 0 or (@ledger.days_left == 1 and not @queue.has(:pause))
+  }
+}
+
+// A failure stands only while a subscriber's renewal is due, or on the day before. Its grace begins
+// tomorrow just if today is a granted or a paused day.
 pub spec fn Account.has_no_stale_failure(self) -> Bool {
-  @failures.standing is none
-    or (@subscription is not :never_started and @ledger.days_left == 0 and @pause is none)
+  entry = @failures.standing else return true
+  @subscription is not :never_started
+    and @is_chargeable()
+    and if @failures.verdicts.get(entry) is some(:grace(grace)) and grace.stage is :open {
+      (grace.start > @today()) == (@ledger.days_left > 0 or @pause is not none)
+    }
 }
 
 // The failures are up to date, and the timeline has just the days of grace that they give.
@@ -271,14 +285,21 @@ pub spec fn Account.has_sound_grace(self) -> Bool {
 }
 
 // A failure is judged by the renewal that's due. A payment, a gift, an extension or a cancellation
-// ends it, along with its grace, and only a payment earns more.
+// ends it, along with its grace. So does a pause or a `resume` that moves the renewal. Only a
+// payment earns more.
 pub spec fn sets_failures(before: Account, after: Account, entry: Size, event: Event) -> Bool {
   today = before.ledger.timeline.end
+  moves_renewal = after.is_held() or after.renewal_day() != before.renewal_day()
   match event {
     :payment_failed => before.renewal_plan() is some(id)
       and before.catalog.plans.get(id) is some(plan)
       and failures.adds_failure(
-        before.failures, after.failures, entry, plan, before.nothing_due_before, today,
+        before.failures,
+        after.failures,
+        entry,
+        plan,
+        before.renewal_day(),
+        today,
       )
     :subscribe(_) | :renew | :gift(_) | :extend_trial(_) | :cancel => {
       stage: Stage = if before.grace_paid_by(event) is none {
@@ -292,6 +313,15 @@ pub spec fn sets_failures(before: Account, after: Account, entry: Size, event: E
         and after.failures.is_grace_earned()
           == (event is :subscribe(_) | :renew or before.failures.is_grace_earned())
     }
+    :pause(_) | :pause_at_period_end(_) | :resume
+      if before.failures.standing is not none and moves_renewal => failures.closes_grace(
+        before.failures,
+        after.failures,
+        :ended(entry),
+        today,
+      )
+        and after.failures.standing is none
+        and after.failures.is_grace_earned() == before.failures.is_grace_earned()
     else => identical(after.failures, before.failures)
   }
 }

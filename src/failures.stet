@@ -19,8 +19,8 @@ pub type Stage = open | paid_for(by: Size) | ended(by: Size) | ran_out
 // It gives its plan on the days from `start` up to, but not including, `end`.
 pub data Grace {
   plan: Text,
-  start: Midnight,
-  end: Midnight,             // the deadline, unless an entry came sooner
+  start: Midnight,           // the failure's day, or the next if it came a day early
+  end: Midnight,             // the deadline, unless an entry came sooner, but never before `start`
   deadline: time.DayNumber,  // the last day to pay on
   stage: Stage = :open,
 }
@@ -33,7 +33,7 @@ type Allowance = never_paid | unused | used
 
 pub type Failures {
   pub readonly verdicts: Map<Size, Verdict> = Map(),  // by the failure's entry
-  // The entry of the failure that no payment, gift, extension or cancellation has followed yet.
+  // The entry of the failure that no later entry has ended yet.
   pub readonly standing: Size? = none,
   allowance: Allowance = :never_paid,
 }
@@ -56,11 +56,11 @@ pub fn Failures.open_grace(self) -> read Grace? {
 // no grace that it would pay for.
 internal fn Failures.days_to_pay_for(self, plan: Str, today: Midnight) -> Size? {
   grace = try @open_grace()
-  if grace.plan == plan { today - grace.start } else { none }
+  if grace.plan == plan { max(today - grace.start, 0) } else { none }
 }
 
-// Records that the charge failed today, for a renewal of `plan` that fell due on the day `due`.
-internal fn Failures.add(edit self, entry: Size, plan: Plan, due: Midnight, today: Midnight) {
+// Records that the charge failed today, for a renewal of `plan` that falls due on the day `due`.
+internal fn Failures.add(edit self, entry: Size, plan: Plan, due: Int, today: Midnight) {
   claim if succeeds { adds_failure(old self, self, entry, plan, due, today) }
   claim if fails { due + plan.grace_days >= calendar_end }
 
@@ -73,14 +73,15 @@ internal fn Failures.add(edit self, entry: Size, plan: Plan, due: Midnight, toda
     @verdicts[entry] = :no_grace(why)
   } else {
     deadline = time.DayNumber.of(due + plan.grace_days) else fail PastCalendar {}
-    @verdicts[entry] = :grace(Grace { plan: plan.id, start: today, end: deadline, deadline })
+    @verdicts[entry] =
+      :grace(Grace { plan: plan.id, start: max(today, due), end: deadline, deadline })
     @allowance = :used
   }
 
   @standing = entry
 }
 
-fn Failures.denial(self, plan: Plan, due: Midnight, today: Midnight) -> Denial? {
+fn Failures.denial(self, plan: Plan, due: Int, today: Midnight) -> Denial? {
   if plan.grace_days == 0 { return :plan_has_none }
   match @allowance {
     :never_paid => :never_paid
@@ -117,6 +118,6 @@ internal fn Failures.advance(edit self, day: Midnight) {
 
 fn Failures.close_grace(edit self, stage: Stage, end: Midnight) {
   if @standing is some(entry) and @open_grace() is some(grace) {
-    @verdicts[entry] = :grace(Grace { ..grace, end, stage })
+    @verdicts[entry] = :grace(Grace { ..grace, end: max(end, grace.start), stage })
   }
 }

@@ -4,17 +4,18 @@ part of failures
 // There's been a payment, and no grace period since.
 pub spec fn Failures.is_grace_earned(self) -> Bool { @allowance is :unused }
 
-// Only the failure that stands can have an open grace period, from its first day through its
-// deadline. Every other one is over.
+// Only the failure that stands can have an open grace period, from the day before its first
+// through its deadline. Every other one is over, or never began.
 pub spec fn Failures.are_as_of(self, today: Int) -> Bool {
   every entry: Size {
     if @verdicts.get(entry) is some(:grace(grace)) {
       if grace.stage is :open {
         @standing == entry
-          and grace.start <= today <= grace.deadline
+          and grace.start - 1 <= today <= grace.deadline
+          and grace.start < grace.deadline
           and grace.end == grace.deadline
       } else {
-        grace.end <= today and grace.end <= grace.deadline
+        grace.end <= max(today, grace.start) and grace.end <= grace.deadline
       }
     }
   }
@@ -31,7 +32,7 @@ pub spec fn Failures.are_shown_on(self, timeline: Timeline) -> Bool {
 }
 
 // A failure opens a grace period just if it's no retry, grace is earned and the deadline is to
-// come.
+// come. It starts no sooner than the renewal falls due.
 pub spec fn adds_failure(
   before: Failures,
   after: Failures,
@@ -54,7 +55,7 @@ pub spec fn adds_failure(
       gets_grace
         and grace.plan == plan.id
         and grace.stage is :open
-        and grace.start == today
+        and grace.start == max(today, due)
         and grace.end == deadline
         and grace.deadline == deadline
     } else {
@@ -62,13 +63,14 @@ pub spec fn adds_failure(
     }
 }
 
-// An open grace period comes to this stage and this end, and no other verdict changes.
+// An open grace period comes to this stage and this end, and no other verdict changes. One that
+// hasn't begun by then has no days.
 pub spec fn closes_grace(before: Failures, after: Failures, stage: Stage, end: Midnight) -> Bool {
   every entry: Size {
     if before.standing == entry
         and before.verdicts.get(entry) is some(:grace(grace))
         and grace.stage is :open {
-      after.verdicts.get(entry) == :grace(Grace { ..grace, end, stage })
+      after.verdicts.get(entry) == :grace(Grace { ..grace, end: max(end, grace.start), stage })
     } else {
       after.verdicts.get(entry) == before.verdicts.get(entry)
     }

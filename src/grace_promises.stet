@@ -38,18 +38,22 @@ pub spec fn grace_is_earned(records: [Record], failed: Failures) -> Bool {
   }
 }
 
-// Grace starts on the date of a failure that was accepted. It's over within its plan's days of
-// grace, and by the next payment, gift or cancellation.
+// Grace starts on the date of a failure that was accepted, or on the next day if the renewal falls
+// due then. It's over within its plan's days of grace, and gives no day from the next payment, gift
+// or cancellation on.
 pub spec fn grace_is_bounded(records: [Record], failed: Failures, catalog: Catalog) -> Bool {
   every at, record in records {
     if failed.verdicts.get(record.number) is some(:grace(grace)) {
       record.outcome is :accepted
         and record.entry.event is :payment_failed
-        and grace.start == record.entry.date.day_number()
         and catalog.plans.get(grace.plan) is some(plan)
+        and (grace.start == record.entry.date.day_number()
+          or (grace.start == record.entry.date.day_number() + 1
+            and grace.deadline == grace.start + plan.grace_days))
         and grace.end <= grace.deadline <= grace.start + plan.grace_days
         and every later in at + 1..records.size {
-          not ends_grace(records[later]) or grace.end <= records[later].entry.date.day_number()
+          not ends_grace(records[later])
+            or grace.end <= max(records[later].entry.date.day_number(), grace.start)
         }
     }
   }

@@ -194,8 +194,8 @@ pub proof fn no_grace_after_canceling(report: Report, canceled: Size, date: Date
   }
 }
 
-// A date is grace only within its plan's days of grace, counted from a failure that came after a
-// payment of mine.
+// A date is grace only within its plan's days of grace. They're counted from a failure that came
+// after a payment of mine, or from the next day.
 pub proof fn grace_is_short_and_follows_a_payment(report: Report, date: Date, entry: Size) {
   require report.span_on(date).status == :grace(entry)
 
@@ -203,7 +203,9 @@ pub proof fn grace_is_short_and_follows_a_payment(report: Report, date: Date, en
     record.number == entry
       and record.entry.event is :payment_failed
       and report.plan_on(date) is some(plan)
-      and 0 <= date.day_number() - record.entry.date.day_number() < plan.grace_days
+      and report.account.failures.verdicts.get(entry) is some(:grace(grace))
+      and 0 <= grace.start - record.entry.date.day_number() <= 1
+      and 0 <= date.day_number() - grace.start < plan.grace_days
       and any paid in 0..at { grace_promises.is_payment(report.records[paid]) }
   }
 
