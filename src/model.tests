@@ -30,8 +30,9 @@ pub data Model {
   pause: Pause? = none,
   pause_ran_out_on: Date? = none,
   paused_or_resumed_on: Date? = none,
-  last_period_end: Date? = none,
-  billing_day: Int = 1,
+  // For each day that has passed, the entry whose days it was among, if any.
+  owners: List<Size?> = [],
+  period_days: Map<Size, Int> = Map(),  // by the entry of each payment and gift
   billed_on: Date? = none,  // when the renewal fell due, while it's unpaid
   failed_in: Size? = none,
   loan: Loan? = none,
@@ -102,6 +103,7 @@ pub fn Model.actions(self) -> List<Action> {
 }
 
 pub fn Model.live_a_day(edit self) {
+  @owners.push(if @pause is none { @tickets.first()?.entry } else { none })
   if @pause is some(pause) {
     @diary.push("paused by {pause.entry}")
     if pause.days == 1 { @pause_ran_out_on = plus_days(@today, 1) }
@@ -159,19 +161,40 @@ fn Model.drop_all(edit self, fate: Fate) {
   if @next_cancel.take() is some(entry) { @fates[entry] = fate }
 }
 
+// Goes through the timeline as it stands, one run of days at a time, to find the billing day of a
+// period that would come next. That one begins with the last `grace_days` days.
+fn Model.next_billing_day(self, grace_days: Int) -> Int {
+  var owners = copy @owners[..@owners.size - grace_days]
+  owners.grow_by(@pause?.days else 0, none)
+  for ticket in @tickets { owners.push(ticket.entry) }
+
+  var day = plus_days(@today, -@owners.size)
+  var billing_day = day.day
+  for run in owners.chunks_by(owner => owner) {
+    is_unbroken_period = run[0] is some(entry) and @period_days.get(entry) == run.size
+    day = plus_days(day, run.size)
+    is_whole_months = day.day == min(billing_day, time.days_in_month(day.year, day.month))
+    if not (is_unbroken_period and is_whole_months) { billing_day = day.day }
+  }
+
+  billing_day
+}
+
 fn Model.add_months(edit self, entry: Size, plan: Str, months: Int, loan: Loan? = none) {
+  grace_days = loan?.days_used else 0
+  billing_day = @next_billing_day(grace_days)
   var day = loan?.first_day else plus_days(@today, (@pause?.days else 0) + @tickets.size)
   var months_begun = 0
-  if @last_period_end != day { @billing_day = day.day }
   while months_begun < months
-      or day.day < min(@billing_day, time.days_in_month(day.year, day.month)) {
+      or day.day < min(billing_day, time.days_in_month(day.year, day.month)) {
     @tickets.push(Ticket { entry, plan })
+    @period_days.increment(entry)
     day = plus_days(day, 1)
     if day.day == 1 { months_begun += 1 }
   }
 
-  @tickets.remove_range(0, loan?.days_used else 0)
-  @last_period_end = day
+  @tickets.remove_range(0, grace_days)
+  for at in @owners.size - grace_days..@owners.size { @owners[at] = entry }
 }
 
 fn Model.pay(edit self, entry: Size, plan: Str, loan: Loan? = none) {

@@ -208,16 +208,17 @@ fn Lived.play(edit self, number: Size, entry: Entry) {
   @records.push(Record { number, entry, outcome })
 }
 
+fn Lived.take_step(edit self, step: Step) {
+  for _ in 0..step.wait.days_for(@model) { @model.live_a_day() }
+  entry = Entry { date: @model.today, event: step.move.event(@model.today) }
+  @entries.push(entry)
+  @play(@entries.size, entry)
+}
+
 // Makes a history that's in date order and has no ids.
 fn live(steps: [Step]) -> Lived {
   var lived = Lived.new()
-  for index, step in steps {
-    for _ in 0..step.wait.days_for(lived.model) { lived.model.live_a_day() }
-    entry = Entry { date: lived.model.today, event: step.move.event(lived.model.today) }
-    lived.entries.push(entry)
-    lived.play(index + 1, entry)
-  }
-
+  for step in steps { lived.take_step(step) }
   lived
 }
 
@@ -694,4 +695,63 @@ test "only a pause ever comes between two days of a trial" (has_gift: Bool, plea
   runs.dedup()
   expect runs.count(status => status is :access(at) and report.ledger.grants[at].source is :trial)
     <= 1
+}
+
+// A billing day shows only when a month starts on the last day of a short one, which generated
+// histories seldom reach. In these, pauses and payments are aimed at the ends of months.
+type Turn =
+  | pause_to_month_end  // just long enough for the days left to run out on a month's last day
+  | renew_at_month_end  // on the first such day that has no days left
+  | step(Step)
+
+fn days_to_month_end(day: Date, days_later: Int) -> Int {
+  later = day.plus_days(days_later) else panic("that's near today")
+  time.days_in_month(later.year, later.month) - later.day
+}
+
+fn aimed(turns: [Turn]) -> Lived {
+  var lived = live([Step { wait: :same_day, move: :subscribe(:pro) }])
+  for turn in turns {
+    days_left = lived.model.tickets.size
+    match turn {
+      :pause_to_month_end => {
+        days = 1 + days_to_month_end(lived.model.today, days_left + 1)
+        lived.take_step(Step { wait: :same_day, move: :pause(days) })
+      }
+      :renew_at_month_end => {
+        for _ in 0..Wait.to_period_end.days_for(lived.model) { lived.model.live_a_day() }
+        lived.take_step(Step { wait: :days(days_to_month_end(lived.model.today, 0)), move: :renew })
+      }
+      :step(step) => lived.take_step(step)
+    }
+  }
+
+  lived
+}
+
+test "agrees with the model on the billing day, when months are moved about" (turns: List<Turn>) {
+  expect_agreement(aimed(turns))
+}
+
+test "agrees with the model on the billing day, after every short run of moves" {
+  turns: List<Turn> = [
+    :pause_to_month_end,
+    :renew_at_month_end,
+    :step(Step { wait: :same_day, move: :gift(:basic, false) }),
+    :step(Step { wait: :same_day, move: :gift(:basic, true) }),
+    :step(Step { wait: :same_day, move: :pause(none) }),
+    :step(Step { wait: :same_day, move: :resume }),
+    :step(Step { wait: :days(3), move: :resume }),
+    :step(Step { wait: :to_period_end, move: :payment_failed }),
+    :step(Step { wait: :days(2), move: :renew }),
+  ]
+  for first in turns {
+    for second in turns {
+      for third in turns {
+        for fourth in turns {
+          expect_agreement(aimed([first, second, third, fourth, :renew_at_month_end]))
+        }
+      }
+    }
+  }
 }
