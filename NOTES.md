@@ -18,6 +18,8 @@
 13. An extension never costs me a day that I paid for or was given, or changes an earlier date.
 14. If my card is declined a day early, and nothing else happens, I get the same grace as if it were
     declined on the day.
+15. My billing day follows from my timeline: months that follow one another keep it, and a break
+    starts afresh.
 
 ## Other rules
 
@@ -27,10 +29,16 @@
   on a renewal's day stops or changes that renewal only if it's listed first.
 - A blank `id` is the same as none, so such an entry is never taken for a copy of another.
 - A month is a calendar month, counted from the day that it's due to start. It becomes a fixed
-  number of days when it's bought or given. Periods that follow one another keep their billing day,
-  as in January 31, February 28, March 31.
+  number of days when it's bought or given.
+- A period keeps the billing day of the one before it just when that one runs unbroken, for whole
+  months, right up to it, as in January 31, February 28, March 31. Any other period's billing day is
+  the day that it starts. That goes by the timeline as it stands when a month is bought or given,
+  for the earlier periods' billing days too. Grace days that a period paid for are part of it.
+- Whole months end on the period's own billing day, or on the last day of a month that's too short
+  for it. A trial has no billing day, even if it lasts just a month.
 - A month that's bought or given during a pause is counted from the day that it's then due to start.
-  Its length never changes afterwards, even if the customer resumes early.
+  Its length never changes afterwards, even if the customer resumes early. A pause with no end is
+  supposed to end that day, for the billing day too, so on its first day it breaks no period.
 - A gift waits its turn even if it's for a better plan. It puts off the period's end, and so the
   renewal and every waiting change. It never starts or reactivates a subscription.
 - A renewal that comes early, or during a pause, is accepted and waits its turn. It buys the plan

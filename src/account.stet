@@ -50,7 +50,6 @@ pub type Account {
   pub readonly queue: Queue = Queue.new(),
   pub readonly failures: Failures = Failures.new(),
   pub readonly trial: Size? = none,  // the position of its grant in the ledger, if it's had one
-  last_period: Period? = none,
   // The end of the latest granted or paused day, or the day of a reactivation after that.
   pub readonly nothing_due_before: Midnight = calendar_start,
 }
@@ -450,20 +449,14 @@ fn Account.add_months(
       and grant.plan == plan
       and grant.grace_days == grace_days
       and 28 * months <= grace_days + grant.days <= 31 * months
-      and @last_period is some(added)
-      and added.start.day_number()
-        == (@pause?.end else @today()) + old @ledger.days_left - grace_days
-      and added.is_billed_after(old @last_period)
-      and added.months() == months
-      and added.days() == grace_days + grant.days
+      and is_next_period(old @ledger, grant, @pause?.end else @today(), months)
       and @ledger.days_left == old @ledger.days_left + grant.days
   }
 
   start = time.DayNumber.of(@period_end() - grace_days) else fail PastCalendar {}
-  added = period.starting(time.Date.from_day_number(start), months, @last_period)
+  added = period.starting(time.Date.from_day_number(start), months, @ledger)
     else fail PastCalendar {}
   @ledger.add(Grant { entry, source, plan, days: Days(added.days() - grace_days), grace_days })
-  @last_period = added
 }
 
 // Lets the days before `day` pass, and records them on the timeline.
@@ -473,7 +466,7 @@ internal fn Account.advance(edit self, day: Midnight) {
   claim @today() == day
   claim @is_canceled() == (old self).is_canceled()
   claim (@subscription is :never_started) == (old @subscription is :never_started)
-  claim @ledger.grants == old @ledger.grants and @last_period == old @last_period
+  claim @ledger.grants == old @ledger.grants
 
   // No day is used while the account is paused, and one is used on every other day while any last.
   claim @ledger.days_left == (old self).days_left_on(day)

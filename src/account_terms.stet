@@ -155,21 +155,26 @@ pub spec fn adds_its_grant(before: Account, after: Account, entry: Size, event: 
     and grant.extension_days == 0
 }
 
-// Months are counted from the day after the days left, which a pause puts off unless the event ends
-// it. Any days of grace that it pays for come first.
-spec fn counts_its_months(before: Account, after: Account, event: Event) -> Bool {
-  if event is not (:subscribe(_) | :renew | :gift(_)) {
-    return after.last_period == before.last_period
+// The grant's months are counted from the day after the ledger's days left, which are delivered
+// from `first_day_back` on. Any days of grace that it pays for come first. They end on the billing
+// day.
+spec fn is_next_period(earlier: Ledger, grant: Grant, first_day_back: Int, months: Int) -> Bool {
+  start = first_day_back + earlier.days_left - grant.grace_days
+  any added: Period {
+    added.start.day_number() == start
+      and period.falls_on(added.end, period.billing_day(earlier, earlier.grants.size, start))
+      and added.months() == months
+      and added.days() == grant.grace_days + grant.days
   }
+}
 
+// A pause puts off the months that an event buys or gives, unless the event ends it.
+spec fn counts_its_months(before: Account, after: Account, event: Event) -> Bool {
+  if event is not (:subscribe(_) | :renew | :gift(_)) { return true }
   after.ledger.grants.last() is some(grant)
     and after.catalog.plans.get(grant.plan) is some(plan)
-    and after.last_period is some(added)
-    and added.start.day_number() + grant.grace_days
-      == (after.pause?.end else after.today()) + before.ledger.days_left
-    and added.is_billed_after(before.last_period)
-    and months_of(event, plan) == added.months()
-    and grant.grace_days + grant.days == added.days()
+    and months_of(event, plan) is some(months)
+    and is_next_period(before.ledger, grant, after.pause?.end else after.today(), months)
 }
 
 // A subscription starts, stops or starts again just when the customer says so.

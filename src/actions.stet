@@ -3,7 +3,6 @@ import time
 import ./account { Account }
 import ./history { Break, Event, OfPlan, Pause }
 import ./ledger { Source }
-import ./period
 import ./plans { Plan }
 import ./timeline { calendar_end }
 
@@ -92,7 +91,7 @@ fn has_room(account: Account, action: Action) -> Bool {
 // Subscribing ends a pause, and a renewal isn't offered during one, so no pause is counted.
 fn has_room_for_period(account: Account, id: Str, grace_days: Size = 0) -> Bool {
   day = time.DayNumber.of(account.today() + account.ledger.days_left - grace_days) else return false
-  period.starting(time.Date.from_day_number(day), plan_of(account, id).months, none) is not none
+  time.Date.from_day_number(day).plus_months(plan_of(account, id).months) is not none
 }
 
 fn plan_of(account: Account, id: Str) -> read Plan {

@@ -24,7 +24,10 @@ pub type Ledger {
   pub readonly days_left: Int = 0,
   current: Size = 0,  // the position of the first grant that has days left
   used: Size = 0,     // how many of that grant's days have been delivered
+  // When each grant began, if it has. Any grace that it paid for is its beginning.
+  first_days: List<Int?> = [],
 }
+  claim @first_days.size == @grants.size
   claim @current <= @grants.size
   claim if @current < @grants.size { @used < @grants[@current].days } else { @used == 0 }
   claim @days_left == @grants[@current..].sum(grant => grant.days) - @used
@@ -85,12 +88,25 @@ pub fn Ledger.days_owed(self, at: Size) -> Int {
   }
 }
 
+pub spec fn Ledger.first_day(self, at: Int) -> Int? { try @first_days.get(at) }
+
+// Returns the first day of a payment or a gift, if it runs unbroken right up to `end`, the day on
+// which the next grant starts. One that hasn't begun does so, as things stand.
+internal fn Ledger.start_of_run(self, at: Size, end: Int) -> Int? {
+  require at < @grants.size
+
+  grant = @grants[at]
+  start = end - grant.grace_days - grant.days
+  if grant.source is :trial or (@first_days[at] else start) != start { none } else { start }
+}
+
 internal fn Ledger.add(edit self, take grant: Grant) {
   claim @grants == old @grants + [old grant]
   claim @days_left == old @days_left + (old grant).days
   claim @timeline == old @timeline
 
   @days_left += grant.days
+  @first_days.push(if grant.grace_days > 0 { @today() - grant.grace_days } else { none })
   @grants.push(grant)
 }
 
@@ -133,6 +149,7 @@ internal fn Ledger.deliver(edit self, limit: Midnight) {
 
   owed = @grants[@current].days - @used
   days = min(owed, limit - @today())
+  if @first_days[@current] is none { @first_days[@current] = @today() }
   @timeline.extend(@today() + days, :access(@current))
   @days_left -= days
   if days == owed {

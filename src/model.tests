@@ -33,7 +33,7 @@ pub data Model {
   // For each day that has passed, the entry whose days it was among, if any.
   owners: List<Size?> = [],
   period_days: Map<Size, Int> = Map(),  // by the entry of each payment and gift
-  billed_on: Date? = none,  // when the renewal fell due, while it's unpaid
+  billed_on: Date? = none,              // when the renewal fell due, while it's unpaid
   failed_in: Size? = none,
   loan: Loan? = none,
   payments: Int = 0,

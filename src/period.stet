@@ -1,50 +1,75 @@
 // Turns months that were bought or given into a number of days.
 import time { Date }
+import ./ledger { Ledger }
 import ./plans { Months }
 
 // The days from `start` up to, but not including, `end`.
-pub type Period { pub readonly start: Date, pub readonly end: Date, billing_day: time.Day }
-  // It's made of whole months, each of which starts on the billing day, or on the last day of a
-  // month that's too short for that.
-  claim @start.day == min(@billing_day, time.month_length(@start.year, @start.month))
-  claim @end.day == min(@billing_day, time.month_length(@end.year, @end.month))
+pub type Period { pub readonly start: Date, pub readonly end: Date }
+  // It's made of whole months: it starts and ends on the same day of the month, unless one of those
+  // months is too short for that.
+  claim falls_on(@start, max(@start.day, @end.day)) and falls_on(@end, max(@start.day, @end.day))
 
 pub spec fn Period.months(self) -> Int {
   (@end.year - @start.year) * 12 + @end.month - @start.month
 }
 
-// Its billing day is its first day, unless it directly follows the previous period.
-pub spec fn Period.is_billed_after(self, previous: Period?) -> Bool {
-  @billing_day
-    == if previous is some(last) and last.end == @start { last.billing_day } else { @start.day }
+// The date is its month's billing day, or the last day of a month that's too short for that.
+pub spec fn falls_on(date: Date, billing_day: Int) -> Bool {
+  date.day == min(billing_day, time.month_length(date.year, date.month))
 }
 
-// Returns none if the period would end after the year 9999.
+// Returns the billing day of a period that starts on this day, after the ledger's first `count`
+// grants. It keeps that of the period before it just when that one runs unbroken, for whole months,
+// right up to it. A grant that hasn't begun will run unbroken, as things stand.
+pub spec fn billing_day(ledger: Ledger, count: Size, start: Int) -> Int {
+  decreases count
+
+  claim result <= 31 and falls_on(time.date_of_epoch_day(start), result)
+
+  date = time.date_of_epoch_day(start)
+  previous = ledger.grants.get(count - 1) else return date.day
+  first_day = start - previous.grace_days - previous.days
+  if previous.source is :trial
+      or (ledger.first_day(count - 1) is some(began) and began != first_day) {
+    return date.day
+  }
+
+  kept = billing_day(ledger, count - 1, first_day)
+  if falls_on(date, kept) { kept } else { date.day }
+}
+
+// Returns the period that follows the ledger's grants, or none if it would end after the year 9999.
 //
-// A period that directly follows another keeps its billing day, so that a short month doesn't move
-// it for good: January 31 leads to February 28, and then to March 31.
-pub fn starting(start: Date, months: Months, previous: Period?) -> Period? {
+// Months that follow one another keep their billing day, so that a short month doesn't move it for
+// good: January 31 leads to February 28, and then to March 31.
+pub fn starting(start: Date, months: Months, ledger: Ledger) -> Period? {
   claim (result is none) == (start.year * 12 + start.month + months > 120_000)
   claim if result is some(period) {
     period.start == start
       and period.end.year * 12 + period.end.month == start.year * 12 + start.month + months
   }
 
-  claim if result is some(period) { period.is_billed_after(previous) }
+  claim if result is some(period) {
+    falls_on(period.end, billing_day(ledger, ledger.grants.size, start.day_number()))
+  }
 
   // Nobody is sold a short month, or given more than a long one.
   claim if result is some(period) { 28 * months <= period.days() <= 31 * months }
   claim if result is some(period) and months == 12 { 365 <= period.days() <= 366 }
 
-  billing_day = if previous is some(last) and last.end == start {
-    last.billing_day
-  } else {
-    start.day
+  // Only a month's last day can stand for a later billing day, so look back from one such day to
+  // the one before. Stopping as soon as `end` can go no later keeps a long history fast.
+  var end = try start.plus_months(months), date = start, count = ledger.grants.size
+  while count > 0 and is_month_end(date) and not is_month_end(end) {
+    count -= 1
+    date = Date.from_day_number(ledger.start_of_run(count, date.day_number()) else break)
+    end = end.with_day(max(end.day, date.day))
   }
 
-  end = (try start.plus_months(months)).with_day(billing_day)
-  Period { start, end, billing_day }
+  Period { start, end }
 }
+
+fn is_month_end(date: Date) -> Bool { date.day == time.days_in_month(date.year, date.month) }
 
 pub fn Period.days(self) -> Int {
   claim result == @end.day_number() - @start.day_number()

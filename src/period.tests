@@ -1,7 +1,16 @@
 import ./helpers { date }
+import ./ledger { Grant }
 
+// Returns the period that starts on a day, after any previous one has been delivered.
 fn period(start: Str, months: Months, previous: Period? = none) -> Period {
-  starting(date(start), months, previous) else panic("it ends before the year 10000")
+  var earlier = Ledger.new()
+  if previous is some(last) {
+    earlier.wait(last.start.day_number(), :not_subscribed)
+    earlier.add(Grant { entry: 1, source: :gift, plan: "basic", days: last.days() })
+    earlier.deliver(last.end.day_number())
+  }
+
+  starting(date(start), months, earlier) else panic("it ends before the year 10000")
 }
 
 test "a short month doesn't move the billing day" {
@@ -21,5 +30,5 @@ test "a year from a leap day ends on February 28" {
 
 test "a period can't end after the calendar does" {
   expect period("9999-11-30", 1).end == date("9999-12-30")
-  expect starting(date("9999-12-01"), 1, none) is none
+  expect starting(date("9999-12-01"), 1, Ledger.new()) is none
 }
