@@ -1,6 +1,7 @@
 import ./helpers {
   catalog, change_plan, date, entries, gift, pause, pause_later, pause_until, subscribe, trial,
 }
+import ./plans { Catalog, Plan }
 
 fn text_on(day: Str, events: [(Str, Event)]) -> Text {
   text(report.explain(catalog(), entries(events), date(day)))
@@ -189,4 +190,21 @@ test "a gift during a pause until 9999-12-31 is delivered once the customer resu
     2027-01-20  2027-02-10    22  pro     payment (entry 1)
     2027-02-11  2027-03-10    28  pro     gift (entry 3)
     """)
+}
+
+test "a plan called none, or with a blank id, isn't taken for no access" {
+  id = each("none", "", " ")
+  only = Catalog.new([Plan { id, features: ["read"] }])
+  explained = report.explain(only, entries([("2027-01-01", subscribe(id))]), date("2027-01-02"))
+  described = text(explained)
+  name = "\"{id}\""
+  expect described.contains("Access        {name}: payment (entry 1)\n")
+  expect described.contains("Next renewal  {name}, on 2027-02-01\n")
+  expect described.contains("2026-12-31        none    not subscribed\n")
+  expect described.contains("2027-01-31    31  {name.pad_end(6)}  payment (entry 1)\n")
+  expect described.contains("...               none    renewal not paid\n")
+  expect described.ends_with("subscribe to {name}  added 31 days\n")
+
+  // A caller still gets the id itself.
+  expect explained.plan_on(explained.date)?.id == id and explained.next_renewal()?.plan == id
 }
