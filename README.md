@@ -24,6 +24,7 @@ This prints [samples/report.txt](samples/report.txt), whose timeline is:
 The report is as of `--on`, or today in UTC. Later entries are left out, and later days show what
 happens if nothing more does, so a renewal gives no access until it's in the history. The exit code
 is 1 for a mistake in a file, 2 for a wrong option or an unreadable file, and 3 if output was lost.
+A plan whose id is `none` or blank is printed in double quotes, so that it isn't read as no access.
 
 ## The files
 

@@ -39,13 +39,19 @@ fn summary(report: Report) -> Text {
   unicode.format_table(rows, [])
 }
 
+// An id that could be read as no plan at all is put in quotes.
+fn plan_name(id: Str) -> Text {
+  if id == "none" or id.is_blank() { "\"{id}\"" } else { id }
+}
+
 fn next_renewal(report: Report) -> Text {
   renewal = report.next_renewal() else {
     return if report.account.is_canceled() { "none, since it's canceled" } else { "none" }
   }
 
-  due = renewal.due else return "{renewal.plan}, on a date that's set when the customer resumes"
-  if due < report.date { "{renewal.plan}, overdue since {due}" } else { "{renewal.plan}, on {due}" }
+  plan = plan_name(renewal.plan)
+  due = renewal.due else return "{plan}, on a date that's set when the customer resumes"
+  if due < report.date { "{plan}, overdue since {due}" } else { "{plan}, on {due}" }
 }
 
 fn timeline_table(report: Report) -> Text {
@@ -66,7 +72,9 @@ fn span_row(report: Report, span: Span) -> List<Text> {
   ]
 }
 
-fn access(report: Report, status: Status) -> Str { report.plan_id(status) else "none" }
+fn access(report: Report, status: Status) -> Text {
+  if report.plan_id(status) is some(id) { plan_name(id) } else { "none" }
+}
 
 fn reason(report: Report, status: Status) -> Text {
   match status {
@@ -152,11 +160,11 @@ fn fate_text(fate: Fate) -> Text {
 
 fn event_text(event: Event) -> Text {
   match event {
-    :trial(trial) => "start a trial of {trial.plan}"
-    :subscribe(first) => "subscribe to {first.plan}"
+    :trial(trial) => "start a trial of {plan_name(trial.plan)}"
+    :subscribe(first) => "subscribe to {plan_name(first.plan)}"
     :renew => "renew"
     :payment_failed => "payment failed"
-    :gift(gift) => "gift {gift.months.with_noun("month", "months")} of {gift.plan}"
+    :gift(gift) => "gift {gift.months.with_noun("month", "months")} of {plan_name(gift.plan)}"
     :pause(pause) => if pause.until is some(date) { "pause until {date}" } else { "pause" }
     :resume => "resume"
     :pause_at_period_end(pause) => "{change_text(:pause(pause.days))} at the period's end"
@@ -169,7 +177,7 @@ fn event_text(event: Event) -> Text {
 
 fn change_text(change: Change) -> Text {
   match change {
-    :switch(plan) => "change to {plan}"
+    :switch(plan) => "change to {plan_name(plan)}"
     :pause(days) => "pause for {days.with_noun("day", "days")}"
     :cancel => "cancel"
   }
