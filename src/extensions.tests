@@ -1,5 +1,4 @@
 // Extending a trial, as an agent reads it in the report.
-import ./account
 import ./helpers {
   catalog, change_plan, date, entries, expect_lines, extend_trial, gift, pause, pause_later,
   pause_until, subscribe, trial,
@@ -173,7 +172,7 @@ test "an extension has to fit in the calendar" {
   }
 
   paused = [start, ("9999-12-02", pause_until("9999-12-18")), ("9999-12-03", extend_trial(1))]
-  expect report_on("9999-12-03", paused) fails account.PastCalendar {}
+  expect report_on("9999-12-03", paused) fails BadEntry { number: 3, problem: :past_calendar }
   expect_lines("9999-12-04", paused + [("9999-12-04", Event.resume)], [
     "Next renewal pro, on 9999-12-18",
   ])

@@ -61,13 +61,36 @@ test "a history that can't be answered exits with 1, and says why" with scenario
     ),
     (
       `[{"date": "9999-12-30", "type": "trial", "plan": "pro"}]`,
-      "the account's days would run past the year 9999",
+      "entry 1: its days would run past the year 9999",
     ),
   )
   with_samples(() => {
     write_file("history", source)
     expect run_command("plans history --on 9999-12-31")
       == CommandResult { exit_code: 1, stderr: "access: history: {message}\n" }
+  })
+}
+
+test "days that run past the calendar name the entry since which they haven't fitted"
+    with scenarios {
+  (later, day) = each(
+    (
+      `{"date": "2027-01-10", "type": "pause", "until": "9999-12-30"}, {"date": "2027-01-12", "type": "cancel"}`,
+      "2027-01-20",
+    ),
+    (
+      `{"date": "2027-01-05", "type": "pause_at_period_end", "days": 3000000}, {"date": "2027-01-10", "type": "pause", "until": "2027-01-25"}`,
+      "2027-01-20",
+    ),
+    (`{"date": "2027-01-10", "type": "pause"}`, "9999-12-31"),
+  )
+  first = `{"date": "2027-01-01", "type": "subscribe", "plan": "pro"}`
+  with_samples(() => {
+    write_file("history", "[{first}, {later}]")
+    expect run_command("plans history --on {day}") == CommandResult {
+      exit_code: 1,
+      stderr: "access: history: entry 2: its days would run past the year 9999\n",
+    }
   })
 }
 

@@ -94,7 +94,10 @@ test "no day is dropped at the calendar's end" {
   expect report.may_use("read", date("9999-12-30"))
     and not report.may_use("read", date("9999-12-31"))
   late = each(pause_until("9999-12-03"), pause_later(31))
-  expect report_on("9999-11-02", [start, ("9999-11-02", late)]) fails account.PastCalendar {}
+  expect report_on("9999-11-02", [start, ("9999-11-02", late)]) fails BadEntry {
+    number: 2,
+    problem: :past_calendar,
+  }
 }
 
 test "gifts and pauses put off the next renewal, which is on the plan that's waiting" {
@@ -472,7 +475,11 @@ test "a pause with no end holds days for millennia, until they don't fit in the 
 test "every other end of a pause is a date" {
   start = ("9999-10-01", subscribe("pro"))
   late = pause_until("9999-12-30")
-  expect report_on("9999-10-02", [start, ("9999-10-02", late)]) fails account.PastCalendar {}
+  expect report_on("9999-10-02", [start, ("9999-10-02", late)]) fails BadEntry {
+    number: 2,
+    problem: :past_calendar,
+  }
+
   expect report_on("9999-11-05", [start, ("9999-10-02", pause_later(10)), ("9999-11-05", late)])
       .next_renewal()?.due
     == date("9999-12-30")
