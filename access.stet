@@ -22,8 +22,7 @@ pub fn parse_history(source: [u8]) -> List<Entry> fails json.Error { history.par
 
 // Reports on an account as it stood on `date`, leaving out any later entries. The history may be in
 // any order, but entries with the same date happen in the order that they're listed.
-pub fn explain(catalog: Catalog, entries: [Entry], date: time.Date) -> Report
-    fails BadEntry | PastCalendar {
+pub fn explain(catalog: Catalog, entries: [Entry], date: time.Date) -> Report fails BadEntry {
   report.explain(catalog, entries, date)
 }
 

@@ -1,0 +1,95 @@
+// Which entry is named when an account's days run past the calendar.
+import time { Date }
+import ./helpers { catalog, date, pause, pause_later, subscribe, trial }
+import ./history { Entry, Event, Pause }
+import ./report { BadEntry }
+
+// Each of these can be played however late it is. A payment that can't is named for itself.
+type Length = Int where 1 <= it <= 60
+
+type Move =
+  | pause_until(days_before_last: Length)
+  | pause
+  | pause_later(Length)
+  | resume
+  | cancel
+  | reactivate
+
+const last_day = "9999-12-31"
+
+fn Move.event(self) -> Event {
+  match self {
+    :pause_until(days) => :pause(Pause { until: date(last_day).plus_days(-days) })
+    :pause => pause()
+    :pause_later(days) => pause_later(days)
+    :resume => :resume
+    :cancel => :cancel
+    :reactivate => :reactivate
+  }
+}
+
+// Goes through the reports just before and just after each entry, and the one on `today`, to find
+// what followed the last of them that could be made.
+fn culprit(listed: [Entry], today: Date) -> Size? {
+  var moments = List<(Size, Date)>()
+  for at, entry in listed { moments.extend([(at, entry.date), (at + 1, entry.date)]) }
+  moments.push((listed.size, today))
+
+  for at, (count, day) in reverse moments {
+    sound = report.explain(catalog(), listed[..count], day) catch _ { continue }
+    (next_count, _) = try moments.get(at + 1)
+    if next_count > count { return next_count }
+
+    // Only time came next, so a pause that never ends was holding the days.
+    :paused(entry) = sound.span_on(date(last_day)).status else panic("nothing holds them")
+    return entry
+  }
+
+  panic("an empty history has a report")
+}
+
+fn expect_culprit(first: Event, steps: [(Size, Move)], today: Date) {
+  var listed: List<Entry> = [Entry { date: date("9999-11-01"), event: first }]
+  for (days, move) in steps {
+    day = listed[listed.size - 1].date.plus_days(days) else break
+    if day <= today { listed.push(Entry { date: day, event: move.event() }) }
+  }
+
+  if culprit(listed, today) is some(number) {
+    expected = BadEntry { number, problem: :past_calendar }
+    _ = report.explain(catalog(), listed, today) catch BadEntry(bad) {
+      expect bad == expected
+      return
+    }
+
+    panic("there's a report")
+  }
+}
+
+test "the entry that's named is the one since which the days haven't fitted" (
+  steps: List<(Length, Move)>,
+  days_before_last: Length,
+) {
+  today = date(last_day).plus_days(1 - days_before_last) else panic("that's in 9999")
+  expect_culprit(subscribe("pro"), steps.map(((days, move)) => (Size(days - 1), move)), today)
+}
+
+test "that's so after every short run of pauses and returns" {
+  first = each(subscribe("pro"), trial("pro"))
+  today = date(each("9999-12-10", last_day))
+  moves: List<Move> = [
+    :pause_until(1),
+    :pause_until(20),
+    :pause,
+    :pause_later(45),
+    :resume,
+    :cancel,
+  ]
+  waits: List<Size> = [0, 5, 35]
+  steps = waits.flat_map(days => moves.map(move => (days, move)))
+  for a in steps {
+    for b in steps {
+      for c in steps { expect_culprit(first, [a, b, c], today) }
+    }
+  }
+}
