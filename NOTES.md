@@ -83,3 +83,7 @@
 - The plans apply to the whole history, so a plan whose length changes needs a new id.
 - There's no report if an entry up to its date names an unknown plan or has the id of a different
   entry, if days or a deadline would run past the year 9999, or if a file has an unknown field.
+- If the account's days run past the year 9999 on the report's date, the error names the entry since
+  which they haven't fitted. If only passing time made them run over, it names the pause with no end
+  that held them then, even if a later entry replaced or ended it. But a payment, a gift or an
+  extension whose own days can't fit, or a failure whose deadline can't, is named itself.

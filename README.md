@@ -111,6 +111,8 @@ pub fn may_export(plans_json: Str, history_json: Str, today: time.Date) -> Bool 
 }
 ```
 
+If there's no report, `explain` fails with a `BadEntry`, which has an entry's number and its problem.
+
 A report also has `spans()`, `span_on(date)`, `plan_on(date)`, `next_renewal()`, `period_end()`,
 `actions()`, `records` and `account.queue`. `access.describe` puts it into words.
 

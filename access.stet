@@ -77,4 +77,3 @@ pub type Midnight = timeline.Midnight
 pub type RepeatedPlan = plans.RepeatedPlan
 pub type BadEntry = report.BadEntry
 pub type Problem = report.Problem
-pub type PastCalendar = account.PastCalendar

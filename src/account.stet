@@ -36,10 +36,6 @@ pub table Refusal   | message: Str {
 
 pub data PastCalendar {}
 
-PastCalendar is Shown {
-  fn text(self) -> LogLine { "the account's days would run past the year 9999" }
-}
-
 pub type Account {
   pub readonly catalog: Catalog,
   pub readonly ledger: Ledger = Ledger.new(),

@@ -257,7 +257,7 @@ BadEntry is Shown {
 
 // Reports on an account as it stood on `date`, leaving out any later entries. The history may be in
 // any order, but entries with the same date happen in the order that they're listed.
-pub fn explain(catalog: Catalog, entries: [Entry], date: Date) -> Report {
+pub fn explain(catalog: Catalog, entries: [Entry], date: Date) -> Report fails BadEntry {
   claim if succeeds {
     result.date == date and identical(result.account.catalog, catalog)
   }
@@ -297,6 +297,10 @@ pub fn explain(catalog: Catalog, entries: [Entry], date: Date) -> Report {
   }
 
   var state = Account.new(catalog), records = List<Record>(), first_with_id = Map<Text, Size>()
+
+  // The entry behind the latest step that began while the days still fitted in the calendar. If
+  // they don't in the end, they haven't since that step.
+  var suspect: Size? = none
   order = in_date_order(entries, date)
   for done, at in order {
     invariant records.size == done
@@ -327,12 +331,17 @@ pub fn explain(catalog: Catalog, entries: [Entry], date: Date) -> Report {
       fail BadEntry { number, problem: :reused_id(first) }
     }
 
-    add_record(edit records, edit state, number, entry, first)
+    add_record(edit records, edit state, edit suspect, number, entry, first)
   }
 
-  pass_time(edit state, date, proof_only(records))
+  pass_time(edit state, edit suspect, date, proof_only(records))
+  future = state.left_alone() catch account.PastCalendar(_) {
+    number = suspect else panic("time runs days past the calendar only during a pause")
+    fail BadEntry { number, problem: :past_calendar }
+  }
+
   later_entries = entries.count(entry => entry.date > date)
-  Report { date, records, later_entries, ledger: state.left_alone().ledger, account: state }
+  Report { date, records, later_entries, ledger: future.ledger, account: state }
 }
 
 // Returns the positions of the entries up to `last`.
@@ -360,6 +369,7 @@ fn in_date_order(entries: [Entry], last: Date) -> List<Size> {
 fn add_record(
   edit records: List<Record>,
   edit state: Account,
+  edit suspect: Size?,
   number: Size,
   entry: Entry,
   first: Size,
@@ -382,7 +392,8 @@ fn add_record(
       }
   }
 
-  pass_time(edit state, entry.date, proof_only(records))
+  pass_time(edit state, edit suspect, entry.date, proof_only(records))
+  if state.fits_calendar() { suspect = number }
   spec earlier = records
   spec before = state
   prove promises.has_standing(state, promises.standing_after(earlier))
@@ -414,13 +425,20 @@ fn add_record(
 }
 
 // Lets the days before `date` pass, which breaks no promise about the records so far.
-fn pass_time(edit state: Account, date: Date, records: ProofOnly<List<Record>>) {
+fn pass_time(
+  edit state: Account,
+  edit suspect: Size?,
+  date: Date,
+  records: ProofOnly<List<Record>>,
+) {
   proved require promises.are_kept(records, state), grace_promises.are_kept(records, state)
 
   claim promises.are_kept(records, state)
   claim grace_promises.are_kept(records, state)
   claim state.today() == date.day_number() and identical(state.catalog, old state.catalog)
 
+  // Time puts off the days left only during a pause with no end.
+  if state.fits_calendar() { suspect = state.pause?.entry }
   spec before = state
   state.advance(date.day_number())
   proof grace_promises.time_keeps_them(records, before, state)
