@@ -105,9 +105,9 @@ pub fn Account.renewal_day(self) -> Int {
   @period_end() + @waiting_pause_days()
 }
 
-// Returns that day if it's no later than tomorrow. Some billing systems charge a day early.
-fn Account.due_by_tomorrow(self) -> Int? {
-  if @is_held() or @renewal_day() > @today() + 1 { none } else { @renewal_day() }
+// Returns that day, or none during a pause with no end.
+fn Account.due_day(self) -> Int? {
+  if @is_held() { none } else { @renewal_day() }
 }
 
 // This is true if the days left, and any pause after them, end before the calendar does.
@@ -140,8 +140,7 @@ pub fn Account.refusal(self, event: Event) -> Refusal? {
   match event {
     :trial(trial) => @trial_refusal(trial.plan)
     :renew | :cancel => @subscription_refusal()
-    :payment_failed => @subscription_refusal()
-      else if @due_by_tomorrow() is none { :no_renewal_due } else { none }
+    :payment_failed => @subscription_refusal() else @failure_refusal()
     :reactivate => if @is_canceled() { none } else { :not_canceled }
     :subscribe(_) | :gift(_) => none
     :pause(pause) => @pause_refusal(pause.end())
@@ -160,6 +159,11 @@ fn Account.subscription_refusal(self) -> Refusal? {
   if @subscription is :never_started { return :not_subscribed }
   if @is_canceled() { return :canceled }
   none
+}
+
+// Some billing systems charge on the day before the renewal.
+fn Account.failure_refusal(self) -> Refusal? {
+  if @due_day() is some(due) and due <= @today() + 1 { none } else { :no_renewal_due }
 }
 
 fn Account.trial_refusal(self, plan: Str) -> Refusal? {
@@ -262,7 +266,7 @@ internal fn Account.apply(edit self, entry: Size, event: Event) {
   if event.plan() is some(id) { _ = @catalog.find(id) }
   if @refusal(event) is some(reason) { fail reason }
 
-  due = @due_by_tomorrow()
+  due = @due_day()
   match event {
     :trial(trial) => {
       days = @catalog.find(trial.plan).trial_days else panic("a plan with no trial was refused")
@@ -328,7 +332,7 @@ internal fn Account.apply(edit self, entry: Size, event: Event) {
   }
 
   // A failure that came a day early doesn't follow its renewal to another date.
-  if event is :pause(_) | :pause_at_period_end(_) | :resume and @due_by_tomorrow() != due {
+  if event is :pause(_) | :pause_at_period_end(_) | :resume and @due_day() != due {
     @failures.settle(:ended(entry), @today())
   }
 }

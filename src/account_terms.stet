@@ -294,9 +294,11 @@ pub spec fn Account.has_sound_grace(self) -> Bool {
 // payment earns more.
 pub spec fn sets_failures(before: Account, after: Account, entry: Size, event: Event) -> Bool {
   today = before.ledger.timeline.end
-  moves_renewal = after.is_held() or after.renewal_day() != before.renewal_day()
+  moves_renewal = after.is_held() != before.is_held()
+    or (not after.is_held() and after.renewal_day() != before.renewal_day())
   match event {
-    :payment_failed => before.renewal_plan() is some(id)
+    :payment_failed => before.renewal_day() <= today + 1
+      and before.renewal_plan() is some(id)
       and before.catalog.plans.get(id) is some(plan)
       and failures.adds_failure(
         before.failures,

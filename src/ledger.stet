@@ -105,8 +105,9 @@ internal fn Ledger.add(edit self, take grant: Grant) {
   claim @days_left == old @days_left + (old grant).days
   claim @timeline == old @timeline
 
+  first_day: Int? = if grant.grace_days > 0 { @today() - grant.grace_days } else { none }
+  @first_days.push(first_day)
   @days_left += grant.days
-  @first_days.push(if grant.grace_days > 0 { @today() - grant.grace_days } else { none })
   @grants.push(grant)
 }
 
@@ -149,8 +150,9 @@ internal fn Ledger.deliver(edit self, limit: Midnight) {
 
   owed = @grants[@current].days - @used
   days = min(owed, limit - @today())
-  if @first_days[@current] is none { @first_days[@current] = @today() }
-  @timeline.extend(@today() + days, :access(@current))
+  today = @today()
+  if @first_days[@current] is none { @first_days[@current] = today }
+  @timeline.extend(today + days, :access(@current))
   @days_left -= days
   if days == owed {
     @current += 1

@@ -60,7 +60,17 @@ pub fn starting(start: Date, months: Months, ledger: Ledger) -> Period? {
   // Only a month's last day can stand for a later billing day, so look back from one such day to
   // the one before. Stopping as soon as `end` can go no later keeps a long history fast.
   var end = try start.plus_months(months), date = start, count = ledger.grants.size
+  spec last = time.month_length(end.year, end.month)
   while count > 0 and is_month_end(date) and not is_month_end(end) {
+    invariant end.year * 12 + end.month == start.year * 12 + start.month + months
+    invariant time.month_length(end.year, end.month) == last
+    invariant end.day >= min(max(start.day, date.day), last)
+    invariant is_month_end(start) or (date == start and end.day == min(start.day, last))
+
+    // The billing day is the latest of those seen so far, and that of the period from `date` on.
+    invariant min(billing_day(ledger, ledger.grants.size, start.day_number()), last)
+      == max(end.day, min(billing_day(ledger, count, date.day_number()), last))
+
     count -= 1
     date = Date.from_day_number(ledger.start_of_run(count, date.day_number()) else break)
     end = end.with_day(max(end.day, date.day))
