@@ -588,6 +588,27 @@ internal fn Account.left_alone(self) -> Account {
   future
 }
 
+// This is here for its claim, and nothing calls it: if my card is declined on the day before my
+// renewal, I get the same grace as if it were declined on the day.
+internal fn Account.grace_is_the_same_a_day_early(self, entry: Size) -> Bool {
+  proved require not @queue.knows(entry), @has_no_late_changes(), @has_sound_grace()
+  proved require @today() < calendar_end, @due_day() == @today() + 1
+
+  claim if succeeds { result }
+  claim if fails Refusal { @renewal_plan() is none }
+
+  var early = copy self, on_the_day = copy self
+  early.apply(entry, :payment_failed)
+  spec declined = early.failures
+  early.advance(@today() + 1)
+  prove early.failures.verdicts.get(entry) == declined.verdicts.get(entry)
+  on_the_day.advance(@today() + 1)
+  prove identical(on_the_day.failures, @failures)
+  prove on_the_day.renewal_day() == @renewal_day() and identical(on_the_day.catalog, @catalog)
+  on_the_day.apply(entry, :payment_failed)
+  early.failures.grace(entry) == on_the_day.failures.grace(entry)
+}
+
 fn Account.status_without_days(self) -> Status {
   match @subscription {
     :never_started => :not_subscribed

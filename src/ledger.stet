@@ -54,6 +54,25 @@ pub type Ledger {
     at < @current or (at == @current and @used > 0)
   }
 
+  claim begin_on(@first_days, @grants, @timeline)
+  claim every span in @timeline.spans {
+    if span.status is :access(at) { at < @grants.size }
+  }
+
+// A grant's first day is the first that the timeline shows for it, unless it paid for grace.
+spec fn begin_on(first_days: [Int?], grants: [Grant], timeline: Timeline) -> Bool {
+  opaque
+
+  every at, grant in grants {
+    if first_days.get(at) is some(some(first)) {
+      grant.grace_days > 0
+        or (timeline.shows(first, :access(at)) and timeline.gives_none_before(at, first))
+    } else {
+      grant.grace_days == 0 and timeline.gives_none_before(at, timeline.end)
+    }
+  }
+}
+
 // The grant at this position has that many more days, and nothing else about any grant has changed.
 pub spec fn is_extended(before: [Grant], after: [Grant], at: Int, days: Int) -> Bool {
   before.get(at) is some(was)
@@ -104,6 +123,9 @@ internal fn Ledger.add(edit self, take grant: Grant) {
   claim @grants == old @grants + [old grant]
   claim @days_left == old @days_left + (old grant).days
   claim @timeline == old @timeline
+  claim if (old grant).grace_days > 0 {
+    @first_day(old @grants.size) == @today() - (old grant).grace_days
+  }
 
   first_day: Int? = if grant.grace_days > 0 { @today() - grant.grace_days } else { none }
   @first_days.push(first_day)

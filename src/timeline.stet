@@ -55,6 +55,11 @@ pub spec fn Timeline.has_grace(self, day: Int, entry: Size) -> Bool {
   }
 }
 
+// This is true if the grant gives no access before this day.
+pub spec fn Timeline.gives_none_before(self, grant: Size, day: Int) -> Bool {
+  every span in @spans { span.status != :access(grant) or span.start >= day }
+}
+
 // Counts the days on which a grant gives access.
 pub spec fn days_delivered(spans: [Span], grant: Int) -> Int {
   spans.sum(span => if span.status is :access(given) and given == grant {
