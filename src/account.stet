@@ -215,6 +215,8 @@ internal fn Account.apply(edit self, entry: Size, event: Event) {
   claim if succeeds { counts_its_months(old self, self, event) }
   claim if succeeds and source_of(event) is not none {
     @ledger.grants.last() is some(grant) and has_all_its_days(grant, event, @today(), @catalog)
+  } by {
+    cases event
   }
 
   // Pausing and resuming leave the days as they are.
@@ -448,6 +450,7 @@ fn Account.add_months(
       and grant.source == source
       and grant.plan == plan
       and grant.grace_days == grace_days
+      and grant.extension_days == 0
       and 28 * months <= grace_days + grant.days <= 31 * months
       and is_next_period(old @ledger, grant, @pause?.end else @today(), months)
       and @ledger.days_left == old @ledger.days_left + grant.days
@@ -496,14 +499,14 @@ internal fn Account.advance(edit self, day: Midnight) {
     invariant @days_left_on(day) == expected
     invariant keeps_paused_days(old self, self)
     invariant @is_just_back_on(day) == (old self).is_just_back_on(day)
+
+    // The renewal stays where it was, so a failure that came a day early still stands before it.
     invariant if (old self).has_no_late_changes() and not (old self).is_held() {
       not @is_held() and @renewal_day() == (old self).renewal_day()
     }
 
     // Only granted and paused days put off the renewal.
     invariant @nothing_due_before == max(old @nothing_due_before, @ledger.covered_until())
-    invariant @is_canceled() == (old self).is_canceled()
-    invariant (@subscription is :never_started) == (old @subscription is :never_started)
     invariant settles_at_period_end(old self, self)
     invariant @ledger.days_left <= old @ledger.days_left
     invariant if @ledger.days_left > 0 {
@@ -604,7 +607,6 @@ internal fn Account.grace_is_the_same_a_day_early(self, entry: Size) -> Bool {
   prove early.failures.verdicts.get(entry) == declined.verdicts.get(entry)
   on_the_day.advance(@today() + 1)
   prove identical(on_the_day.failures, @failures)
-  prove on_the_day.renewal_day() == @renewal_day() and identical(on_the_day.catalog, @catalog)
   on_the_day.apply(entry, :payment_failed)
   early.failures.grace(entry) == on_the_day.failures.grace(entry)
 }

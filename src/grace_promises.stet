@@ -125,10 +125,7 @@ pub proof fn time_keeps_them(records: [Record], before: Account, after: Account)
     after.has_sound_grace() and failures.runs_out_by(before.failures, after.failures, after.today())
   }
 
-  claim are_kept(records, after) by {
-    unfold are_kept(records, after) 1
-    unfold are_kept(records, before) 1
-  }
+  claim are_kept(records, after)
 }
 
 pub proof fn an_entry_keeps_them(
