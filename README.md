@@ -58,6 +58,9 @@ outcome is "done", whether or not a pause is waiting, and it changes nothing els
 a `pause` has been accepted that day, a `resume` has its usual meaning. It isn't offered as an action
 while it would only record a return.
 
+Months that follow one another keep their billing day, as in January 31, February 28, March 31. After
+a pause or a lapse, it's the day that the next period starts.
+
 Days are delivered in the order that they were added, and the period ends when they run out. An entry
 that breaks a rule is refused, and the report says why. [NOTES.md](NOTES.md) has the finer rules.
 
@@ -146,7 +149,7 @@ Three gaps are shared by many rules:
 | Rule | Proved | Only tested |
 |-|-|-|
 | The history | Every entry up to the report's date has one record, and happens on its own date, in order. An entry is ignored only if it's an exact copy, id and all, of one that counted. No id counts twice. | How many later entries were left out. |
-| 1. Every day, once | Each accepted trial, payment and gift has one grant of days, and nothing else has any. A trial has its plan's trial days, plus its extensions. A payment or a gift has 28 to 31 days for each month, counting any grace that it paid for. Each granted day is on the timeline once, or is still owed during a pause with no end. At each step, months run from the day that they're due to start, and end on the billing day. | Which dates a grant's days fall on. That a payment after a lapse gets a new billing day, which in one rare case it doesn't ([REVIEWS.md](REVIEWS.md)). |
+| 1. Every day, once | Each accepted trial, payment and gift has one grant of days, and nothing else has any. A trial has its plan's trial days, plus its extensions. A payment or a gift has 28 to 31 days for each month, counting any grace that it paid for. Each granted day is on the timeline once, or is still owed during a pause with no end. At each step, months run from the day that they're due to start, and end on the billing day. | Which dates a grant's days fall on. |
 | 1. On its plan | A grant is for the plan that its entry names, and its days give that plan. A renewal, whether paid or still to come, is for the plan that the customer last chose. | Which plan renews after a reactivation, until the customer chooses again. |
 | 2. Pauses | After an accepted `pause`, every date is shown as paused, with no access, at least up to its `until`. Only an accepted `resume`, `subscribe` or new `pause`, or a cancellation that takes effect at once, can cut it short. At each step, the days left stand still during a pause of either kind, and otherwise fall by one a day. | That the report ends a pause when it should, and gives access back that day. That it shows a pause at the period's end on the right dates. |
 | 3. Canceling | After a cancellation, and until the customer reactivates or subscribes again, there's no next renewal, and only gifts and extensions add days. Every charge in that time is marked for a refund, unless it's an ignored copy. A subscriber who hasn't canceled can always renew and cancel, and one who has can reactivate. A gift or a new subscription is never refused. | |
@@ -155,11 +158,13 @@ Three gaps are shared by many rules:
 | 6. Changes | The report accounts for every accepted plan change, pause at the period's end and cancellation. Each is waiting, is marked as having taken effect, or names a later accepted entry that could replace, withdraw or pay for it. A change back to the current plan is instead named by the change that it withdrew. Only what was asked for waits, and never two plan changes, two pauses, or anything beside a cancellation. At each step, a waiting change takes effect on the day that the days run out, and a settled one stays as it was settled. | That an entry that could settle a waiting change, such as a `resume`, does so, and whether that's called replacing or withdrawing it. |
 | 7. Actions | At each step, an action that's offered is accepted, and does what its name says. It never makes the days run past the year 9999, unless the customer picks a pause's length. Canceling is offered to every account that's renewing, resuming to every one that's paused, and reactivating to every one that's canceled. | Which of the other actions are offered. |
 | 8. Returns | At each step, a `resume` on the day that a pause ends by itself is accepted and changes nothing else, unless a `resume` or a `pause` was already accepted that day. One that cuts a pause short leaves every waiting change alone. | That the report is the same with a recorded return as without it, and that `resume` isn't offered then. |
-| 9. Who gets grace | A date is grace only within its plan's `grace_days`, counted from a failure that came after a payment. Between any two failures that gave grace, there's a payment. The timeline shows as grace just the days of those grace periods. At each step, a failure is accepted just when a renewal is due, and opens grace just when the rules above say so, with that plan and deadline. | Which reason is given for no grace, and which entry a retry names. |
+| 9. Who gets grace | A date is grace only within its plan's `grace_days`, counted from the date of a failure that came after a payment, or from the next day. Between any two failures that gave grace, there's a payment. The timeline shows as grace just the days of those grace periods. At each step, a failure is accepted just when a renewal is due or on the day before, and opens grace just when the rules above say so, with that plan, first day and deadline. | Which reason is given for no grace, and which entry a retry names. |
 | 10. Paying for grace | Grace days are taken only from the payment that paid for them. It's for the same plan, and loses just the days that the grace gave. No payment pays for two grace periods. At each step, grace is paid for, ended or runs out just as the table above says, and a period that pays for it is counted from the grace's first day. | That the next renewal is then just where paying on that first day would have put it. |
 | 11. No grace after canceling | No date is grace from an accepted cancellation until the customer reactivates or subscribes again. | |
 | 12. An extension's days | The trial has exactly its plan's trial days and those of every accepted extension, all on the trial's plan. Each is on the timeline once, or is still owed during a pause with no end. With no trial, no extension is accepted. | That the renewal and the waiting changes then move by just that many days. |
 | 13. Extensions cost nothing | What's proved of rules 1 and 10 holds with extensions too. At each step, an extension leaves every other grant, and the timeline before its date, just as they were. | That the report gives the same answer for every earlier date as it does without the extension. |
+| 14. A day early | Take any account on the day before its renewal. Whether the payment fails that day or the next, it then has the same grace period, or none either way. At each step, a failure leaves the days left, the pause and the earlier timeline alone. | That the two reports are the same in every other way, and that a failure changes neither its own day's actions nor the renewal's date. |
+| 15. The billing day | At each step, a new period ends on the billing day that the rule in NOTES.md gives. An earlier period counts as unbroken if it hasn't begun, or began just its own length before the next. Unless it paid for grace, the day that it began is the first that the timeline shows for it. | That the timeline then shows just those periods as unbroken, and that one which paid for grace began with that grace. |
 | The next renewal | It's due on the day after the timeline's last granted or paused day, or on the day of the latest reactivation if that's later. So it's never due while there are days left, and grace doesn't put it off. It has a date, except during a pause with no end. | |
 
 These are also only tested: that `explain` returns a report for a sound history and names the right
@@ -171,7 +176,9 @@ The tests compare reports with a model that lives one day at a time and sorts no
 timeline, outcomes and reasons, waiting changes, fates, verdicts, actions, the period's end and the
 next renewal. They do so for generated histories, in order and jumbled with ids and repeats, for all
 46,656 ways to follow a trial with three steps from a fixed list, for 39,366 such ways to follow a
-failed payment, and for 42,250 with an extension in the middle. Generated histories are also compared
-with and without a recorded return or an extension, with their endless pauses written both ways, and,
-if no payment fails, with and without `grace_days`. Three scripts each run the command on 480,000
-entries that span thousands of years, and another calls the library from a new project.
+failed payment, for 52,728 to follow one that's a day early, for 42,250 with an extension in the
+middle, and for 6,561 that move months about. Generated histories are also compared with and without
+a recorded return or an extension, with a failure a day early and on the day, with their endless
+pauses written both ways, with odd ids for a plan, and, if no payment fails, with and without
+`grace_days`. Four scripts run the command on 150,000 to 480,000 entries that span thousands of
+years, and another calls the library from a new project.

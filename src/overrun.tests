@@ -74,7 +74,7 @@ test "the entry that's named is the one since which the days haven't fitted" (
   expect_culprit(subscribe("pro"), steps.map(((days, move)) => (Size(days - 1), move)), today)
 }
 
-test "that's so after every short run of pauses and returns" {
+test "the right entry is named after every short run of pauses and returns" {
   first = each(subscribe("pro"), trial("pro"))
   today = date(each("9999-12-10", last_day))
   moves: List<Move> = [
