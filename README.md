@@ -24,7 +24,6 @@ This prints [samples/report.txt](samples/report.txt), whose timeline is:
 The report is as of `--on`, or today in UTC. Later entries are left out, and later days show what
 happens if nothing more does, so a renewal gives no access until it's in the history. The exit code
 is 1 for a mistake in a file, 2 for a wrong option or an unreadable file, and 3 if output was lost.
-A plan whose id is `none` or blank is printed in double quotes, so that it isn't read as no access.
 
 ## The files
 
@@ -38,7 +37,7 @@ A plan whose id is `none` or blank is printed in double quotes, so that it isn't
 | `type` | Fields | What it does |
 |-|-|-|
 | `trial` | `plan` | Adds the plan's trial days, and starts a subscription. |
-| `extend_trial` | `days` (1 to 90) | Adds days to the trial, on its plan. It's never offered as an action. |
+| `extend_trial` | `days` (1 to 90) | Adds days to the trial, on its plan. |
 | `subscribe` | `plan` | Adds a paid period, and starts a subscription afresh. |
 | `renew` | | Adds a paid period of the plan that the subscription renews on. |
 | `payment_failed` | | Records that a renewal was declined, and may open a grace period. |
@@ -50,53 +49,11 @@ A plan whose id is `none` or blank is printed in double quotes, so that it isn't
 | `cancel` | | Stops renewals at once, and leaves the days left. Replaces every waiting change. |
 | `reactivate` | | Undoes a cancellation. |
 
-A pause until 9999-12-31 acts just as one with no `until`, and lasts until the customer resumes. It's
-still listed as it was written.
-
-On the day that a pause of either kind ends by itself, a `resume` only records that return. Its
-outcome is "done", whether or not a pause is waiting, and it changes nothing else. Once a `resume` or
-a `pause` has been accepted that day, a `resume` has its usual meaning. It isn't offered as an action
-while it would only record a return.
-
-Months that follow one another keep their billing day, as in January 31, February 28, March 31. After
-a pause or a lapse, it's the day that the next period starts.
-
 Days are delivered in the order that they were added, and the period ends when they run out. An entry
 that breaks a rule is refused, and the report says why. [NOTES.md](NOTES.md) has the finer rules.
 
-## Extending a trial
-
-An extension's days are part of the trial, and the timeline shows them under the trial's entry. So
-they go before any paid or gifted days that wait behind it, which start later and keep their number.
-The period's end, the renewal and every waiting change move later by as many days. An extension
-doesn't end a pause or undo a cancellation.
-
-A trial can be extended any number of times, while it has days left or on the day after its last.
-After that an extension is "refused: the trial is over", since it would be a second trial.
-
-## Failed payments and grace
-
-A failure is accepted while a renewal is due, and on the day before its date, even if that's a
-pause's last day. One that comes a day early doesn't change that day's access, the days left, the
-actions or the renewal's date. Any earlier, or during a pause with no end, it's refused.
-
-A failure stands until a payment, a gift, an extension or a cancellation is accepted, or until a pause
-of either kind or a `resume` moves the renewal. Meanwhile, days without access name it, and a further
-failure is only a retry.
-
-Any other failure opens a grace period on the plan that the subscription renews on. Its deadline is
-the day that the renewal falls due, plus that plan's `grace_days`. There's no grace if the plan has
-none, the account has never paid, grace was already given since the last payment, or the failure is
-on or after the deadline.
-
-Grace gives its plan from the failure's date, or from the renewal's if that's later, through the day
-before the deadline. Those aren't days left, so the renewal stays due. It ends in one of three ways:
-
-| What happens | The failure's outcome | The grace days used |
-|-|-|-|
-| A `renew` of the grace's plan, on or before the deadline | grace paid for by entry N | They're the first days of the period that it buys. |
-| Anything else that ends the failure by then | grace ended by entry N | They're written off. |
-| The deadline passes | grace ran out | They're written off. |
+There's no report at all if a file has an unknown field, or if an entry up to the report's date names
+an unknown plan or has the `id` of a different entry.
 
 ## The library
 
@@ -158,8 +115,8 @@ Three gaps are shared by many rules:
 | 6. Changes | The report accounts for every accepted plan change, pause at the period's end and cancellation. Each is waiting, is marked as having taken effect, or names a later accepted entry that could replace, withdraw or pay for it. A change back to the current plan is instead named by the change that it withdrew. Only what was asked for waits, and never two plan changes, two pauses, or anything beside a cancellation. At each step, a waiting change takes effect on the day that the days run out, and a settled one stays as it was settled. | That an entry that could settle a waiting change, such as a `resume`, does so, and whether that's called replacing or withdrawing it. |
 | 7. Actions | At each step, an action that's offered is accepted, and does what its name says. It never makes the days run past the year 9999, unless the customer picks a pause's length. Canceling is offered to every account that's renewing, resuming to every one that's paused, and reactivating to every one that's canceled. | Which of the other actions are offered. |
 | 8. Returns | At each step, a `resume` on the day that a pause ends by itself is accepted and changes nothing else, unless a `resume` or a `pause` was already accepted that day. One that cuts a pause short leaves every waiting change alone. | That the report is the same with a recorded return as without it, and that `resume` isn't offered then. |
-| 9. Who gets grace | A date is grace only within its plan's `grace_days`, counted from the date of a failure that came after a payment, or from the next day. Between any two failures that gave grace, there's a payment. The timeline shows as grace just the days of those grace periods. At each step, a failure is accepted just when a renewal is due or on the day before, and opens grace just when the rules above say so, with that plan, first day and deadline. | Which reason is given for no grace, and which entry a retry names. |
-| 10. Paying for grace | Grace days are taken only from the payment that paid for them. It's for the same plan, and loses just the days that the grace gave. No payment pays for two grace periods. At each step, grace is paid for, ended or runs out just as the table above says, and a period that pays for it is counted from the grace's first day. | That the next renewal is then just where paying on that first day would have put it. |
+| 9. Who gets grace | A date is grace only within its plan's `grace_days`, counted from the date of a failure that came after a payment, or from the next day. Between any two failures that gave grace, there's a payment. The timeline shows as grace just the days of those grace periods. At each step, a failure is accepted just when a renewal is due or on the day before, and opens grace just when the rules in NOTES.md say so, with that plan, first day and deadline. | Which reason is given for no grace, and which entry a retry names. |
+| 10. Paying for grace | Grace days are taken only from the payment that paid for them. It's for the same plan, and loses just the days that the grace gave. No payment pays for two grace periods. At each step, grace is paid for, ended or runs out just as NOTES.md says, and a period that pays for it is counted from the grace's first day. | That the next renewal is then just where paying on that first day would have put it. |
 | 11. No grace after canceling | No date is grace from an accepted cancellation until the customer reactivates or subscribes again. | |
 | 12. An extension's days | The trial has exactly its plan's trial days and those of every accepted extension, all on the trial's plan. Each is on the timeline once, or is still owed during a pause with no end. With no trial, no extension is accepted. | That the renewal and the waiting changes then move by just that many days. |
 | 13. Extensions cost nothing | What's proved of rules 1 and 10 holds with extensions too. At each step, an extension leaves every other grant, and the timeline before its date, just as they were. | That the report gives the same answer for every earlier date as it does without the extension. |
