@@ -42,6 +42,20 @@ test "a trial can be extended more than once" {
   ])
 }
 
+test "extensions have no cap" {
+  events = on_trial(List.filled(5, ("2027-01-02", extend_trial(90))))
+  expect_lines("2027-01-02", events, [
+    "Days left 463",
+    "Next renewal pro, on 2028-04-09",
+    "2027-01-01 2028-04-08 464 pro trial (entry 1)",
+  ])
+  for entry in 2..=6 {
+    expect_lines("2027-01-02", events, [
+      "{entry} 2027-01-02 extend the trial by 90 days added 90 days",
+    ])
+  }
+}
+
 test "paid days that wait behind the trial start later, and keep their number" {
   events = on_trial([("2027-01-05", subscribe("basic")), ("2027-01-10", extend_trial(20))])
   expect_lines("2027-01-10", events, [

@@ -232,6 +232,21 @@ test "grace carries on after a plan change, and is written off by a renewal of t
   ])
 }
 
+test "grace is on the plan that was to renew, even if that was never paid for" {
+  events = [
+    ("2027-01-01", subscribe("basic")),
+    ("2027-01-10", change_plan("yearly")),
+    failure("2027-02-01"),
+    ("2027-02-17", subscribe("basic")),
+  ]
+  expect_lines("2027-02-17", events, [
+    "Next renewal basic, on 2027-03-17",
+    "2027-02-01 2027-02-16 16 yearly grace (entry 3)",
+    "3 2027-02-01 payment failed grace ended by entry 4",
+    "4 2027-02-17 subscribe to basic added 28 days",
+  ])
+}
+
 test "a trial earns no grace" {
   events = [("2027-01-01", trial("pro")), failure("2027-01-14"), failure("2027-01-15")]
   expect_lines("2027-01-15", events, [
@@ -268,6 +283,18 @@ test "a failure two days early is refused, and grace can be paid for before it b
     "2 2027-01-30 payment failed refused: no renewal is due",
     "3 2027-01-31 payment failed grace paid for by entry 4",
     "4 2027-01-31 renew added 28 days",
+  ])
+}
+
+test "grace keeps its plan through a plan change that follows a failure a day early" {
+  events =
+    on_pro([failure("2027-01-31"), ("2027-01-31", change_plan("basic")), ("2027-02-03", :renew)])
+  expect_lines("2027-02-03", events, [
+    "Next renewal basic, on 2027-03-03",
+    "2027-02-01 2027-02-02 2 pro grace (entry 2)",
+    "2 2027-01-31 payment failed grace ended by entry 4",
+    "3 2027-01-31 change to basic took effect on 2027-02-01",
+    "4 2027-02-03 renew added 28 days",
   ])
 }
 

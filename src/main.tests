@@ -94,6 +94,37 @@ test "days that run past the calendar name the entry since which they haven't fi
   })
 }
 
+test "a failure a day early leaves no report if its deadline is past the year 9999" with scenarios {
+  with_samples(() => {
+    write_file(
+      "history",
+      `
+        [
+          {"date": "9999-11-24", "type": "subscribe", "plan": "pro"},
+          {"date": "9999-12-23", "type": "payment_failed"}
+        ]
+        `,
+    )
+    result = run_command("plans history --on 9999-12-23")
+    expect result.exit_code == 0
+    expect result.stdout.ends_with("2  9999-12-23  payment failed    grace: pay by 9999-12-31\n")
+
+    write_file(
+      "history",
+      `
+        [
+          {"date": "9999-11-25", "type": "subscribe", "plan": "pro"},
+          {"date": "9999-12-24", "type": "payment_failed"}
+        ]
+        `,
+    )
+    expect run_command("plans history --on 9999-12-24") == CommandResult {
+      exit_code: 1,
+      stderr: "access: history: entry 2: its days would run past the year 9999\n",
+    }
+  })
+}
+
 test "an extension that isn't of 1 to 90 days is a mistake in the file" with scenarios {
   days = each(`, "days": 0`, `, "days": 91`, `, "days": -1`, `, "days": 1.5`, `, "days": null`, "")
   with_samples(() => {

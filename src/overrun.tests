@@ -1,8 +1,22 @@
 // Which entry is named when an account's days run past the calendar.
 import time { Date }
-import ./helpers { catalog, date, pause, pause_later, subscribe, trial }
+import ./helpers { catalog, date, entries, expect_lines, pause, pause_later, subscribe, trial }
 import ./history { Entry, Event, Pause }
 import ./report { BadEntry }
+
+test "a pause that held its days for too long is named, and not the resume that ends it" {
+  held = [("2027-01-01", subscribe("pro")), ("2027-01-10", pause())]
+  expect_lines("9999-12-09", held + [("9999-12-09", Event.resume)], [
+    "Days left 22",
+    "Next renewal pro, on 9999-12-31",
+  ])
+
+  late = entries(held + [("9999-12-10", Event.resume)])
+  expect report.explain(catalog(), late, date("9999-12-10")) fails BadEntry {
+    number: 2,
+    problem: :past_calendar,
+  }
+}
 
 // Each of these can be played however late it is. A payment that can't is named for itself.
 type Length = Int where 1 <= it <= 60
