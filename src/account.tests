@@ -14,7 +14,7 @@ fn after(events: [(Str, Event)]) -> Account {
 }
 
 // Returns the first day and the status of each span after the first, if nothing more happens.
-fn outlook(account: Account) -> List<Text> {
+fn spans_ahead(account: Account) -> List<Text> {
   future = account.left_alone().ledger
   future.timeline.spans[1..].map(span => {
     status = match span.status {
@@ -29,19 +29,19 @@ fn outlook(account: Account) -> List<Text> {
 }
 
 test "a trial turns into a subscription when its renewal is paid" {
-  expect outlook(after([("2027-01-01", trial("pro")), ("2027-01-15", :renew)]))
+  expect spans_ahead(after([("2027-01-01", trial("pro")), ("2027-01-15", :renew)]))
     == ["2027-01-01 trial pro", "2027-01-15 payment pro", "2027-02-15 unpaid"]
 }
 
 test "subscribing during a trial loses none of it" {
-  expect outlook(after([("2027-01-01", trial("pro")), ("2027-01-03", subscribe("yearly"))]))
+  expect spans_ahead(after([("2027-01-01", trial("pro")), ("2027-01-03", subscribe("yearly"))]))
     == ["2027-01-01 trial pro", "2027-01-15 payment yearly", "2028-01-15 unpaid"]
 }
 
 test "an early renewal waits its turn, and a late one buys a whole period" {
   account =
     after([("2027-01-31", subscribe("basic")), ("2027-02-20", :renew), ("2027-04-05", :renew)])
-  expect outlook(account) == [
+  expect spans_ahead(account) == [
     "2027-01-31 payment basic",
     "2027-02-28 payment basic",
     "2027-03-31 unpaid",
@@ -56,7 +56,7 @@ test "a gift follows the paid days, and leaves the subscription's plan alone" {
     ("2027-01-10", gift("pro", 2)),
     ("2027-04-01", :renew),
   ])
-  expect outlook(account) == [
+  expect spans_ahead(account) == [
     "2027-01-01 payment basic",
     "2027-02-01 gift pro",
     "2027-04-01 payment basic",
@@ -67,7 +67,7 @@ test "a gift follows the paid days, and leaves the subscription's plan alone" {
 test "a gift alone doesn't start a subscription" {
   account = after([("2027-01-01", gift("pro", 1))])
   expect account.refusal(:renew) == :not_subscribed
-  expect outlook(account) == ["2027-01-01 gift pro", "2027-02-01 not_subscribed"]
+  expect spans_ahead(account) == ["2027-01-01 gift pro", "2027-02-01 not_subscribed"]
 }
 
 test "a trial is given once, to a new customer, on a plan that has one" {
@@ -80,7 +80,7 @@ test "a trial is given once, to a new customer, on a plan that has one" {
     ("2030-01-01", trial("pro")),
   ]) fails Refusal.not_new
   expect after([("2027-01-01", trial("basic"))]) fails Refusal.plan_has_no_trial
-  expect outlook(after([("2027-01-01", gift("basic", 1)), ("2027-01-02", trial("pro"))]))
+  expect spans_ahead(after([("2027-01-01", gift("basic", 1)), ("2027-01-02", trial("pro"))]))
     == ["2027-01-01 gift basic", "2027-02-01 trial pro", "2027-02-15 unpaid"]
 }
 
@@ -93,7 +93,7 @@ test "a plan has to exist, and its days have to fit in the calendar" {
 
 test "a pause holds the days left, and gives them back afterward" {
   account = after([("2027-01-01", subscribe("basic")), ("2027-01-11", pause_until("2027-03-01"))])
-  expect outlook(account) == [
+  expect spans_ahead(account) == [
     "2027-01-01 payment basic",
     "2027-01-11 paused by 2",
     "2027-03-01 payment basic",
@@ -108,7 +108,7 @@ test "a second pause replaces the first one's end, and resuming cuts it short" {
     ("2027-01-20", pause()),
     ("2027-06-01", :resume),
   ])
-  expect outlook(account)[1..] == [
+  expect spans_ahead(account)[1..] == [
     "2027-01-11 paused by 2",
     "2027-01-20 paused by 3",
     "2027-06-01 payment basic",
@@ -123,7 +123,7 @@ test "a gift or a renewal that comes during a pause waits for it" {
     ("2027-02-01", :renew),
     ("2027-02-02", gift("pro", 1)),
   ])
-  expect outlook(account)[2..] == [
+  expect spans_ahead(account)[2..] == [
     "2027-03-31 payment basic",
     "2027-04-01 payment basic",
     "2027-05-01 gift pro",
@@ -137,7 +137,7 @@ test "subscribing ends a pause" {
     ("2027-01-14", pause()),
     ("2027-03-01", subscribe("basic")),
   ])
-  expect outlook(account)[2..]
+  expect spans_ahead(account)[2..]
     == ["2027-03-01 trial pro", "2027-03-02 payment basic", "2027-04-02 unpaid"]
 }
 
@@ -160,7 +160,7 @@ test "a downgrade waits for the period's end, which a gift puts off" {
     ("2027-03-01", :renew),
   ])
   expect account.queue.fates.get(2) == :took_effect(date("2027-03-01").day_number())
-  expect outlook(account) == [
+  expect spans_ahead(account) == [
     "2027-01-01 payment pro",
     "2027-02-01 gift pro",
     "2027-03-01 payment basic",
@@ -175,7 +175,7 @@ test "an early renewal buys the plan that's waiting" {
     ("2027-01-29", :renew),
   ])
   expect account.queue.waiting.is_empty() and account.queue.fates.get(2) == :bought(3)
-  expect outlook(account)
+  expect spans_ahead(account)
     == ["2027-01-01 payment pro", "2027-02-01 payment yearly", "2028-02-01 unpaid"]
 }
 
@@ -183,8 +183,8 @@ test "a change on the day of a renewal counts if it comes first" {
   start = ("2027-01-01", subscribe("pro"))
   change = ("2027-02-01", change_plan("basic"))
   renewal = ("2027-02-01", Event.renew)
-  expect outlook(after([start, change, renewal]))[1] == "2027-02-01 payment basic"
-  expect outlook(after([start, renewal, change]))[1] == "2027-02-01 payment pro"
+  expect spans_ahead(after([start, change, renewal]))[1] == "2027-02-01 payment basic"
+  expect spans_ahead(after([start, renewal, change]))[1] == "2027-02-01 payment pro"
 }
 
 test "changing back withdraws a change, and changing to the same plan is refused" {
@@ -200,8 +200,9 @@ test "changing back withdraws a change, and changing to the same plan is refused
 test "a pause at the period's end puts off the renewal, unless it's withdrawn" {
   start = ("2027-01-01", subscribe("pro"))
   request = ("2027-01-10", pause_later(10))
-  expect outlook(after([start, request]))[1..] == ["2027-02-01 paused by 2", "2027-02-11 unpaid"]
-  expect outlook(after([start, request, ("2027-01-31", :resume)]))[1..] == ["2027-02-01 unpaid"]
+  expect spans_ahead(after([start, request]))[1..]
+    == ["2027-02-01 paused by 2", "2027-02-11 unpaid"]
+  expect spans_ahead(after([start, request, ("2027-01-31", :resume)]))[1..] == ["2027-02-01 unpaid"]
   expect after([start, ("2027-02-01", pause_later(10))]) fails Refusal.no_days_left
 }
 
@@ -223,7 +224,7 @@ test "a cancellation leaves the paid and gifted days, and then ends access" {
     ("2027-01-20", gift("basic", 1)),
     ("2027-06-01", gift("basic", 1)),
   ])
-  expect outlook(account) == [
+  expect spans_ahead(account) == [
     "2027-01-01 payment pro",
     "2027-02-01 gift basic",
     "2027-03-01 canceled by 2",
@@ -257,7 +258,7 @@ test "reactivating doesn't bring back the changes that the cancellation replaced
 test "reactivating an ended subscription makes a renewal due at once" {
   account =
     after([("2027-01-01", trial("pro")), ("2027-01-02", :cancel), ("2027-03-01", :reactivate)])
-  expect outlook(account)
+  expect spans_ahead(account)
     == ["2027-01-01 trial pro", "2027-01-15 canceled by 2", "2027-03-01 unpaid"]
 }
 
@@ -268,7 +269,7 @@ test "canceling during a pause keeps the days that it holds" {
     ("2027-02-10", :cancel),
     ("2028-01-01", :resume),
   ])
-  expect outlook(account)[1..]
+  expect spans_ahead(account)[1..]
     == ["2027-01-22 paused by 2", "2028-01-01 payment pro", "2028-01-11 canceled by 3"]
 }
 
@@ -278,5 +279,5 @@ test "canceling ends a pause that holds no days" {
     ("2027-01-02", pause_later(60)),
     ("2027-02-10", :cancel),
   ])
-  expect outlook(account)[1..] == ["2027-02-01 paused by 2", "2027-02-10 canceled by 3"]
+  expect spans_ahead(account)[1..] == ["2027-02-01 paused by 2", "2027-02-10 canceled by 3"]
 }

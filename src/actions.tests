@@ -1,11 +1,11 @@
-import ./helpers { catalog, change_plan, date, entries, gift, pause, pause_later, subscribe, trial }
+import ./helpers {
+  catalog, change_plan, date, entries, gift, pause, pause_later, report_on, subscribe, trial,
+}
 import ./history { Entry }
 import ./plans { Catalog, Plan }
 import ./report
 
-fn actions_on(day: Str, events: [(Str, Event)]) -> List<Action> {
-  available(report.explain(catalog(), entries(events), date(day)).account)
-}
+fn actions_on(day: Str, events: [(Str, Event)]) -> List<Action> { report_on(day, events).actions() }
 
 const subscribing: List<Action> = [:subscribe("basic"), :subscribe("pro"), :subscribe("yearly")]
 
@@ -78,15 +78,15 @@ test "paying the renewal buys the next month" {
 }
 
 // Says what a customer has on January 20, how many days they have left, and what renews when.
-fn outlook(events: [(Str, Event)]) -> Text {
-  today = date("2027-01-20")
-  explained = report.explain(catalog(), entries(events), today)
+fn summary(events: [(Str, Event)]) -> Text {
+  explained = report_on("2027-01-20", events)
   renewal: Text = match explained.next_renewal() {
     some(next) => if next.due is some(due) { "{next.plan} on {due}" } else { "{next.plan} someday" }
     none => "no renewal"
   }
 
-  "{explained.plan_on(today)?.id else "nothing"}, {explained.account.ledger.days_left}, {renewal}"
+  plan = explained.plan_on(explained.date)?.id else "nothing"
+  "{plan}, {explained.account.ledger.days_left}, {renewal}"
 }
 
 // An action that stood for the wrong entry might never be offered, which `offer_is_good` allows.
@@ -106,7 +106,7 @@ test "each action is offered, and does what its name says" {
     ([subscribed, ("2027-01-10", :cancel)], :reactivate, "pro, 12, pro on 2027-02-01"),
   ]
   for (events, action, expected) in cases {
-    expect outlook(events + [("2027-01-20", action.event())]) == expected
+    expect summary(events + [("2027-01-20", action.event())]) == expected
     expect actions_on("2027-01-20", events).has(action)
   }
 }

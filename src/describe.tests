@@ -1,11 +1,8 @@
 import ./helpers {
-  catalog, change_plan, date, entries, gift, pause, pause_later, pause_until, subscribe, trial,
+  catalog, change_plan, date, entries, gift, pause, pause_later, pause_until, subscribe, text_on,
+  trial,
 }
 import ./plans { Catalog, Plan }
-
-fn text_on(day: Str, events: [(Str, Event)]) -> Text {
-  text(report.explain(catalog(), entries(events), date(day)))
-}
 
 test "explains a lost access" {
   described = text_on("2027-04-10", [

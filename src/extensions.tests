@@ -1,7 +1,7 @@
 // Extending a trial, as an agent reads it in the report.
 import ./helpers {
-  catalog, change_plan, date, entries, expect_lines, extend_trial, gift, pause, pause_later,
-  pause_until, subscribe, trial,
+  change_plan, date, expect_lines, extend_trial, gift, pause, pause_later, pause_until, report_on,
+  subscribe, trial,
 }
 import ./history { Event }
 import ./report { BadEntry, Report }
@@ -9,10 +9,6 @@ import ./report { BadEntry, Report }
 // The customer starts a trial of pro on January 1, so its last day is January 14.
 fn on_trial(events: [(Str, Event)]) -> List<(Str, Event)> {
   [("2027-01-01", trial("pro"))] + events
-}
-
-fn report_on(day: Str, events: [(Str, Event)]) -> Report {
-  report.explain(catalog(), entries(events), date(day))
 }
 
 test "an extension's days are part of the trial" {

@@ -1,8 +1,8 @@
 // Failed payments and grace, as an agent reads them in the report.
 import ./describe
 import ./helpers {
-  catalog, change_plan, date, entries, expect_lines, gift, pause, pause_later, pause_until,
-  subscribe, trial,
+  change_plan, date, entries, expect_lines, gift, pause, pause_later, pause_until, report_on,
+  subscribe, text_on, trial,
 }
 import ./history { Event }
 import ./plans { Catalog, Plan }
@@ -66,7 +66,7 @@ fn on_pro(events: [(Str, Event)]) -> List<(Str, Event)> {
 
 test "grace gives the plan until the deadline, while the renewal stays due" {
   events = on_pro([failure("2027-02-01"), failure("2027-02-03")])
-  expect describe.text(report.explain(catalog(), entries(events), date("2027-02-03"))) == """
+  expect text_on("2027-02-03", events) == """
     Date          2027-02-03
     Access        pro: grace (entry 2)
     May use       read, export
@@ -365,8 +365,7 @@ test "a deadline past the year 9999 is a mistake, unless there's no grace anyway
     "4 9999-12-25 payment failed no grace: the account has never paid",
   ])
 
-  listed = entries(failing_on("9999-12-25", subscribe("pro")))
-  expect report.explain(catalog(), listed, date("9999-12-31")) fails report.BadEntry {
+  expect report_on("9999-12-31", failing_on("9999-12-25", subscribe("pro"))) fails report.BadEntry {
     number: 4,
     problem: :past_calendar,
   }
@@ -375,13 +374,13 @@ test "a deadline past the year 9999 is a mistake, unless there's no grace anyway
 test "a renewal is offered if its period fits in the calendar from grace's first day" {
   (day, is_offered) = each(("9999-11-30", true), ("9999-12-01", false))
   events = failing_on(day, subscribe("pro"))
-  today = date("9999-12-03")
-  expect report.explain(catalog(), entries(events), today).actions().has(:pay_renewal) == is_offered
+  today = "9999-12-03"
+  expect report_on(today, events).actions().has(:pay_renewal) == is_offered
 
-  paid = entries(events + [("9999-12-03", Event.renew)])
+  paid = events + [(today, Event.renew)]
   if is_offered {
-    expect report.explain(catalog(), paid, today).next_renewal()?.due == date("9999-12-30")
+    expect report_on(today, paid).next_renewal()?.due == date("9999-12-30")
   } else {
-    expect report.explain(catalog(), paid, today) fails report.BadEntry { number: 5, .. }
+    expect report_on(today, paid) fails report.BadEntry { number: 5, .. }
   }
 }

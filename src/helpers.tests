@@ -1,13 +1,18 @@
-// Plans, events and dates for the tests, and a check of a report's words.
+// Plans, events and dates for the tests, and the ways that they get a report and read it.
 import time
 import ./describe
 import ./history { Break, Entry, Event, Extension, ExtensionDays, Gift, OfPlan, Pause }
 import ./ledger { Days }
 import ./plans { Catalog, Months, Plan }
-import ./report
+import ./report { Report }
 
 pub fn date(text: Str) -> time.Date { time.Date.parse(text) else panic("not a date") }
 
+pub fn days_after(day: time.Date, days: Int) -> time.Date {
+  day.plus_days(days) else panic("tests stay within the calendar")
+}
+
+// These are the sample plans, except that yearly has a trial too.
 pub fn catalog() -> Catalog {
   Catalog.new([
     Plan { id: "basic", features: ["read"] },
@@ -32,9 +37,19 @@ pub fn entries(events: [(Str, Event)]) -> List<Entry> {
   events.map(((day, event)) => Entry { date: date(day), event })
 }
 
+pub fn report_on(day: Str, events: [(Str, Event)]) -> Report {
+  report.explain(catalog(), entries(events), date(day))
+}
+
+pub fn text_on(day: Str, events: [(Str, Event)]) -> Text { describe.text(report_on(day, events)) }
+
+// Returns the lines of a report, with one space between words.
+pub fn unpadded(described: Str) -> List<Text> {
+  described.lines().map(line => line.words().list().join(" "))
+}
+
 // Checks that the report has each of these lines, however its columns are padded.
 pub fn expect_lines(day: Str, events: [(Str, Event)], expected: [Str]) {
-  described = describe.text(report.explain(catalog(), entries(events), date(day)))
-  lines = described.lines().map(line => line.words().list().join(" "))
+  lines = unpadded(text_on(day, events))
   for line in expected { expect lines.has(line) }
 }

@@ -5,6 +5,7 @@ import ./account { Refusal }
 import ./actions { Action }
 import ./changes { Fate }
 import ./failures { Grace, Stage, Verdict }
+import ./helpers { days_after }
 import ./history { Event }
 
 const plan_ids: List<Text> = ["basic", "pro", "yearly"]
@@ -39,10 +40,6 @@ pub data Model {
   payments: Int = 0,
   payments_at_last_grace: Int? = none,
   verdicts: Map<Size, Verdict> = Map(),
-}
-
-fn plus_days(date: Date, days: Int) -> Date {
-  date.plus_days(days) else panic("tests stay near today")
 }
 
 pub fn Model.renewal_plan(self) -> Text? {
@@ -106,7 +103,7 @@ pub fn Model.live_a_day(edit self) {
   @owners.push(if @pause is none { @tickets.first()?.entry } else { none })
   if @pause is some(pause) {
     @diary.push("paused by {pause.entry}")
-    if pause.days == 1 { @pause_ran_out_on = plus_days(@today, 1) }
+    if pause.days == 1 { @pause_ran_out_on = days_after(@today, 1) }
     @pause = if pause.days == 1 {
       none
     } else {
@@ -127,7 +124,7 @@ pub fn Model.live_a_day(edit self) {
   }
 
   if @loan?.deadline == @today { @close_loan(:ran_out) }
-  @today = plus_days(@today, 1)
+  @today = days_after(@today, 1)
   @settle()
 }
 
@@ -168,11 +165,11 @@ fn Model.next_billing_day(self, grace_days: Int) -> Int {
   owners.grow_by(@pause?.days else 0, none)
   for ticket in @tickets { owners.push(ticket.entry) }
 
-  var day = plus_days(@today, -@owners.size)
+  var day = days_after(@today, -@owners.size)
   var billing_day = day.day
   for run in owners.chunks_by(owner => owner) {
     is_unbroken_period = run[0] is some(entry) and @period_days.get(entry) == run.size
-    day = plus_days(day, run.size)
+    day = days_after(day, run.size)
     is_whole_months = day.day == min(billing_day, time.days_in_month(day.year, day.month))
     if not (is_unbroken_period and is_whole_months) { billing_day = day.day }
   }
@@ -183,13 +180,13 @@ fn Model.next_billing_day(self, grace_days: Int) -> Int {
 fn Model.add_months(edit self, entry: Size, plan: Str, months: Int, loan: Loan? = none) {
   grace_days = loan?.days_used else 0
   billing_day = @next_billing_day(grace_days)
-  var day = loan?.first_day else plus_days(@today, (@pause?.days else 0) + @tickets.size)
+  var day = loan?.first_day else days_after(@today, (@pause?.days else 0) + @tickets.size)
   var months_begun = 0
   while months_begun < months
       or day.day < min(billing_day, time.days_in_month(day.year, day.month)) {
     @tickets.push(Ticket { entry, plan })
     @period_days.increment(entry)
-    day = plus_days(day, 1)
+    day = days_after(day, 1)
     if day.day == 1 { months_begun += 1 }
   }
 
@@ -220,7 +217,7 @@ fn Model.judge_failure(edit self, entry: Size, due: Date) -> Verdict {
   if plan == "basic" { return :no_grace(:plan_has_none) }
   if @payments == 0 { return :no_grace(:never_paid) }
   if @payments_at_last_grace == @payments { return :no_grace(:already_given) }
-  deadline = plus_days(due, if plan == "pro" { 7 } else { 16 })
+  deadline = days_after(due, if plan == "pro" { 7 } else { 16 })
   if @today >= deadline { return :no_grace(:too_late) }
 
   loan = Loan { entry, plan, first_day: max(@today, due), deadline }
@@ -231,7 +228,7 @@ fn Model.judge_failure(edit self, entry: Size, due: Date) -> Verdict {
 
 fn Model.close_loan(edit self, stage: Stage) {
   if @loan.take() is some(loan) {
-    @verdicts[loan.entry] = loan.verdict(plus_days(loan.first_day, loan.days_used), stage)
+    @verdicts[loan.entry] = loan.verdict(days_after(loan.first_day, loan.days_used), stage)
   }
 }
 

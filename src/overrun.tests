@@ -1,6 +1,8 @@
 // Which entry is named when an account's days run past the calendar.
 import time { Date }
-import ./helpers { catalog, date, entries, expect_lines, pause, pause_later, subscribe, trial }
+import ./helpers {
+  catalog, date, days_after, expect_lines, pause, pause_later, report_on, subscribe, trial,
+}
 import ./history { Entry, Event, Pause }
 import ./report { BadEntry }
 
@@ -11,8 +13,7 @@ test "a pause that held its days for too long is named, and not the resume that 
     "Next renewal pro, on 9999-12-31",
   ])
 
-  late = entries(held + [("9999-12-10", Event.resume)])
-  expect report.explain(catalog(), late, date("9999-12-10")) fails BadEntry {
+  expect report_on("9999-12-10", held + [("9999-12-10", Event.resume)]) fails BadEntry {
     number: 2,
     problem: :past_calendar,
   }
@@ -84,7 +85,7 @@ test "the entry that's named is the one since which the days haven't fitted" (
   steps: List<(Length, Move)>,
   days_before_last: Length,
 ) {
-  today = date(last_day).plus_days(1 - days_before_last) else panic("that's in 9999")
+  today = days_after(date(last_day), 1 - days_before_last)
   expect_culprit(subscribe("pro"), steps.map(((days, move)) => (Size(days - 1), move)), today)
 }
 

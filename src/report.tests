@@ -1,14 +1,10 @@
 import ./describe
 import ./helpers {
-  catalog, change_plan, date, entries, extend_trial, gift, pause, pause_later, pause_until,
-  subscribe, trial,
+  catalog, change_plan, date, days_after, entries, extend_trial, gift, pause, pause_later,
+  pause_until, report_on, subscribe, trial, unpadded,
 }
 import ./history { Event, ExtensionDays }
 import ./model { Model }
-
-fn report_on(day: Str, events: [(Str, Event)]) -> Report {
-  explain(catalog(), entries(events), date(day))
-}
 
 test "says what may be used on any date" {
   report =
@@ -353,19 +349,19 @@ test "agrees with the model on any date, when entries are jumbled and repeated" 
 ) {
   listed = jumbled(steps)
   near = if listed.is_empty() { date(first_day) } else { listed[pick % listed.size].date }
-  expect_agreement(relive(listed, near.plus_days(days_later) else panic("that's near today")))
+  expect_agreement(relive(listed, days_after(near, days_later)))
 }
 
 test "a later entry never changes an earlier day" (steps: List<Step>, days: u8) {
   lived = live(steps)
-  day = date(first_day).plus_days(days) else panic("that's near today")
+  day = days_after(date(first_day), days)
   expect explain(catalog(), lived.entries, day).diary(day)
     == explain(catalog(), lived.entries, lived.model.today).diary(day)
 }
 
 test "a later report never changes a fate" (steps: List<Step>, days: u8) {
   lived = live(steps)
-  day = min(date(first_day).plus_days(days) else panic("that's near today"), lived.model.today)
+  day = min(days_after(date(first_day), days), lived.model.today)
   later = explain(catalog(), lived.entries, lived.model.today).account.queue
   for entry, fate in explain(catalog(), lived.entries, day).account.queue.fates {
     expect later.fates.get(entry) == fate
@@ -541,10 +537,10 @@ test "a card that's declined a day early gets the same grace as on the day" (
   due = explain(catalog(), lived.entries, lived.model.today).next_renewal()?.due else return
   if due <= lived.model.today { return }
 
-  eve = due.plus_days(-1) else panic("that's near today")
+  eve = days_after(due, -1)
   early = lived.entries + [Entry { date: eve, event: :payment_failed }]
   on_the_day = lived.entries + [Entry { date: due, event: :payment_failed }]
-  paid = Entry { date: due.plus_days(days_late) else panic("that's near today"), event: :renew }
+  paid = Entry { date: days_after(due, days_late), event: :renew }
   for later in [List<Entry>(), [paid]] {
     report = explain(catalog(), early + later, paid.date)
     expected = explain(catalog(), on_the_day + later, paid.date)
@@ -605,7 +601,7 @@ test "paying for grace ends the period just where paying on its first day would 
   listed = lived.entries + [Entry { date: lived.model.today, event: subscribe("yearly") }]
   due = explain(catalog(), listed, lived.model.today).next_renewal()?.due
     else panic("they subscribed")
-  paid = due.plus_days(days_late) else panic("that's near today")
+  paid = days_after(due, days_late)
   on_time = explain(catalog(), listed + [Entry { date: due, event: :renew }], paid)
   retried = [Entry { date: due, event: :payment_failed }, Entry { date: paid, event: :renew }]
   late = explain(catalog(), listed + retried, paid)
@@ -689,7 +685,7 @@ test "an extension adds just its days, and costs no other day" (has_gift: Bool, 
     expect after.ledger.grants.map(grant => grant.plan)
       == before.ledger.grants.map(grant => grant.plan)
 
-    yesterday = entry.date.plus_days(-1) else panic("that's near today")
+    yesterday = days_after(entry.date, -1)
     expect after.diary(yesterday) == before.diary(yesterday)
     expect after.next_renewal()?.due == before.next_renewal()?.due?.plus_days(extension.days)
   }
@@ -712,7 +708,7 @@ type Turn =
   | step(Step)
 
 fn days_to_month_end(day: Date, days_later: Int) -> Int {
-  later = day.plus_days(days_later) else panic("that's near today")
+  later = days_after(day, days_later)
   time.days_in_month(later.year, later.month) - later.day
 }
 
@@ -784,10 +780,6 @@ fn described_as(id: Str, listed: [Entry], today: Date) -> Text {
       today,
     )
   )
-}
-
-fn unpadded(described: Str) -> Text {
-  described.lines().map(line => line.words().list().join(" ")).join("\n")
 }
 
 test "wherever a report names a plan, its id is in quotes just if it's none or blank" (
