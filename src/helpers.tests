@@ -53,3 +53,16 @@ pub fn expect_lines(day: Str, events: [(Str, Event)], expected: [Str]) {
   lines = unpadded(text_on(day, events))
   for line in expected { expect lines.has(line) }
 }
+
+// Returns every way to take one choice from each list in turn. Generated histories seldom have a
+// run of rare steps, so tests use this to try all the short ones.
+pub fn every_run<T: Owned + Copy>(choices: [List<T>]) -> List<List<T>> {
+  var runs: List<List<T>> = [[]]
+  for options in choices {
+    runs = runs.flat_map(run => options.map(option => run + [option]))
+  }
+
+  runs
+}
+
+expect every_run<Int>([[1, 2], [3], [4, 5]]) == [[1, 3, 4], [1, 3, 5], [2, 3, 4], [2, 3, 5]]

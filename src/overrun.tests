@@ -1,7 +1,8 @@
 // Which entry is named when an account's days run past the calendar.
 import time { Date }
 import ./helpers {
-  catalog, date, days_after, expect_lines, pause, pause_later, report_on, subscribe, trial,
+  catalog, date, days_after, every_run, expect_lines, pause, pause_later, report_on, subscribe,
+  trial,
 }
 import ./history { Entry, Event, Pause }
 import ./report { BadEntry }
@@ -102,9 +103,5 @@ test "the right entry is named after every short run of pauses and returns" {
   ]
   waits: List<Size> = [0, 5, 35]
   steps = waits.flat_map(days => moves.map(move => (days, move)))
-  for a in steps {
-    for b in steps {
-      for c in steps { expect_culprit(first, [a, b, c], today) }
-    }
-  }
+  for run in every_run([steps, steps, steps]) { expect_culprit(first, run, today) }
 }

@@ -1,7 +1,7 @@
 import ./describe
 import ./helpers {
-  catalog, change_plan, date, days_after, entries, extend_trial, gift, pause, pause_later,
-  pause_until, report_on, subscribe, trial, unpadded,
+  catalog, change_plan, date, days_after, entries, every_run, extend_trial, gift, pause,
+  pause_later, pause_until, report_on, subscribe, trial, unpadded,
 }
 import ./history { Event, ExtensionDays }
 import ./model { Model }
@@ -188,6 +188,11 @@ fn Move.event(self, today: Date) -> Event {
   }
 }
 
+// Returns a step for each of the moves after each of the waits.
+fn every_step(waits: [Wait], tried: [Move]) -> List<Step> {
+  waits.flat_map(wait => tried.map(move => Step { wait, move }))
+}
+
 const first_day = "2027-12-31"
 
 data Lived { model: Model, entries: List<Entry> = [], records: List<Record> = [] }
@@ -289,6 +294,11 @@ fn expect_agreement(lived: Lived) {
   expect report.diary(last) == model.diary
 }
 
+// Checks every history that has these first steps, and then one from each list of choices.
+fn expect_agreement_on_every_run(start: [Step], choices: [List<Step>]) {
+  for run in every_run(choices) { expect_agreement(live(start + run)) }
+}
+
 test "agrees with a model that lives one day at a time" (steps: List<Step>) {
   expect_agreement(live(steps))
 }
@@ -308,38 +318,18 @@ const moves: List<Move> = [
   :reactivate,
 ]
 
-// Generated histories seldom have a run of rare steps, so this tries them all.
 test "agrees with the model on every short history of a subscriber" {
-  waits: List<Wait> = [:same_day, :to_period_end, :days(16)]
-  steps = waits.flat_map(wait => moves.map(move => Step { wait, move }))
   start = Step { wait: :same_day, move: :trial(:pro) }
-  for first in steps {
-    for second in steps {
-      for third in steps { expect_agreement(live([start, first, second, third])) }
-    }
-  }
+  steps = every_step([:same_day, :to_period_end, :days(16)], moves)
+  expect_agreement_on_every_run([start], [steps, steps, steps])
 }
 
 test "agrees with the model on every short run of entries on the first day back" {
-  start = [Move.trial(:pro), :pause_later(2)].map(move => Step { wait: :same_day, move })
   (pausing, wait) = each((Move.pause(3), Wait.to_pause_end), (Move.pause_later(4), Wait.days(19)))
+  start = [Move.trial(:pro), :pause_later(2), pausing].map(move => Step { wait: :same_day, move })
   tried = moves + [Move.pause(0)]  // That one is refused.
-  for first in tried {
-    for second in tried {
-      for third in tried {
-        expect_agreement(
-          live(
-            start + [
-              Step { wait: :same_day, move: pausing },
-              Step { wait, move: first },
-              Step { wait: :same_day, move: second },
-              Step { wait: :same_day, move: third },
-            ]
-          )
-        )
-      }
-    }
-  }
+  steps = every_step([:same_day], tried)
+  expect_agreement_on_every_run(start, [every_step([wait], tried), steps, steps])
 }
 
 test "agrees with the model on any date, when entries are jumbled and repeated" (
@@ -488,7 +478,6 @@ test "agrees with the model on every short run of entries around a grace period"
     Step { wait: :same_day, move: :subscribe(:pro) },
     Step { wait: each(Wait.to_period_end, Wait.days(37)), move: :payment_failed },
   ]
-  waits: List<Wait> = [:same_day, :next_day, :days(7)]
   tried: List<Move> = [
     :subscribe(:pro),
     :renew,
@@ -500,12 +489,8 @@ test "agrees with the model on every short run of entries around a grace period"
     :cancel,
     :reactivate,
   ]
-  steps = waits.flat_map(wait => tried.map(move => Step { wait, move }))
-  for first in steps {
-    for second in steps {
-      for third in steps { expect_agreement(live(start + [first, second, third])) }
-    }
-  }
+  steps = every_step([:same_day, :next_day, :days(7)], tried)
+  expect_agreement_on_every_run(start, [steps, steps, steps])
 }
 
 test "agrees with the model on every short run of entries after a failure that's a day early" {
@@ -519,13 +504,8 @@ test "agrees with the model on every short run of entries after a failure that's
     Step { wait: :same_day, move: earlier },
     Step { wait, move: :payment_failed },
   ]
-  waits: List<Wait> = [:same_day, :next_day]
-  steps = waits.flat_map(days => (moves + [Move.pause(1)]).map(move => Step { wait: days, move }))
-  for first in steps {
-    for second in steps {
-      for third in steps { expect_agreement(live(start + [first, second, third])) }
-    }
-  }
+  steps = every_step([:same_day, :next_day], moves + [Move.pause(1)])
+  expect_agreement_on_every_run(start, [steps, steps, steps])
 }
 
 // This compares reports with each other, so it shares no rule with the model.
@@ -622,13 +602,8 @@ test "agrees with the model on every short run of entries around an extension" {
 
   // With nothing before it, the trial's last day comes after 13 days.
   waits: List<Wait> = [:same_day, :next_day, :days(13), :days(14), :to_period_end]
-  steps = waits.flat_map(wait => (moves + [Move.extend_trial(2)]).map(move => Step { wait, move }))
-  for first in steps {
-    for wait in waits {
-      extension = Step { wait, move: :extend_trial(1) }
-      for last in steps { expect_agreement(live(start + [first, extension, last])) }
-    }
-  }
+  steps = every_step(waits, moves + [Move.extend_trial(2)])
+  expect_agreement_on_every_run(start, [steps, every_step(waits, [:extend_trial(1)]), steps])
 }
 
 // Generated histories seldom extend a trial in time. In these, an agent tries to after every move.
@@ -748,14 +723,8 @@ test "agrees with the model on the billing day, after every short run of moves" 
     :step(Step { wait: :to_period_end, move: :payment_failed }),
     :step(Step { wait: :days(2), move: :renew }),
   ]
-  for first in turns {
-    for second in turns {
-      for third in turns {
-        for fourth in turns {
-          expect_agreement(aimed([first, second, third, fourth, :renew_at_month_end]))
-        }
-      }
-    }
+  for run in every_run([turns, turns, turns, turns]) {
+    expect_agreement(aimed(run + [Turn.renew_at_month_end]))
   }
 }
 
