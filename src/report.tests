@@ -1,10 +1,13 @@
+import ./agreement { diary, expect_agreement, expect_agreement_on_every_run }
 import ./describe
 import ./helpers {
-  catalog, change_plan, date, days_after, entries, every_run, extend_trial, gift, pause,
-  pause_later, pause_until, report_on, subscribe, trial, unpadded,
+  catalog, change_plan, date, days_after, entries, every_run, gift, pause, pause_later, pause_until,
+  report_on, subscribe, trial, unpadded,
+}
+import ./histories {
+  Length, Lived, Move, Soon, Step, Wait, common_moves, every_step, first_day, live,
 }
 import ./history { Event, ExtensionDays }
-import ./model { Model }
 
 test "says what may be used on any date" {
   report =
@@ -133,99 +136,6 @@ test "a pause with no end leaves the renewal without a date, and a cancellation 
   expect report_on("2027-01-20", [start, ("2027-01-10", :cancel)]).next_renewal() is none
 }
 
-// Generated histories. Their waits and lengths are chosen so that events often fall on the same
-// day, on a period's last day or on a month's, or on the first day back from a pause.
-type PlanId = basic | pro | yearly
-type Length = Int where 0 <= it <= 40
-type Wait = same_day | next_day | days(Length) | to_last_day | to_period_end | to_pause_end
-type Step { wait: Wait, move: Move }
-
-type Move =
-  | trial(PlanId)
-  | subscribe(PlanId)
-  | renew
-  | payment_failed
-  | gift(PlanId, is_long: Bool)
-  | pause(Length?)
-  | pause_until_last_date
-  | resume
-  | pause_later(Length)
-  | change_plan(PlanId)
-  | cancel
-  | reactivate
-  | extend_trial(ExtensionDays)
-
-fn Wait.days_for(self, model: Model) -> Int {
-  // The period's end gets no nearer during a pause with no end. Waiting out all its days at every
-  // step would take a long history past the year 9999, so such a wait is at most a year.
-  period_days = if model.is_held() { min(model.tickets.size, 366) } else { model.tickets.size }
-  match self {
-    :same_day => 0
-    :next_day => 1
-    :days(days) => days
-    :to_last_day => max(period_days - 1, 0)
-    :to_period_end => period_days
-    :to_pause_end => model.pause?.days else 0
-  }
-}
-
-fn Move.event(self, today: Date) -> Event {
-  match self {
-    :trial(plan) => trial(plan.name)
-    :subscribe(plan) => subscribe(plan.name)
-    :renew => :renew
-    :payment_failed => :payment_failed
-    :gift(plan, is_long) => gift(plan.name, if is_long { 3 } else { 1 })
-    :pause(days) =>
-      :pause(history.Pause { until: if days is some(n) { today.plus_days(n) } else { none } })
-    :pause_until_last_date => pause_until("9999-12-31")
-    :resume => :resume
-    :pause_later(days) => pause_later(days + 1)
-    :change_plan(plan) => change_plan(plan.name)
-    :cancel => :cancel
-    :reactivate => :reactivate
-    :extend_trial(days) => extend_trial(days)
-  }
-}
-
-// Returns a step for each of the moves after each of the waits.
-fn every_step(waits: [Wait], tried: [Move]) -> List<Step> {
-  waits.flat_map(wait => tried.map(move => Step { wait, move }))
-}
-
-const first_day = "2027-12-31"
-
-data Lived { model: Model, entries: List<Entry> = [], records: List<Record> = [] }
-
-fn Lived.new() -> Lived { Lived { model: Model { today: date(first_day) } } }
-
-fn Lived.play(edit self, number: Size, entry: Entry) {
-  original = @records.first_where(record => entry.id is not none and record.entry.id == entry.id)
-  outcome: Outcome = if original is some(record) {
-    :repeat(record.number)
-  } else if @model.play(number, entry.event) is some(reason) {
-    :refused(reason)
-  } else {
-    :accepted
-  }
-
-  @records.push(Record { number, entry, outcome })
-}
-
-fn Lived.take_step(edit self, step: Step) {
-  for _ in 0..step.wait.days_for(@model) { @model.live_a_day() }
-  entry = Entry { date: @model.today, event: step.move.event(@model.today) }
-  @entries.push(entry)
-  @play(@entries.size, entry)
-}
-
-// Makes a history that's in date order and has no ids.
-fn live(steps: [Step]) -> Lived {
-  var lived = Lived.new()
-  for step in steps { lived.take_step(step) }
-  lived
-}
-
 // Lives through a history in any order. It sorts nothing, but reads the whole list every day.
 fn relive(listed: [Entry], last: Date) -> Lived {
   var lived = Lived { ..Lived.new(), entries: listed }
@@ -254,80 +164,10 @@ fn jumbled(steps: [(Step, Filing)]) -> List<Entry> {
   filed.sorted_by(pair => pair.0).map(pair => pair.1)
 }
 
-fn Report.diary(self, last: Date) -> List<Text> {
-  date(first_day).through(last).map(day => match @span_on(day).status {
-    :access(at) => "{@plan_on(day)?.id else "no plan"} from {@ledger.grants[at].entry}"
-    :grace(entry) => "{@plan_on(day)?.id else "no plan"} by grace of {entry}"
-    :paused(entry) => "paused by {entry}"
-    :canceled(entry) => "canceled by {entry}"
-    :unpaid => "unpaid"
-    :payment_failed(entry) => "failed in {entry}"
-    :not_subscribed => "not_subscribed"
-  })
-}
-
-fn expect_agreement(lived: Lived) {
-  var model = copy lived.model
-  report = explain(catalog(), lived.entries, model.today)
-  expect report.records == lived.records
-  expect report.later_entries == lived.entries.size - lived.records.size
-  expect report.account.ledger.days_left == model.tickets.size
-  expect report.account.queue.waiting.map(request => request.entry)
-    == lived.records.map(record => record.number).filter(number => model.is_waiting(number))
-  expect report.account.queue.fates == model.fates
-  expect report.account.failures.verdicts == model.verdicts
-  expect report.actions() == model.actions()
-  expect report.period_end() == model.period_end()
-  expect report.next_renewal()?.plan == model.renewal_plan()
-
-  is_held = model.is_held()
-  while not is_held
-      and (model.pause is not none or not model.tickets.is_empty() or model.loan is not none) {
-    model.live_a_day()
-  }
-
-  expect report.next_renewal()?.due == model.billed_on
-  expect report.ledger.days_left == model.tickets.size
-
-  last = model.today
-  model.live_a_day()
-  expect report.diary(last) == model.diary
-}
-
-// Checks every history that has these first steps, and then one from each list of choices.
-fn expect_agreement_on_every_run(start: [Step], choices: [List<Step>]) {
-  for run in every_run(choices) { expect_agreement(live(start + run)) }
-}
-
-test "agrees with a model that lives one day at a time" (steps: List<Step>) {
-  expect_agreement(live(steps))
-}
-
-const moves: List<Move> = [
-  :subscribe(:basic),
-  :renew,
-  :payment_failed,
-  :gift(:pro, false),
-  :pause(none),
-  :pause(3),
-  :resume,
-  :pause_later(2),
-  :change_plan(:basic),
-  :change_plan(:pro),
-  :cancel,
-  :reactivate,
-]
-
-test "agrees with the model on every short history of a subscriber" {
-  start = Step { wait: :same_day, move: :trial(:pro) }
-  steps = every_step([:same_day, :to_period_end, :days(16)], moves)
-  expect_agreement_on_every_run([start], [steps, steps, steps])
-}
-
 test "agrees with the model on every short run of entries on the first day back" {
   (pausing, wait) = each((Move.pause(3), Wait.to_pause_end), (Move.pause_later(4), Wait.days(19)))
   start = [Move.trial(:pro), :pause_later(2), pausing].map(move => Step { wait: :same_day, move })
-  tried = moves + [Move.pause(0)]  // That one is refused.
+  tried = common_moves + [Move.pause(0)]  // That one is refused.
   steps = every_step([:same_day], tried)
   expect_agreement_on_every_run(start, [every_step([wait], tried), steps, steps])
 }
@@ -345,8 +185,8 @@ test "agrees with the model on any date, when entries are jumbled and repeated" 
 test "a later entry never changes an earlier day" (steps: List<Step>, days: u8) {
   lived = live(steps)
   day = days_after(date(first_day), days)
-  expect explain(catalog(), lived.entries, day).diary(day)
-    == explain(catalog(), lived.entries, lived.model.today).diary(day)
+  expect diary(explain(catalog(), lived.entries, day), day)
+    == diary(explain(catalog(), lived.entries, lived.model.today), day)
 }
 
 test "a later report never changes a fate" (steps: List<Step>, days: u8) {
@@ -504,7 +344,7 @@ test "agrees with the model on every short run of entries after a failure that's
     Step { wait: :same_day, move: earlier },
     Step { wait, move: :payment_failed },
   ]
-  steps = every_step([:same_day, :next_day], moves + [Move.pause(1)])
+  steps = every_step([:same_day, :next_day], common_moves + [Move.pause(1)])
   expect_agreement_on_every_run(start, [steps, steps, steps])
 }
 
@@ -537,7 +377,6 @@ test "a card that's declined a day early gets the same grace as on the day" (
 
 // Generated histories seldom reach grace. In these, the card is declined at each period's end or on
 // its last day, and the customer makes two moves soon after.
-type Soon = Int where 0 <= it <= 9
 type Round { is_early: Bool, moves: [(Soon, Move); 2] }
 
 fn declined(rounds: [Round]) -> Lived {
@@ -602,7 +441,7 @@ test "agrees with the model on every short run of entries around an extension" {
 
   // With nothing before it, the trial's last day comes after 13 days.
   waits: List<Wait> = [:same_day, :next_day, :days(13), :days(14), :to_period_end]
-  steps = every_step(waits, moves + [Move.extend_trial(2)])
+  steps = every_step(waits, common_moves + [Move.extend_trial(2)])
   expect_agreement_on_every_run(start, [steps, every_step(waits, [:extend_trial(1)]), steps])
 }
 
@@ -661,7 +500,7 @@ test "an extension adds just its days, and costs no other day" (has_gift: Bool, 
       == before.ledger.grants.map(grant => grant.plan)
 
     yesterday = days_after(entry.date, -1)
-    expect after.diary(yesterday) == before.diary(yesterday)
+    expect diary(after, yesterday) == diary(before, yesterday)
     expect after.next_renewal()?.due == before.next_renewal()?.due?.plus_days(extension.days)
   }
 }
