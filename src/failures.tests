@@ -1,12 +1,14 @@
-// Failed payments and grace, as an agent reads them in the report.
+// Failed payments and grace: worked examples first, and then generated histories.
+import ./agreement { expect_agreement, expect_agreement_on_every_run }
 import ./describe
 import ./helpers {
-  change_plan, date, entries, expect_lines, gift, pause, pause_later, pause_until, report_on,
-  subscribe, text_on, trial,
+  catalog, change_plan, date, days_after, entries, expect_lines, gift, pause, pause_later,
+  pause_until, report_on, subscribe, text_on, trial,
 }
-import ./history { Event }
+import ./histories { Length, Lived, Move, Soon, Step, Wait, common_moves, every_step, live }
+import ./history { Entry, Event }
 import ./plans { Catalog, Plan }
-import ./report
+import ./report { BadEntry, explain }
 
 fn failure(day: Str) -> (Str, Event) { (day, :payment_failed) }
 
@@ -166,7 +168,7 @@ test "back on the grace's plan, renewing pays for it and subscribing doesn't" {
 test "the longest grace leaves a day of the shortest month" {
   generous = Catalog.new([Plan { id: "pro", features: [], grace_days: 27 }])
   listed = entries(on_pro([failure("2027-02-01"), ("2027-02-28", :renew)]))
-  expect describe.text(report.explain(generous, listed, date("2027-02-28")))
+  expect describe.text(explain(generous, listed, date("2027-02-28")))
     .ends_with("added 1 day, after 27 days of grace\n")
 }
 
@@ -365,7 +367,7 @@ test "a deadline past the year 9999 is a mistake, unless there's no grace anyway
     "4 9999-12-25 payment failed no grace: the account has never paid",
   ])
 
-  expect report_on("9999-12-31", failing_on("9999-12-25", subscribe("pro"))) fails report.BadEntry {
+  expect report_on("9999-12-31", failing_on("9999-12-25", subscribe("pro"))) fails BadEntry {
     number: 4,
     problem: :past_calendar,
   }
@@ -381,6 +383,128 @@ test "a renewal is offered if its period fits in the calendar from grace's first
   if is_offered {
     expect report_on(today, paid).next_renewal()?.due == date("9999-12-30")
   } else {
-    expect report_on(today, paid) fails report.BadEntry { number: 5, .. }
+    expect report_on(today, paid) fails BadEntry { number: 5, .. }
   }
+}
+
+test "agrees with the model on every short run of entries around a grace period" {
+  start = [
+    Step { wait: :same_day, move: :subscribe(:pro) },
+    Step { wait: each(Wait.to_period_end, Wait.days(37)), move: :payment_failed },
+  ]
+  tried: List<Move> = [
+    :subscribe(:pro),
+    :renew,
+    :payment_failed,
+    :gift(:basic, false),
+    :pause(3),
+    :change_plan(:basic),
+    :change_plan(:pro),
+    :cancel,
+    :reactivate,
+  ]
+  steps = every_step([:same_day, :next_day, :days(7)], tried)
+  expect_agreement_on_every_run(start, [steps, steps, steps])
+}
+
+test "agrees with the model on every short run of entries after a failure that's a day early" {
+  (earlier, wait) = each(
+    (Move.change_plan(:yearly), Wait.to_last_day),
+    (Move.pause_later(2), Wait.days(33)),  // the last day of that pause
+    (Move.pause(3), Wait.days(33)),
+  )
+  start = [
+    Step { wait: :same_day, move: :subscribe(:pro) },
+    Step { wait: :same_day, move: earlier },
+    Step { wait, move: :payment_failed },
+  ]
+  steps = every_step([:same_day, :next_day], common_moves + [Move.pause(1)])
+  expect_agreement_on_every_run(start, [steps, steps, steps])
+}
+
+// This compares reports with each other, so it shares no rule with the model.
+test "a card that's declined a day early gets the same grace as on the day" (
+  steps: List<Step>,
+  days_late: Length,
+) {
+  lived = live([Step { wait: :same_day, move: :subscribe(:pro) }] + steps)
+  due = explain(catalog(), lived.entries, lived.model.today).next_renewal()?.due else return
+  if due <= lived.model.today { return }
+
+  eve = days_after(due, -1)
+  early = lived.entries + [Entry { date: eve, event: :payment_failed }]
+  on_the_day = lived.entries + [Entry { date: due, event: :payment_failed }]
+  paid = Entry { date: days_after(due, days_late), event: :renew }
+  for later in [List<Entry>(), [paid]] {
+    report = explain(catalog(), early + later, paid.date)
+    expected = explain(catalog(), on_the_day + later, paid.date)
+    expect report.account == expected.account and report.ledger == expected.ledger
+  }
+
+  // Nothing changes on its own day.
+  before = explain(catalog(), lived.entries, eve)
+  after = explain(catalog(), early, eve)
+  expect after.span_on(eve) == before.span_on(eve)
+  expect after.account.ledger.days_left == before.account.ledger.days_left
+  expect after.actions() == before.actions() and after.next_renewal() == before.next_renewal()
+}
+
+// Generated histories seldom reach grace. In these, the card is declined at each period's end or on
+// its last day, and the customer makes two moves soon after.
+type Round { is_early: Bool, moves: [(Soon, Move); 2] }
+
+fn declined(rounds: [Round]) -> Lived {
+  var steps: List<Step> = [Step { wait: :same_day, move: :subscribe(:pro) }]
+  for round in rounds {
+    wait: Wait = if round.is_early { :to_last_day } else { :to_period_end }
+    steps.push(Step { wait, move: :payment_failed })
+    for (days, move) in round.moves { steps.push(Step { wait: :days(days), move }) }
+  }
+
+  live(steps)
+}
+
+test "agrees with the model when the card is often declined" (rounds: List<Round>) {
+  expect_agreement(declined(rounds))
+}
+
+// This reads the timeline, so it doesn't share the model's rules about who gets grace.
+test "nobody has grace before paying, twice for one payment, or for too long" (
+  rounds: List<Round>,
+  steps: List<Step>,
+) {
+  for lived in [declined(rounds), live(steps)] {
+    report = explain(catalog(), lived.entries, lived.model.today)
+    payments = report.ledger.grants.filter(grant => grant.source is :payment)
+    var previous = 0
+    for span in report.spans() {
+      :grace(entry) = span.status else continue
+      expect payments.any(payment => previous < payment.entry < entry)
+      expect report.plan_on(span.first_date()) is some(plan) and span.days() <= plan.grace_days
+      previous = entry
+    }
+  }
+}
+
+test "paying for grace ends the period just where paying on its first day would have" (
+  rounds: List<Round>,
+  days_late: Soon,
+) {
+  lived = declined(rounds)
+  listed = lived.entries + [Entry { date: lived.model.today, event: subscribe("yearly") }]
+  due = explain(catalog(), listed, lived.model.today).next_renewal()?.due
+    else panic("they subscribed")
+  paid = days_after(due, days_late)
+  on_time = explain(catalog(), listed + [Entry { date: due, event: :renew }], paid)
+  retried = [Entry { date: due, event: :payment_failed }, Entry { date: paid, event: :renew }]
+  late = explain(catalog(), listed + retried, paid)
+  expect late.next_renewal() == on_time.next_renewal()
+  for day in due.through(paid) { expect late.plan_on(day)?.id == "yearly" }
+}
+
+test "days of grace change nothing in a history with no failed payment" (steps: List<Step>) {
+  lived = live(steps.filter(step => step.move is not :payment_failed))
+  graceless = Catalog.new(catalog().plans.values().map(plan => Plan { ..plan, grace_days: 0 }))
+  expect describe.text(explain(catalog(), lived.entries, lived.model.today))
+    == describe.text(explain(graceless, lived.entries, lived.model.today))
 }
