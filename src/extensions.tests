@@ -1,10 +1,12 @@
-// Extending a trial, as an agent reads it in the report.
+// Extending a trial: worked examples first, and then generated histories.
+import ./agreement { diary, expect_agreement, expect_agreement_on_every_run }
 import ./helpers {
-  change_plan, date, expect_lines, extend_trial, gift, pause, pause_later, pause_until, report_on,
-  subscribe, trial,
+  catalog, change_plan, date, days_after, expect_lines, extend_trial, gift, pause, pause_later,
+  pause_until, report_on, subscribe, trial,
 }
-import ./history { Event }
-import ./report { BadEntry, Report }
+import ./histories { Lived, Move, Soon, Step, Wait, common_moves, every_step, live }
+import ./history { Event, ExtensionDays }
+import ./report { BadEntry, Report, explain }
 
 // The customer starts a trial of pro on January 1, so its last day is January 14.
 fn on_trial(events: [(Str, Event)]) -> List<(Str, Event)> {
@@ -186,4 +188,83 @@ test "an extension has to fit in the calendar" {
   expect_lines("9999-12-04", paused + [("9999-12-04", Event.resume)], [
     "Next renewal pro, on 9999-12-18",
   ])
+}
+
+test "agrees with the model on every short run of entries around an extension" {
+  before_trial: List<Move> = if each(false, true) { [:gift(:basic, false)] } else { [] }
+  start = (before_trial + [Move.trial(:pro)]).map(move => Step { wait: :same_day, move })
+
+  // With nothing before it, the trial's last day comes after 13 days.
+  waits: List<Wait> = [:same_day, :next_day, :days(13), :days(14), :to_period_end]
+  steps = every_step(waits, common_moves + [Move.extend_trial(2)])
+  expect_agreement_on_every_run(start, [steps, every_step(waits, [:extend_trial(1)]), steps])
+}
+
+// Generated histories seldom extend a trial in time. In these, an agent tries to after every move.
+type Plea { days_later: Soon, move: Move, wait: Wait, days: ExtensionDays }
+
+fn often_extended(has_gift_first: Bool, pleas: [Plea]) -> Lived {
+  var steps = List<Step>()
+  if has_gift_first {
+    steps.push(Step { wait: :same_day, move: :gift(:basic, false) })
+  }
+
+  steps.push(Step { wait: :same_day, move: :trial(:pro) })
+  for plea in pleas {
+    steps.push(Step { wait: :days(plea.days_later), move: plea.move })
+    steps.push(Step { wait: plea.wait, move: :extend_trial(plea.days) })
+  }
+
+  live(steps)
+}
+
+test "agrees with the model when a trial is often extended" (has_gift: Bool, pleas: List<Plea>) {
+  expect_agreement(often_extended(has_gift, pleas))
+}
+
+// Counts the days that the timeline gives for each entry's grant, and those that are still owed.
+fn days_by_entry(report: Report) -> Map<Size, Int> {
+  var days = Map<Size, Int>()
+  for at, grant in report.ledger.grants { days[grant.entry] = report.ledger.days_owed(at) }
+  for span in report.spans() {
+    if span.status is :access(at) {
+      days.get_or_insert(report.ledger.grants[at].entry, 0) += span.days()
+    }
+  }
+
+  days
+}
+
+// This compares the reports on either side of each extension, so it shares nothing with the model.
+test "an extension adds just its days, and costs no other day" (has_gift: Bool, pleas: List<Plea>) {
+  listed = often_extended(has_gift, pleas).entries
+  trial_entry = if has_gift { 2 } else { 1 }
+  for index, entry in listed {
+    :extend_trial(extension) = entry.event else continue
+    before = explain(catalog(), listed[..index], entry.date)
+    after = explain(catalog(), listed[..index + 1], entry.date)
+    if after.records[index].outcome is not :accepted {
+      expect after.account == before.account and after.ledger == before.ledger
+      continue
+    }
+
+    var expected = days_by_entry(before)
+    expected.get_or_insert(trial_entry, 0) += extension.days
+    expect days_by_entry(after) == expected
+    expect after.ledger.grants.map(grant => grant.plan)
+      == before.ledger.grants.map(grant => grant.plan)
+
+    yesterday = days_after(entry.date, -1)
+    expect diary(after, yesterday) == diary(before, yesterday)
+    expect after.next_renewal()?.due == before.next_renewal()?.due?.plus_days(extension.days)
+  }
+}
+
+test "only a pause ever comes between two days of a trial" (has_gift: Bool, pleas: List<Plea>) {
+  lived = often_extended(has_gift, pleas)
+  report = explain(catalog(), lived.entries, lived.model.today)
+  var runs = report.spans().map(span => span.status).filter(status => status is not :paused(_))
+  runs.dedup()
+  expect runs.count(status => status is :access(at) and report.ledger.grants[at].source is :trial)
+    <= 1
 }

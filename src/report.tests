@@ -4,10 +4,8 @@ import ./helpers {
   catalog, change_plan, date, days_after, entries, every_run, gift, pause, pause_later, pause_until,
   report_on, subscribe, trial, unpadded,
 }
-import ./histories {
-  Length, Lived, Move, Soon, Step, Wait, common_moves, every_step, first_day, live,
-}
-import ./history { Event, ExtensionDays }
+import ./histories { Length, Lived, Move, Step, Wait, common_moves, every_step, first_day, live }
+import ./history { Event }
 
 test "says what may be used on any date" {
   report =
@@ -311,85 +309,6 @@ test "every other end of a pause is a date" {
     == date("9999-12-30")
   expect report_on("9999-11-05", [start, ("9999-10-02", pause_later(60))]).next_renewal()?.due
     == date("9999-12-31")
-}
-
-test "agrees with the model on every short run of entries around an extension" {
-  before_trial: List<Move> = if each(false, true) { [:gift(:basic, false)] } else { [] }
-  start = (before_trial + [Move.trial(:pro)]).map(move => Step { wait: :same_day, move })
-
-  // With nothing before it, the trial's last day comes after 13 days.
-  waits: List<Wait> = [:same_day, :next_day, :days(13), :days(14), :to_period_end]
-  steps = every_step(waits, common_moves + [Move.extend_trial(2)])
-  expect_agreement_on_every_run(start, [steps, every_step(waits, [:extend_trial(1)]), steps])
-}
-
-// Generated histories seldom extend a trial in time. In these, an agent tries to after every move.
-type Plea { days_later: Soon, move: Move, wait: Wait, days: ExtensionDays }
-
-fn extended(has_gift_first: Bool, pleas: [Plea]) -> Lived {
-  var steps = List<Step>()
-  if has_gift_first {
-    steps.push(Step { wait: :same_day, move: :gift(:basic, false) })
-  }
-
-  steps.push(Step { wait: :same_day, move: :trial(:pro) })
-  for plea in pleas {
-    steps.push(Step { wait: :days(plea.days_later), move: plea.move })
-    steps.push(Step { wait: plea.wait, move: :extend_trial(plea.days) })
-  }
-
-  live(steps)
-}
-
-test "agrees with the model when a trial is often extended" (has_gift: Bool, pleas: List<Plea>) {
-  expect_agreement(extended(has_gift, pleas))
-}
-
-// Counts the days that the timeline gives for each entry's grant, and those that are still owed.
-fn Report.days_by_entry(self) -> Map<Size, Int> {
-  var days = Map<Size, Int>()
-  for at, grant in @ledger.grants { days[grant.entry] = @ledger.days_owed(at) }
-  for span in @spans() {
-    if span.status is :access(at) {
-      days.get_or_insert(@ledger.grants[at].entry, 0) += span.days()
-    }
-  }
-
-  days
-}
-
-// This compares the reports on either side of each extension, so it shares nothing with the model.
-test "an extension adds just its days, and costs no other day" (has_gift: Bool, pleas: List<Plea>) {
-  listed = extended(has_gift, pleas).entries
-  trial_entry = if has_gift { 2 } else { 1 }
-  for index, entry in listed {
-    :extend_trial(extension) = entry.event else continue
-    before = explain(catalog(), listed[..index], entry.date)
-    after = explain(catalog(), listed[..index + 1], entry.date)
-    if after.records[index].outcome is not :accepted {
-      expect after.account == before.account and after.ledger == before.ledger
-      continue
-    }
-
-    var expected = before.days_by_entry()
-    expected.get_or_insert(trial_entry, 0) += extension.days
-    expect after.days_by_entry() == expected
-    expect after.ledger.grants.map(grant => grant.plan)
-      == before.ledger.grants.map(grant => grant.plan)
-
-    yesterday = days_after(entry.date, -1)
-    expect diary(after, yesterday) == diary(before, yesterday)
-    expect after.next_renewal()?.due == before.next_renewal()?.due?.plus_days(extension.days)
-  }
-}
-
-test "only a pause ever comes between two days of a trial" (has_gift: Bool, pleas: List<Plea>) {
-  lived = extended(has_gift, pleas)
-  report = explain(catalog(), lived.entries, lived.model.today)
-  var runs = report.spans().map(span => span.status).filter(status => status is not :paused(_))
-  runs.dedup()
-  expect runs.count(status => status is :access(at) and report.ledger.grants[at].source is :trial)
-    <= 1
 }
 
 // A billing day shows only when a month starts on the last day of a short one, which generated
