@@ -1,5 +1,10 @@
-// Which day of the month a customer is billed on, as an agent reads it in the report.
-import ./helpers { expect_lines, gift, pause, pause_later, pause_until, subscribe, trial }
+// The billing day: worked examples first, and then generated histories.
+import time { Date }
+import ./agreement { expect_agreement }
+import ./helpers {
+  days_after, every_run, expect_lines, gift, pause, pause_later, pause_until, subscribe, trial,
+}
+import ./histories { Lived, Step, Wait, live }
 import ./history { Event }
 
 test "a pause that's undone at once doesn't lose the billing day" {
@@ -110,4 +115,57 @@ test "a pause at the period's end breaks nothing if it's ended on its first day"
 test "a trial has no billing day, even if it lasts just a month" {
   events = [("2027-03-31", trial("yearly")), ("2027-04-01", subscribe("pro"))]
   expect_lines("2027-04-01", events, ["2027-04-30 2027-05-29 30 pro payment (entry 2)"])
+}
+
+// A billing day shows only when a month starts on the last day of a short one, which generated
+// histories seldom reach. In these, pauses and payments are aimed at the ends of months.
+type Turn =
+  | pause_to_month_end  // just long enough for the days left to run out on a month's last day
+  | renew_at_month_end  // on the first such day that has no days left
+  | step(Step)
+
+fn days_to_month_end(day: Date, days_later: Int) -> Int {
+  later = days_after(day, days_later)
+  time.days_in_month(later.year, later.month) - later.day
+}
+
+fn aimed(turns: [Turn]) -> Lived {
+  var lived = live([Step { wait: :same_day, move: :subscribe(:pro) }])
+  for turn in turns {
+    days_left = lived.model.tickets.size
+    match turn {
+      :pause_to_month_end => {
+        days = 1 + days_to_month_end(lived.model.today, days_left + 1)
+        lived.take_step(Step { wait: :same_day, move: :pause(days) })
+      }
+      :renew_at_month_end => {
+        for _ in 0..Wait.to_period_end.days_for(lived.model) { lived.model.live_a_day() }
+        lived.take_step(Step { wait: :days(days_to_month_end(lived.model.today, 0)), move: :renew })
+      }
+      :step(step) => lived.take_step(step)
+    }
+  }
+
+  lived
+}
+
+test "agrees with the model on the billing day, when months are moved about" (turns: List<Turn>) {
+  expect_agreement(aimed(turns))
+}
+
+test "agrees with the model on the billing day, after every short run of moves" {
+  turns: List<Turn> = [
+    :pause_to_month_end,
+    :renew_at_month_end,
+    :step(Step { wait: :same_day, move: :gift(:basic, false) }),
+    :step(Step { wait: :same_day, move: :gift(:basic, true) }),
+    :step(Step { wait: :same_day, move: :pause(none) }),
+    :step(Step { wait: :same_day, move: :resume }),
+    :step(Step { wait: :days(3), move: :resume }),
+    :step(Step { wait: :to_period_end, move: :payment_failed }),
+    :step(Step { wait: :days(2), move: :renew }),
+  ]
+  for run in every_run([turns, turns, turns, turns]) {
+    expect_agreement(aimed(run + [Turn.renew_at_month_end]))
+  }
 }

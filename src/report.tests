@@ -1,8 +1,8 @@
 import ./agreement { diary, expect_agreement, expect_agreement_on_every_run }
 import ./describe
 import ./helpers {
-  catalog, change_plan, date, days_after, entries, every_run, gift, pause, pause_later, pause_until,
-  report_on, subscribe, trial, unpadded,
+  catalog, change_plan, date, days_after, entries, gift, pause, pause_later, pause_until, report_on,
+  subscribe, trial, unpadded,
 }
 import ./histories { Length, Lived, Move, Step, Wait, common_moves, every_step, first_day, live }
 import ./history { Event }
@@ -309,59 +309,6 @@ test "every other end of a pause is a date" {
     == date("9999-12-30")
   expect report_on("9999-11-05", [start, ("9999-10-02", pause_later(60))]).next_renewal()?.due
     == date("9999-12-31")
-}
-
-// A billing day shows only when a month starts on the last day of a short one, which generated
-// histories seldom reach. In these, pauses and payments are aimed at the ends of months.
-type Turn =
-  | pause_to_month_end  // just long enough for the days left to run out on a month's last day
-  | renew_at_month_end  // on the first such day that has no days left
-  | step(Step)
-
-fn days_to_month_end(day: Date, days_later: Int) -> Int {
-  later = days_after(day, days_later)
-  time.days_in_month(later.year, later.month) - later.day
-}
-
-fn aimed(turns: [Turn]) -> Lived {
-  var lived = live([Step { wait: :same_day, move: :subscribe(:pro) }])
-  for turn in turns {
-    days_left = lived.model.tickets.size
-    match turn {
-      :pause_to_month_end => {
-        days = 1 + days_to_month_end(lived.model.today, days_left + 1)
-        lived.take_step(Step { wait: :same_day, move: :pause(days) })
-      }
-      :renew_at_month_end => {
-        for _ in 0..Wait.to_period_end.days_for(lived.model) { lived.model.live_a_day() }
-        lived.take_step(Step { wait: :days(days_to_month_end(lived.model.today, 0)), move: :renew })
-      }
-      :step(step) => lived.take_step(step)
-    }
-  }
-
-  lived
-}
-
-test "agrees with the model on the billing day, when months are moved about" (turns: List<Turn>) {
-  expect_agreement(aimed(turns))
-}
-
-test "agrees with the model on the billing day, after every short run of moves" {
-  turns: List<Turn> = [
-    :pause_to_month_end,
-    :renew_at_month_end,
-    :step(Step { wait: :same_day, move: :gift(:basic, false) }),
-    :step(Step { wait: :same_day, move: :gift(:basic, true) }),
-    :step(Step { wait: :same_day, move: :pause(none) }),
-    :step(Step { wait: :same_day, move: :resume }),
-    :step(Step { wait: :days(3), move: :resume }),
-    :step(Step { wait: :to_period_end, move: :payment_failed }),
-    :step(Step { wait: :days(2), move: :renew }),
-  ]
-  for run in every_run([turns, turns, turns, turns]) {
-    expect_agreement(aimed(run + [Turn.renew_at_month_end]))
-  }
 }
 
 // Returns the words of a report on these entries, with another id for the plan pro.
