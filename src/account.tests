@@ -1,9 +1,7 @@
-import ./helpers {
-  catalog, change_plan, date, gift, pause, pause_later, pause_until, subscribe, trial,
-}
+import ./helpers { catalog, change_plan, date, gift, pause_later, subscribe, trial }
 
 // Plays events that are all accepted, and stops on the last one's day.
-fn after(events: [(Str, Event)]) -> Account {
+pub fn after(events: [(Str, Event)]) -> Account {
   var account = Account.new(catalog())
   for index, (day, event) in events {
     account.advance(date(day).day_number())
@@ -14,7 +12,7 @@ fn after(events: [(Str, Event)]) -> Account {
 }
 
 // Returns the first day and the status of each span after the first, if nothing more happens.
-fn spans_ahead(account: Account) -> List<Text> {
+pub fn spans_ahead(account: Account) -> List<Text> {
   future = account.left_alone().ledger
   future.timeline.spans[1..].map(span => {
     status = match span.status {
@@ -91,67 +89,6 @@ test "a plan has to exist, and its days have to fit in the calendar" {
   expect after([("2027-01-01", gift("pro", 120_000))]) fails PastCalendar {}
 }
 
-test "a pause holds the days left, and gives them back afterward" {
-  account = after([("2027-01-01", subscribe("basic")), ("2027-01-11", pause_until("2027-03-01"))])
-  expect spans_ahead(account) == [
-    "2027-01-01 payment basic",
-    "2027-01-11 paused by 2",
-    "2027-03-01 payment basic",
-    "2027-03-22 unpaid",
-  ]
-}
-
-test "a second pause replaces the first one's end, and resuming cuts it short" {
-  account = after([
-    ("2027-01-01", subscribe("basic")),
-    ("2027-01-11", pause_until("2027-02-01")),
-    ("2027-01-20", pause()),
-    ("2027-06-01", :resume),
-  ])
-  expect spans_ahead(account)[1..] == [
-    "2027-01-11 paused by 2",
-    "2027-01-20 paused by 3",
-    "2027-06-01 payment basic",
-    "2027-06-22 unpaid",
-  ]
-}
-
-test "a gift or a renewal that comes during a pause waits for it" {
-  account = after([
-    ("2027-01-01", subscribe("basic")),
-    ("2027-01-31", pause_until("2027-03-31")),
-    ("2027-02-01", :renew),
-    ("2027-02-02", gift("pro", 1)),
-  ])
-  expect spans_ahead(account)[2..] == [
-    "2027-03-31 payment basic",
-    "2027-04-01 payment basic",
-    "2027-05-01 gift pro",
-    "2027-06-01 unpaid",
-  ]
-}
-
-test "subscribing ends a pause" {
-  account = after([
-    ("2027-01-01", trial("pro")),
-    ("2027-01-14", pause()),
-    ("2027-03-01", subscribe("basic")),
-  ])
-  expect spans_ahead(account)[2..]
-    == ["2027-03-01 trial pro", "2027-03-02 payment basic", "2027-04-02 unpaid"]
-}
-
-test "a pause needs days to hold and an end that's still to come" {
-  start = ("2027-01-01", subscribe("basic"))
-  expect after([start, ("2027-02-01", pause())]) fails Refusal.no_days_left
-  expect after([start, ("2027-01-10", pause_until("2027-01-10"))]) fails Refusal.pause_is_over
-  expect after([
-    start,
-    ("2027-01-10", pause_until("2027-01-12")),
-    ("2027-01-13", :resume),
-  ]) fails Refusal.not_paused
-}
-
 test "a downgrade waits for the period's end, which a gift puts off" {
   account = after([
     ("2027-01-01", subscribe("pro")),
@@ -195,15 +132,6 @@ test "changing back withdraws a change, and changing to the same plan is refused
   expect after([start, downgrade, downgrade]) fails Refusal.same_plan
   expect after([start, ("2027-01-10", change_plan("pro"))]) fails Refusal.same_plan
   expect after([downgrade]) fails Refusal.not_subscribed
-}
-
-test "a pause at the period's end puts off the renewal, unless it's withdrawn" {
-  start = ("2027-01-01", subscribe("pro"))
-  request = ("2027-01-10", pause_later(10))
-  expect spans_ahead(after([start, request]))[1..]
-    == ["2027-02-01 paused by 2", "2027-02-11 unpaid"]
-  expect spans_ahead(after([start, request, ("2027-01-31", :resume)]))[1..] == ["2027-02-01 unpaid"]
-  expect after([start, ("2027-02-01", pause_later(10))]) fails Refusal.no_days_left
 }
 
 test "subscribing again replaces whatever was waiting" {
@@ -260,24 +188,4 @@ test "reactivating an ended subscription makes a renewal due at once" {
     after([("2027-01-01", trial("pro")), ("2027-01-02", :cancel), ("2027-03-01", :reactivate)])
   expect spans_ahead(account)
     == ["2027-01-01 trial pro", "2027-01-15 canceled by 2", "2027-03-01 unpaid"]
-}
-
-test "canceling during a pause keeps the days that it holds" {
-  account = after([
-    ("2027-01-01", subscribe("pro")),
-    ("2027-01-22", pause()),
-    ("2027-02-10", :cancel),
-    ("2028-01-01", :resume),
-  ])
-  expect spans_ahead(account)[1..]
-    == ["2027-01-22 paused by 2", "2028-01-01 payment pro", "2028-01-11 canceled by 3"]
-}
-
-test "canceling ends a pause that holds no days" {
-  account = after([
-    ("2027-01-01", subscribe("pro")),
-    ("2027-01-02", pause_later(60)),
-    ("2027-02-10", :cancel),
-  ])
-  expect spans_ahead(account)[1..] == ["2027-02-01 paused by 2", "2027-02-10 canceled by 3"]
 }

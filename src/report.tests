@@ -56,24 +56,6 @@ test "an id belongs to the entry that happened first, wherever that's listed" {
   }
 }
 
-test "no date gives access from a pause until it ends" {
-  report = report_on("2027-01-20", [
-    ("2027-01-01", subscribe("pro")),
-    ("2027-01-10", pause_until("2027-01-20")),
-  ])
-  for day in date("2027-01-10").through(date("2027-01-19")) { expect report.plan_on(day) is none }
-  for day in date("2027-01-20").through(date("2027-02-10")) {
-    expect report.plan_on(day)?.id == "pro"
-  }
-
-  expect report.next_renewal() == Renewal { plan: "pro", due: date("2027-02-11") }
-}
-
-test "a pause with no end still owes its days" {
-  report = report_on("2030-01-01", [("2027-01-01", subscribe("pro")), ("2027-01-11", pause())])
-  expect report.ledger.days_left == 21 and report.span_on(date("9999-12-31")).status == :paused(2)
-}
-
 test "a history that can't be answered names its entry" {
   expect report_on("2027-01-01", [
     ("2027-01-01", :cancel),
