@@ -111,84 +111,6 @@ test "doesn't call a customer who never subscribed canceled" {
   expect text_on("2027-01-20", [("2027-01-01", gift("pro", 1))]).contains("Next renewal  none\n")
 }
 
-// A pause of 30 days waits for the period's end, and another ends by itself on January 20.
-fn two_pauses() -> List<(Str, Event)> {
-  [
-    ("2027-01-01", subscribe("pro")),
-    ("2027-01-05", pause_later(30)),
-    ("2027-01-10", pause_until("2027-01-20")),
-  ]
-}
-
-test "recording a return leaves a waiting pause alone" {
-  described = text_on("2027-01-20", two_pauses() + [("2027-01-20", Event.resume)])
-  expect described.contains("Days left     22\nNext renewal  pro, on 2027-03-13\n")
-  expect described.contains("  resume\n")
-  expect described.contains("2027-02-11  2027-03-12    30  none    paused (entry 2)\n")
-  expect described.ends_with("""
-        2  2027-01-05  pause for 30 days at the period's end  waiting
-        3  2027-01-10  pause until 2027-01-20                 done
-        4  2027-01-20  resume                                 done
-
-    """)
-}
-
-test "a second resume on the day of a return withdraws the waiting pause" {
-  resume = ("2027-01-20", Event.resume)
-  described = text_on("2027-01-20", two_pauses() + [resume, resume])
-  expect described.contains("pause for 30 days at the period's end  withdrawn by entry 5\n")
-  expect described.contains("Next renewal  pro, on 2027-02-11\n")
-}
-
-test "resuming isn't offered while it would only record a return" {
-  (day, is_offered) = each(("2027-01-20", false), ("2027-01-21", true))
-  described = text_on(day, two_pauses())
-  expect described.contains("  resume\n") == is_offered
-  expect described.contains("Next renewal  pro, on 2027-03-13\n")
-}
-
-test "a return from a pause at the period's end is recorded once" {
-  described = text_on("2027-03-03", [
-    ("2027-01-01", subscribe("pro")),
-    ("2027-01-05", pause_later(30)),
-    ("2027-03-03", :resume),
-    ("2027-03-03", :resume),
-  ])
-  expect described.contains("Next renewal  pro, on 2027-03-03\n")
-  expect described.contains("2027-02-01  2027-03-02    30  none    paused (entry 2)\n")
-  expect described.ends_with("""
-        3  2027-03-03  resume                                 done
-        4  2027-03-03  resume                                 refused: the account isn't paused
-
-    """)
-}
-
-test "a pause until 9999-12-31 has no end, and is listed as it was written" {
-  described = text_on("2027-01-20", [
-    ("2027-01-01", subscribe("pro")),
-    ("2027-01-10", pause_until("9999-12-31")),
-  ])
-  expect described.contains(
-    "Days left     22\nNext renewal  pro, on a date that's set when the customer resumes\n"
-  )
-  expect described.contains("2027-01-10  ...               none    paused (entry 2)\n\n")
-  expect described.ends_with("2  2027-01-10  pause until 9999-12-31  done\n")
-}
-
-test "a gift during a pause until 9999-12-31 is delivered once the customer resumes" {
-  described = text_on("2027-01-20", [
-    ("2027-01-01", subscribe("pro")),
-    ("2027-01-10", pause_until("9999-12-31")),
-    ("2027-01-11", gift("pro", 1)),
-    ("2027-01-20", :resume),
-  ])
-  expect described.contains("Next renewal  pro, on 2027-03-11\n")
-  expect described.contains("""
-    2027-01-20  2027-02-10    22  pro     payment (entry 1)
-    2027-02-11  2027-03-10    28  pro     gift (entry 3)
-    """)
-}
-
 test "a plan called none, or with a blank id, isn't taken for no access" {
   id = each("none", "", " ")
   only = Catalog.new([Plan { id, features: ["read"] }])

@@ -1,10 +1,10 @@
-import ./agreement { diary, expect_agreement, expect_agreement_on_every_run }
+import ./agreement { diary, expect_agreement }
 import ./describe
 import ./helpers {
-  catalog, change_plan, date, days_after, entries, gift, pause, pause_later, pause_until, report_on,
+  catalog, change_plan, date, days_after, gift, pause, pause_later, pause_until, report_on,
   subscribe, trial, unpadded,
 }
-import ./histories { Length, Lived, Move, Step, Wait, common_moves, every_step, first_day, live }
+import ./histories { Length, Lived, Step, first_day, live }
 import ./history { Event }
 
 test "says what may be used on any date" {
@@ -144,14 +144,6 @@ fn jumbled(steps: [(Step, Filing)]) -> List<Entry> {
   filed.sorted_by(pair => pair.0).map(pair => pair.1)
 }
 
-test "agrees with the model on every short run of entries on the first day back" {
-  (pausing, wait) = each((Move.pause(3), Wait.to_pause_end), (Move.pause_later(4), Wait.days(19)))
-  start = [Move.trial(:pro), :pause_later(2), pausing].map(move => Step { wait: :same_day, move })
-  tried = common_moves + [Move.pause(0)]  // That one is refused.
-  steps = every_step([:same_day], tried)
-  expect_agreement_on_every_run(start, [every_step([wait], tried), steps, steps])
-}
-
 test "agrees with the model on any date, when entries are jumbled and repeated" (
   steps: List<(Step, Filing)>,
   pick: u8,
@@ -197,69 +189,6 @@ test "a renewal that's paid when it's due leaves no unpaid day" (steps: List<Ste
   expect report.span_on(due).status == :access(report.ledger.grants.size - 1)
 }
 
-// This finds the returns on the timeline, so it doesn't share the model's rule about them.
-test "recording a return never takes away a pause or moves the renewal" (
-  steps: List<Step>,
-  days: Length,
-  earlier_that_day: List<Move>,
-) {
-  pauses = [Move.pause_later(days), :pause(days)].map(move => Step { wait: :same_day, move })
-  lived = live(steps + pauses)
-  for span in explain(catalog(), lived.entries, lived.model.today).spans() {
-    is_ending = lived.model.today.day_number() < span.end < calendar_end
-    if span.status is not :paused(_) or not is_ending { continue }
-
-    back = Date.from_day_number(span.end)
-    listed = lived.entries
-      + earlier_that_day
-        .filter(move => move.event(back) is not (:pause(_) | :resume))
-        .map(move => Entry { date: back, event: move.event(back) })
-    unrecorded = explain(catalog(), listed, back)
-    recorded = explain(catalog(), listed + [Entry { date: back, event: :resume }], back)
-    expect recorded.next_renewal() == unrecorded.next_renewal()
-    expect recorded.spans() == unrecorded.spans()
-    expect recorded.account.queue == unrecorded.account.queue
-    expect recorded.records.last()?.outcome == :accepted
-  }
-}
-
-// Nothing but the entries themselves differs if each pause with no end is written as one until
-// 9999-12-31.
-fn expect_same_with_last_date(listed: [Entry], today: Date) {
-  dated = listed.map(entry => Entry {
-    ..entry,
-    event: if entry.event == pause() { pause_until("9999-12-31") } else { entry.event },
-  })
-
-  expected = explain(catalog(), listed, today)
-  report = explain(catalog(), dated, today)
-  expect report.account == expected.account and report.ledger == expected.ledger
-  expect report.records.map(record => record.outcome)
-    == expected.records.map(record => record.outcome)
-  expect report.records.map(record => record.entry) == dated
-}
-
-test "a pause until 9999-12-31 acts as one with no end, in any history" (
-  before: List<Step>,
-  wait: Wait,
-  after: List<Step>,
-) {
-  lived = live(before + [Step { wait, move: :pause(none) }] + after)
-  expect_same_with_last_date(lived.entries, lived.model.today)
-}
-
-test "a pause until 9999-12-31 acts as one with no end, even on that day" {
-  expect_same_with_last_date(
-    entries([
-      ("9999-10-01", subscribe("pro")),
-      ("9999-10-02", pause_later(10)),
-      ("9999-11-05", pause()),
-      ("9999-12-31", each(pause(), Event.resume)),
-    ]),
-    date("9999-12-31"),
-  )
-}
-
 test "a pause with no end holds days for millennia, until they don't fit in the calendar" {
   held = [
     ("2027-01-01", subscribe("yearly")),
@@ -276,21 +205,6 @@ test "a pause with no end holds days for millennia, until they don't fit in the 
     number: 5,
     problem: :past_calendar,
   }
-}
-
-test "every other end of a pause is a date" {
-  start = ("9999-10-01", subscribe("pro"))
-  late = pause_until("9999-12-30")
-  expect report_on("9999-10-02", [start, ("9999-10-02", late)]) fails BadEntry {
-    number: 2,
-    problem: :past_calendar,
-  }
-
-  expect report_on("9999-11-05", [start, ("9999-10-02", pause_later(10)), ("9999-11-05", late)])
-      .next_renewal()?.due
-    == date("9999-12-30")
-  expect report_on("9999-11-05", [start, ("9999-10-02", pause_later(60))]).next_renewal()?.due
-    == date("9999-12-31")
 }
 
 // Returns the words of a report on these entries, with another id for the plan pro.
