@@ -1,4 +1,7 @@
-import ./helpers { catalog, change_plan, date, gift, pause_later, subscribe, trial }
+// Trials, payments and gifts, and then plan changes, cancellations and reactivations.
+import ./helpers { catalog, change_plan, date, days_after, gift, pause_later, subscribe, trial }
+import ./histories { Step, first_day, live }
+import ./report
 
 // Plays events that are all accepted, and stops on the last one's day.
 pub fn after(events: [(Str, Event)]) -> Account {
@@ -143,6 +146,15 @@ test "subscribing again replaces whatever was waiting" {
   ])
   expect account.queue.fates.values() == [:replaced(4), :replaced(4)]
   expect account.renewal_plan() == "yearly"
+}
+
+test "a later report never changes a fate" (steps: List<Step>, days: u8) {
+  lived = live(steps)
+  day = min(days_after(date(first_day), days), lived.model.today)
+  later = report.explain(catalog(), lived.entries, lived.model.today).account.queue
+  for entry, fate in report.explain(catalog(), lived.entries, day).account.queue.fates {
+    expect later.fates.get(entry) == fate
+  }
 }
 
 test "a cancellation leaves the paid and gifted days, and then ends access" {

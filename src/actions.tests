@@ -1,6 +1,7 @@
 import ./helpers {
   catalog, change_plan, date, entries, gift, pause, pause_later, report_on, subscribe, trial,
 }
+import ./histories { Step, live }
 import ./history { Entry }
 import ./plans { Catalog, Plan }
 import ./report
@@ -108,5 +109,18 @@ test "each action is offered, and does what its name says" {
   for (events, action, expected) in cases {
     expect summary(events + [("2027-01-20", action.event())]) == expected
     expect actions_on("2027-01-20", events).has(action)
+  }
+}
+
+test "every action that's offered is then accepted" (steps: List<Step>) {
+  lived = live(steps)
+  today = lived.model.today
+  for action in report.explain(catalog(), lived.entries, today).actions() {
+    taken = report.explain(
+      catalog(),
+      lived.entries + [Entry { date: today, event: action.event() }],
+      today,
+    )
+    expect taken.records.last()?.outcome == :accepted
   }
 }

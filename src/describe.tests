@@ -1,7 +1,10 @@
+// A report's words and layout.
 import ./helpers {
   catalog, change_plan, date, entries, gift, pause, pause_later, pause_until, subscribe, text_on,
-  trial,
+  trial, unpadded,
 }
+import ./histories { Step, live }
+import ./history { Entry }
 import ./plans { Catalog, Plan }
 
 test "explains a lost access" {
@@ -126,4 +129,46 @@ test "a plan called none, or with a blank id, isn't taken for no access" {
 
   // A caller still gets the id itself.
   expect explained.plan_on(explained.date)?.id == id and explained.next_renewal()?.plan == id
+}
+
+// Returns the words of a report on these entries, with another id for the plan pro.
+fn described_as(id: Str, listed: [Entry], today: Date) -> Text {
+  renamed = Catalog.new(catalog().plans
+    .values()
+    .map(plan => if plan.id == "pro" { Plan { ..plan, id } } else { plan }))
+  text(
+    report.explain(
+      renamed,
+      listed.map(entry => Entry {
+        ..entry,
+        event: match entry.event {
+          :trial(named) if named.plan == "pro" => trial(id)
+          :subscribe(named) if named.plan == "pro" => subscribe(id)
+          :change_plan(named) if named.plan == "pro" => change_plan(id)
+          :gift(given) if given.plan == "pro" => gift(id, given.months)
+          else => entry.event
+        },
+      }),
+      today,
+    )
+  )
+}
+
+test "wherever a report names a plan, its id is in quotes just if it's none or blank" (
+  steps: List<Step>,
+) {
+  lived = live(steps)
+  marked = described_as("PLAN", lived.entries, lived.model.today)
+  names: List<(Str, Str)> = [
+    ("none", `"none"`),
+    ("", `""`),
+    (" ", `" "`),
+    ("\u{200B}", "\"\u{200B}\""),
+    ("None", "None"),
+    ("none of it", "none of it"),
+  ]
+  for (id, name) in names {
+    expect unpadded(described_as(id, lived.entries, lived.model.today))
+      == unpadded(marked.replace("PLAN", name))
+  }
 }

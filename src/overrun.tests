@@ -1,11 +1,41 @@
-// Which entry is named when an account's days run past the calendar.
+// When an account's days run past the year 9999, and which entry is named then.
 import time { Date }
 import ./helpers {
-  catalog, date, days_after, every_run, expect_lines, pause, pause_later, report_on, subscribe,
-  trial,
+  catalog, date, days_after, every_run, expect_lines, pause, pause_later, pause_until, report_on,
+  subscribe, trial,
 }
 import ./history { Entry, Event, Pause }
 import ./report { BadEntry }
+
+test "no day is dropped at the calendar's end" {
+  start = ("9999-11-01", subscribe("pro"))
+  report = report_on("9999-11-02", [start, ("9999-11-02", pause_until("9999-12-02"))])
+  expect report.may_use("read", date("9999-12-30"))
+    and not report.may_use("read", date("9999-12-31"))
+  late = each(pause_until("9999-12-03"), pause_later(31))
+  expect report_on("9999-11-02", [start, ("9999-11-02", late)]) fails BadEntry {
+    number: 2,
+    problem: :past_calendar,
+  }
+}
+
+test "a pause with no end holds days for millennia, until they don't fit in the calendar" {
+  held = [
+    ("2027-01-01", subscribe("yearly")),
+    ("2027-01-01", each(pause(), pause_until("9999-12-31"))),
+    ("5000-01-01", Event.renew),
+    ("9990-01-01", Event.renew),
+  ]
+  resumed = report_on("9993-01-01", held + [("9993-01-01", Event.resume)])
+
+  // The last was bought as the year 9992.
+  expect resumed.account.ledger.days_left == 365 + 365 + 366
+  expect resumed.next_renewal()?.due == date("9996-01-02")
+  expect report_on("9997-01-01", held + [("9997-01-01", Event.renew)]) fails BadEntry {
+    number: 5,
+    problem: :past_calendar,
+  }
+}
 
 test "a pause that held its days for too long is named, and not the resume that ends it" {
   held = [("2027-01-01", subscribe("pro")), ("2027-01-10", pause())]
@@ -20,9 +50,9 @@ test "a pause that held its days for too long is named, and not the resume that 
   }
 }
 
-// Each of these can be played however late it is. A payment that can't is named for itself.
 type Length = Int where 1 <= it <= 60
 
+// Each of these can be played however late it is. A payment that can't is named for itself.
 type Move =
   | pause_until(days_before_last: Length)
   | pause
