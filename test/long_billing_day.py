@@ -5,9 +5,7 @@ The customer subscribes on March 31 of the year 1. Each of 49,985 gifts then end
 days or a February, and all of them are moved by a pause and moved back after each. The renewal that
 follows has to find the 31st again.
 """
-import json
-import os
-import subprocess
+from support import report_on
 
 today = {"date": "0001-03-31"}
 history = [{**today, "type": "subscribe", "plan": "pro"}]
@@ -19,16 +17,8 @@ for months in [2, 3, 2, 3, 2] * 9997:
     ]
 history.append({**today, "type": "renew"})
 
-with open("plans.json", "w") as file:
-    json.dump([{"id": "pro", "features": []}], file)
-with open("history.json", "w") as file:
-    json.dump(history, file)
-
-output = subprocess.run(
-    [os.environ["PROGRAM"], "plans.json", "history.json", "--on", today["date"]],
-    check=True, capture_output=True, text=True, timeout=120,
-).stdout
-summary, timeline, entries = output.split("\n\n")
+plans = [{"id": "pro", "features": []}]
+summary, timeline, entries = report_on(today["date"], plans, history)
 
 assert "Next renewal  pro, on 9998-05-31\n" in summary, summary
 assert timeline.splitlines()[-2].split()[:3] == ["9998-04-30", "9998-05-30", "31"]

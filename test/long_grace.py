@@ -4,17 +4,11 @@
 The customer is billed on the 31st from the year 1 to 9998. Every renewal fails three times, and is
 paid three days late. Python's calendar says what the timeline should be.
 """
-import calendar
 import datetime
-import json
-import os
-import subprocess
 
-billing_dates = [
-    datetime.date(year, month, calendar.monthrange(year, month)[1])
-    for year in range(1, 9999)
-    for month in range(1, 13)
-]
+from support import month_ends, report_on
+
+billing_dates = month_ends()
 one_day = datetime.timedelta(days=1)
 
 history = [{"date": str(billing_dates[0]), "type": "subscribe", "plan": "pro"}]
@@ -26,16 +20,8 @@ for start, end in zip(billing_dates[1:], billing_dates[2:]):
     expected.append([str(start), str(paid - one_day), "3", "pro", "grace"])
     expected.append([str(paid), str(end - one_day), str((end - paid).days), "pro", "payment"])
 
-with open("plans.json", "w") as file:
-    json.dump([{"id": "pro", "features": ["export"], "grace_days": 7}], file)
-with open("history.json", "w") as file:
-    json.dump(history, file)
-
-output = subprocess.run(
-    [os.environ["PROGRAM"], "plans.json", "history.json", "--on", str(billing_dates[-1])],
-    check=True, capture_output=True, text=True, timeout=120,
-).stdout
-summary, timeline, entries = output.split("\n\n")
+plans = [{"id": "pro", "features": ["export"], "grace_days": 7}]
+summary, timeline, entries = report_on(billing_dates[-1], plans, history)
 
 assert f"Next renewal  pro, on {billing_dates[-1]}\n" in summary, summary
 assert [row.split()[:5] for row in timeline.splitlines()[3:-1]] == expected

@@ -4,17 +4,11 @@
 The customer renews every month from the year 1 to 9998, billed on the 31st, and each month they
 also downgrade, cancel and reactivate. Python's calendar says what the timeline should be.
 """
-import calendar
 import datetime
-import json
-import os
-import subprocess
 
-billing_dates = [
-    datetime.date(year, month, calendar.monthrange(year, month)[1])
-    for year in range(1, 9999)
-    for month in range(1, 13)
-]
+from support import month_ends, report_on
+
+billing_dates = month_ends()
 one_day = datetime.timedelta(days=1)
 
 history = []
@@ -23,16 +17,8 @@ for date in reversed(billing_dates[:-1]):
     events = [payment, {"type": "change_plan", "plan": "basic"}, {"type": "cancel"}, {"type": "reactivate"}]
     history += [{"date": str(date), **event} for event in events]
 
-with open("plans.json", "w") as file:
-    json.dump([{"id": "basic", "features": []}, {"id": "pro", "features": ["export"]}], file)
-with open("history.json", "w") as file:
-    json.dump(history, file)
-
-output = subprocess.run(
-    [os.environ["PROGRAM"], "plans.json", "history.json", "--on", str(billing_dates[-1])],
-    check=True, capture_output=True, text=True, timeout=120,
-).stdout
-summary, timeline, entries = output.split("\n\n")
+plans = [{"id": "basic", "features": []}, {"id": "pro", "features": ["export"]}]
+summary, timeline, entries = report_on(billing_dates[-1], plans, history)
 
 assert f"Next renewal  pro, on {billing_dates[-1]}\n" in summary, summary
 assert [row.split()[:5] for row in timeline.splitlines()[2:-1]] == [

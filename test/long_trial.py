@@ -5,9 +5,8 @@ Half of the gifts come before the trial, and half wait behind it. Each extension
 the day after the trial's last.
 """
 import datetime
-import json
-import os
-import subprocess
+
+from support import report_on
 
 start = datetime.date(1, 1, 1)
 gifts, extensions, trial_days = 40_000, 400_000, 14
@@ -34,16 +33,8 @@ history += [
     for day in range(extensions)
 ]
 
-with open("plans.json", "w") as file:
-    json.dump([{"id": "basic", "features": []}, {"id": "pro", "features": [], "trial_days": trial_days}], file)
-with open("history.json", "w") as file:
-    json.dump(history, file)
-
-output = subprocess.run(
-    [os.environ["PROGRAM"], "plans.json", "history.json", "--on", history[-1]["date"]],
-    check=True, capture_output=True, text=True, timeout=120,
-).stdout
-summary, timeline, entries = output.split("\n\n")
+plans = [{"id": "basic", "features": []}, {"id": "pro", "features": [], "trial_days": trial_days}]
+summary, timeline, entries = report_on(history[-1]["date"], plans, history)
 
 assert f"Next renewal  pro, on {days_after(trial_end, gifted_days)}\n" in summary, summary
 assert [row.split()[:4] for row in timeline.splitlines() if "trial" in row] == [
