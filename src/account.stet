@@ -4,7 +4,7 @@ part account_terms
 import time
 import ./changes { Change, Fate, Kind, Queue, Request }
 import ./failures { Failures, Grace, Stage }
-import ./history { Event }
+import ./history { Event, ExtensionDays }
 import ./ledger { Days, Grant, Ledger, Source, is_extended }
 import ./period { Period }
 import ./plans { Catalog, Months, Plan }
@@ -268,7 +268,7 @@ internal fn Account.apply(edit self, entry: Size, event: Event) {
   if event.plan() is some(id) { _ = @catalog.find(id) }
   if @refusal(event) is some(reason) { fail reason }
 
-  due = @due_day()
+  ending = @end_of_failure(entry, event)
   match event {
     :trial(trial) => {
       days = @catalog.find(trial.plan).trial_days else panic("a plan with no trial was refused")
@@ -280,24 +280,17 @@ internal fn Account.apply(edit self, entry: Size, event: Event) {
       @pause = none
       @queue.settle_all(:replaced(entry))
       @charge(entry, first.plan)
-      @failures.settle_by_payment(:ended(entry), @today())
     }
     :renew => {
       plan = @renewal_plan() else panic("a renewal with no subscription was refused")
-      grace_days = @failures.days_to_pay_for(plan, @today())
-      @charge(entry, plan, grace_days else 0)
-      stage: Stage = if grace_days is none { :ended(entry) } else { :paid_for(entry) }
-      @failures.settle_by_payment(stage, @today())
+      @charge(entry, plan, @grace_days_to_pay() else 0)
       _ = @queue.settle(:switch, :bought(entry))
     }
     :payment_failed => {
       plan = @renewal_plan() else panic("a failure with no subscription was refused")
       @failures.add(entry, @catalog.find(plan), @renewal_day(), @today())
     }
-    :gift(gift) => {
-      @add_months(entry, :gift, gift.plan, gift.months)
-      @failures.settle(:ended(entry), @today())
-    }
+    :gift(gift) => @add_months(entry, :gift, gift.plan, gift.months)
     :pause(pause) => {
       @is_just_back = false
       @pause = Pause { entry, end: pause.end() }
@@ -314,29 +307,47 @@ internal fn Account.apply(edit self, entry: Size, event: Event) {
     } else {
       @schedule(entry, :switch(next.plan))
     }
-    :cancel => {
-      @failures.settle(:ended(entry), @today())
-      @schedule(entry, :cancel)
-    }
+    :cancel => @schedule(entry, :cancel)
     :reactivate => {
       if @subscription is :ended(plan, _) { @subscription = :live(plan) }
       _ = @queue.settle(:cancel, :withdrawn(entry))
       @nothing_due_before = @today()
     }
-    :extend_trial(extension) => {
-      at = @trial else panic("an extension with no trial was refused")
-
-      // A pause may yet be cut short, so it isn't counted until there's a report to make.
-      if @today() + @ledger.days_left + extension.days >= calendar_end { fail PastCalendar {} }
-      @ledger.extend(at, extension.days)
-      @failures.settle(:ended(entry), @today())
-    }
+    :extend_trial(extension) => @extend_trial(extension.days)
   }
 
-  // A failure that came a day early doesn't follow its renewal to another date.
-  if event is :pause(_) | :pause_at_period_end(_) | :resume and @due_day() != due {
-    @failures.settle(:ended(entry), @today())
+  if ending is some(stage) { @failures.settle(stage, @today()) }
+}
+
+// The rule for ending a failure, which is asked before an accepted event happens. Returns the stage
+// that any open grace comes to, or none if the event ends no failure.
+fn Account.end_of_failure(self, entry: Size, event: Event) -> Stage? {
+  if @failures.standing is none { return none }
+
+  ends_it = match event {
+    :subscribe(_) | :renew | :gift(_) | :extend_trial(_) | :cancel => true
+    :trial(_) | :payment_failed | :change_plan(_) | :reactivate => false
+
+    // A failure that came a day early doesn't follow its renewal to another date, so these end it
+    // just if they move the renewal.
+    :pause(asked) => @pause is none or @pause?.end != asked.end()
+    :pause_at_period_end(asked) => not @is_held() and asked.days != @waiting_pause_days()
+    :resume => not @is_just_back
   }
+
+  if not ends_it { return none }
+  if event is :renew and @grace_days_to_pay() is not none {
+    :paid_for(entry)
+  } else {
+    :ended(entry)
+  }
+}
+
+// Returns how many days of grace a renewal would pay for today, or none if it would pay for no
+// grace.
+internal fn Account.grace_days_to_pay(self) -> Size? {
+  grace = try @failures.open_grace()
+  if @renewal_plan() == grace.plan { max(@today() - grace.start, 0) } else { none }
 }
 
 // Queues a change, which takes effect at once if the period has already ended.
@@ -420,12 +431,14 @@ fn Account.end_period(edit self) {
   prove not @queue.has(:switch) and not @queue.has(:pause) and not @queue.has(:cancel)
 }
 
-// Adds a paid period of a plan, which the subscription is on from then on.
+// Adds a paid period of a plan, which the subscription is on from then on. Each payment earns the
+// next grace period.
 fn Account.charge(edit self, entry: Size, plan: Str, grace_days: Size = 0) {
   proved require @today() - grace_days >= calendar_start
 
   @add_months(entry, :payment, plan, @catalog.find(plan).months, grace_days)
   @subscription = :live(plan)
+  @failures.earn_grace()
 }
 
 // The months are counted from the day on which they're due to start. From then on they're a fixed
@@ -460,6 +473,14 @@ fn Account.add_months(
   added = period.starting(time.Date.from_day_number(start), months, @ledger)
     else fail PastCalendar {}
   @ledger.add(Grant { entry, source, plan, days: Days(added.days() - grace_days), grace_days })
+}
+
+fn Account.extend_trial(edit self, days: ExtensionDays) {
+  at = @trial else panic("an extension with no trial was refused")
+
+  // A pause may yet be cut short, so it isn't counted until there's a report to make.
+  if @today() + @ledger.days_left + days >= calendar_end { fail PastCalendar {} }
+  @ledger.extend(at, days)
 }
 
 // Lets the days before `day` pass, and records them on the timeline.

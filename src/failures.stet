@@ -52,13 +52,6 @@ pub fn Failures.open_grace(self) -> read Grace? {
   if grace.stage is :open { grace } else { none }
 }
 
-// Returns how many days of grace a renewal of this plan would pay for today. It's none if there's
-// no grace that it would pay for.
-internal fn Failures.days_to_pay_for(self, plan: Str, today: Midnight) -> Size? {
-  grace = try @open_grace()
-  if grace.plan == plan { max(today - grace.start, 0) } else { none }
-}
-
 // Records that the charge failed today, for a renewal of `plan` that falls due on the day `due`.
 internal fn Failures.add(edit self, entry: Size, plan: Plan, due: Int, today: Midnight) {
   claim if succeeds { adds_failure(old self, self, entry, plan, due, today) }
@@ -99,11 +92,9 @@ internal fn Failures.settle(edit self, stage: Stage, today: Midnight) {
   @standing = none
 }
 
-// A payment also earns the next grace period.
-internal fn Failures.settle_by_payment(edit self, stage: Stage, today: Midnight) {
-  claim closes_grace(old self, self, stage, today) and @standing is none and @is_grace_earned()
+internal fn Failures.earn_grace(edit self) {
+  claim @is_grace_earned() and @standing == old @standing and identical(@verdicts, old @verdicts)
 
-  @settle(stage, today)
   @allowance = :unused
 }
 
