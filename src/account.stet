@@ -1,5 +1,5 @@
 // The rules: what each event does to an account, and what the passing days do.
-part account_terms
+part account_proofs, account_terms
 
 import time
 import ./changes { Change, Fate, Kind, Queue, Request }
@@ -589,6 +589,14 @@ fn Account.wait_without_days(edit self, day: Midnight) {
   @failures.advance(day)
 }
 
+fn Account.status_without_days(self) -> Status {
+  match @subscription {
+    :never_started => :not_subscribed
+    :live(_) => if @failures.standing is some(entry) { :payment_failed(entry) } else { :unpaid }
+    :ended(_, entry) => :canceled(entry)
+  }
+}
+
 // Returns the account as it would be at the calendar's end, if nothing more happened to it.
 internal fn Account.left_alone(self) -> Account {
   claim succeeds == @fits_calendar()
@@ -610,32 +618,4 @@ internal fn Account.left_alone(self) -> Account {
   var future = copy self
   future.advance(calendar_end)
   future
-}
-
-// This is here for its claim, and nothing calls it: if my card is declined on the day before my
-// renewal, I get the same grace as if it were declined on the day.
-internal fn Account.grace_is_the_same_a_day_early(self, entry: Size) -> Bool {
-  proved require not @queue.knows(entry), @has_no_late_changes(), @has_sound_grace()
-  proved require @today() < calendar_end, @due_day() == @today() + 1
-
-  claim if succeeds { result }
-  claim if fails Refusal { @renewal_plan() is none }
-
-  var early = copy self, on_the_day = copy self
-  early.apply(entry, :payment_failed)
-  spec declined = early.failures
-  early.advance(@today() + 1)
-  prove early.failures.verdicts.get(entry) == declined.verdicts.get(entry)
-  on_the_day.advance(@today() + 1)
-  prove identical(on_the_day.failures, @failures)
-  on_the_day.apply(entry, :payment_failed)
-  early.failures.grace(entry) == on_the_day.failures.grace(entry)
-}
-
-fn Account.status_without_days(self) -> Status {
-  match @subscription {
-    :never_started => :not_subscribed
-    :live(_) => if @failures.standing is some(entry) { :payment_failed(entry) } else { :unpaid }
-    :ended(_, entry) => :canceled(entry)
-  }
 }
