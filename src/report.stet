@@ -8,6 +8,7 @@ import ./failures { Verdict }
 import ./grace_promises
 import ./history { Entry }
 import ./ledger { Grant, Ledger }
+import ./overrun { Overrun }
 import ./plans { Catalog, Plan }
 import ./promises
 import ./timeline { Span, Status, calendar_end, days_delivered }

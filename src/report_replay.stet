@@ -56,10 +56,7 @@ pub fn explain(catalog: Catalog, entries: [Entry], date: Date) -> Report fails B
   }
 
   var state = Account.new(catalog), records = List<Record>(), first_with_id = Map<Text, Size>()
-
-  // The entry behind the latest step that began while the days still fitted in the calendar. If
-  // they don't in the end, they haven't since that step.
-  var suspect: Size? = none
+  var overrun = Overrun.new()
   order = in_date_order(entries, date)
   for done, at in order {
     invariant records.size == done
@@ -84,18 +81,18 @@ pub fn explain(catalog: Catalog, entries: [Entry], date: Date) -> Report fails B
 
     entry = entries[at]
     number = at + 1
-    first = if entry.id is some(id) { first_with_id.get_or_insert(id, number) } else { number }
-    if first != number and entries[first - 1] != entry {
-      // Ignoring it might drop a payment, and accepting it might deliver one twice.
-      fail BadEntry { number, problem: :reused_id(first) }
-    }
+    original = find_original(edit first_with_id, entries, at)
 
-    add_record(edit records, edit state, edit suspect, number, entry, first)
+    pass_time(edit state, entry.date, proof_only(records))
+    overrun.note(:time, state)
+    add_record(edit records, edit state, number, entry, original)
+    overrun.note(:entry(number), state)
   }
 
-  pass_time(edit state, edit suspect, date, proof_only(records))
+  pass_time(edit state, date, proof_only(records))
+  overrun.note(:time, state)
   future = state.left_alone() catch account.PastCalendar(_) {
-    number = suspect else panic("time runs days past the calendar only during a pause")
+    number = overrun.culprit else panic("every step was noted")
     fail BadEntry { number, problem: :past_calendar }
   }
 
@@ -124,17 +121,30 @@ fn in_date_order(entries: [Entry], last: Date) -> List<Size> {
   positions
 }
 
-// Plays an entry on its date, unless it repeats the entry numbered `first`.
+// Returns the number of the earlier entry that the one at this position repeats, or none if it's no
+// repeat. A new id is added to `first_with_id`.
+fn find_original(edit first_with_id: Map<Text, Size>, entries: [Entry], at: Size) -> Size? {
+  entry = entries[at]
+  number = at + 1
+  first = first_with_id.get_or_insert(try entry.id, number)
+  if first == number { return none }  // The id has just been added.
+
+  // Ignoring a different entry might drop a payment, and accepting it might deliver one twice.
+  if entries[first - 1] != entry { fail BadEntry { number, problem: :reused_id(first) } }
+  first
+}
+
+// Plays an entry and records what came of it. One that repeats an `original` is only recorded.
 fn add_record(
   edit records: List<Record>,
   edit state: Account,
-  edit suspect: Size?,
   number: Size,
   entry: Entry,
-  first: Size,
+  original: Size?,
 ) {
   proved require promises.are_kept(records, state), grace_promises.are_kept(records, state)
   proved require every record in records { record.number != number }
+  proved require state.today() == entry.date.day_number()
 
   claim identical(state.catalog, old state.catalog)
   claim if succeeds { promises.are_kept(records, state) }
@@ -144,19 +154,18 @@ fn add_record(
       and records == old records + [record]
       and record.number == number
       and record.entry == entry
-      and if record.outcome is :repeat(other) {
-        other == first and first != number
-      } else {
-        first == number
-      }
+      and if record.outcome is :repeat(first) { original == first } else { original is none }
   }
 
-  pass_time(edit state, edit suspect, entry.date, proof_only(records))
-  if state.fits_calendar() { suspect = number }
   spec earlier = records
   spec before = state
   prove promises.has_standing(state, promises.standing_after(earlier))
-  outcome = if first == number { play(edit state, number, entry) } else { Outcome.repeat(first) }
+  outcome: Outcome = if original is some(first) {
+    :repeat(first)
+  } else {
+    play(edit state, number, entry)
+  }
+
   records.push(Record { number, entry, outcome })
 
   // The new record keeps each promise, and leaves what was said of the earlier ones true.
@@ -184,20 +193,13 @@ fn add_record(
 }
 
 // Lets the days before `date` pass, which breaks no promise about the records so far.
-fn pass_time(
-  edit state: Account,
-  edit suspect: Size?,
-  date: Date,
-  records: ProofOnly<List<Record>>,
-) {
+fn pass_time(edit state: Account, date: Date, records: ProofOnly<List<Record>>) {
   proved require promises.are_kept(records, state), grace_promises.are_kept(records, state)
 
   claim promises.are_kept(records, state)
   claim grace_promises.are_kept(records, state)
   claim state.today() == date.day_number() and identical(state.catalog, old state.catalog)
 
-  // Time puts off the days left only during a pause with no end.
-  if state.fits_calendar() { suspect = state.pause?.entry }
   spec before = state
   state.advance(date.day_number())
   proof grace_promises.time_keeps_them(records, before, state)
