@@ -96,8 +96,9 @@ pub fn Account.renewal_plan(self) -> Text? {
   if @queue.find(:switch)?.change is some(:switch(next)) { next } else { plan }
 }
 
-// Returns the day on which the next renewal falls due, or fell due, if nothing more happens. It
-// means nothing if there's to be no renewal, or during a pause with no end.
+// Returns the day on which the next renewal falls due, or fell due, if nothing more happens. Like
+// `period_end`, it supposes that a pause with no end ends today. Whether there's to be a renewal at
+// all is for `renewal_plan` to say, and `Report.next_renewal` has the date to tell a customer.
 pub fn Account.renewal_day(self) -> Int {
   claim never panics
 
@@ -105,13 +106,13 @@ pub fn Account.renewal_day(self) -> Int {
   @period_end() + @waiting_pause_days()
 }
 
-// Returns that day, or none during a pause with no end.
-fn Account.due_day(self) -> Int? {
+// Returns that day only if nothing had to be supposed, so it's none during a pause with no end.
+internal fn Account.known_renewal_day(self) -> Int? {
   if @is_held() { none } else { @renewal_day() }
 }
 
 // This is true if the days left, and any pause after them, end before the calendar does.
-pub fn Account.fits_calendar(self) -> Bool { @period_end() + @waiting_pause_days() < calendar_end }
+pub fn Account.fits_calendar(self) -> Bool { max(@today(), @renewal_day()) < calendar_end }
 
 fn Account.waiting_pause_days(self) -> Int {
   if @queue.find(:pause)?.change is some(:pause(days)) { days } else { 0 }
@@ -163,7 +164,7 @@ fn Account.subscription_refusal(self) -> Refusal? {
 
 // Some billing systems charge on the day before the renewal.
 fn Account.failure_refusal(self) -> Refusal? {
-  if @due_day() is some(due) and due <= @today() + 1 { none } else { :no_renewal_due }
+  if @known_renewal_day() is some(due) and due <= @today() + 1 { none } else { :no_renewal_due }
 }
 
 fn Account.trial_refusal(self, plan: Str) -> Refusal? {

@@ -6,7 +6,7 @@ part of account
 // on the day.
 internal fn Account.grace_is_the_same_a_day_early(self, entry: Size) -> Bool {
   proved require not @queue.knows(entry), @has_no_late_changes(), @has_sound_grace()
-  proved require @today() < calendar_end, @due_day() == @today() + 1
+  proved require @today() < calendar_end, @known_renewal_day() == @today() + 1
 
   claim if succeeds { result }
   claim if fails Refusal { @renewal_plan() is none }

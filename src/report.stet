@@ -144,8 +144,7 @@ pub fn Report.next_renewal(self) -> Renewal? {
   }
 
   plan = try @account.renewal_plan()
-  if @account.is_held() { return Renewal { plan, due: none } }
-  Renewal { plan, due: Date.from_day_number(@account.renewal_day()) }
+  Renewal { plan, due: @account.known_renewal_day().map(day => Date.from_day_number(day)) }
 }
 
 // Returns the date on which the waiting changes take effect. It's none if there are no days left to
