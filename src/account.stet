@@ -442,9 +442,22 @@ fn Account.charge(edit self, entry: Size, plan: Str, grace_days: Size = 0) {
   @failures.earn_grace()
 }
 
+// Returns the months that would come after the days left, if those were delivered from
+// `first_day_back` on, or none if the calendar has no room for them. If they pay for days of grace,
+// they started that many days ago.
+internal fn Account.next_period(
+  self,
+  first_day_back: Int,
+  months: Months,
+  grace_days: Size,
+) -> Period? {
+  start = try time.DayNumber.of(first_day_back + @ledger.days_left - grace_days)
+  period.starting(time.Date.from_day_number(start), months)
+}
+
 // The months are counted from the day on which they're due to start. From then on they're a fixed
 // number of days, so nothing that delays them can make them shorter. If they pay for days of grace,
-// they started that many days ago, and only the rest are added.
+// only the rest are added.
 fn Account.add_months(
   edit self,
   entry: Size,
@@ -470,9 +483,8 @@ fn Account.add_months(
       and @ledger.days_left == old @ledger.days_left + grant.days
   }
 
-  start = time.DayNumber.of(@period_end() - grace_days) else fail PastCalendar {}
-  added = period.starting(time.Date.from_day_number(start), months, @ledger)
-    else fail PastCalendar {}
+  next = @next_period(@pause?.end else @today(), months, grace_days) else fail PastCalendar {}
+  added = next.on_billing_day(@ledger)
   @ledger.add(Grant { entry, source, plan, days: Days(added.days() - grace_days), grace_days })
 }
 

@@ -1,5 +1,4 @@
 // What a customer can do next.
-import time
 import ./account { Account }
 import ./history { Break, Event, OfPlan, Pause }
 import ./ledger { Source }
@@ -86,8 +85,7 @@ fn has_room(account: Account, action: Action) -> Bool {
 
 // Subscribing ends a pause, and a renewal isn't offered during one, so no pause is counted.
 fn has_room_for_period(account: Account, id: Str, grace_days: Size = 0) -> Bool {
-  day = time.DayNumber.of(account.today() + account.ledger.days_left - grace_days) else return false
-  time.Date.from_day_number(day).plus_months(plan_of(account, id).months) is not none
+  account.next_period(account.today(), plan_of(account, id).months, grace_days) is not none
 }
 
 fn plan_of(account: Account, id: Str) -> read Plan {

@@ -38,28 +38,36 @@ pub spec fn billing_day(ledger: Ledger, count: Size, start: Int) -> Int {
   if falls_on(date, kept) { kept } else { date.day }
 }
 
-// Returns the period that follows the ledger's grants, or none if it would end after the year 9999.
+// Returns the months that are counted from `start`, or none if they'd end after the year 9999.
+pub fn starting(start: Date, months: Months) -> Period? {
+  claim (result is none) == (start.year * 12 + start.month + months > 120_000)
+  claim if result is some(period) {
+    period.start == start and period.months() == months and falls_on(period.end, start.day)
+  }
+
+  Period { start, end: try start.plus_months(months) }
+}
+
+// Returns the same months as they are when they follow the ledger's grants.
 //
 // Months that follow one another keep their billing day, so that a short month doesn't move it for
 // good: January 31 leads to February 28, and then to March 31.
-pub fn starting(start: Date, months: Months, ledger: Ledger) -> Period? {
-  claim (result is none) == (start.year * 12 + start.month + months > 120_000)
-  claim if result is some(period) {
-    period.start == start
-      and period.end.year * 12 + period.end.month == start.year * 12 + start.month + months
-  }
+pub fn Period.on_billing_day(self, ledger: Ledger) -> Period {
+  proved require @months() >= 1 and falls_on(@end, @start.day)
 
-  claim if result is some(period) {
-    falls_on(period.end, billing_day(ledger, ledger.grants.size, start.day_number()))
-  }
+  spec months = @months()
+
+  claim result.start == @start and result.months() == months
+  claim falls_on(result.end, billing_day(ledger, ledger.grants.size, @start.day_number()))
 
   // Nobody is sold a short month, or given more than a long one.
-  claim if result is some(period) { 28 * months <= period.days() <= 31 * months }
-  claim if result is some(period) and months == 12 { 365 <= period.days() <= 366 }
+  claim 28 * months <= result.days() <= 31 * months
+  claim if months == 12 { 365 <= result.days() <= 366 }
 
   // Only a month's last day can stand for a later billing day, so look back from one such day to
   // the one before. Stopping as soon as `end` can go no later keeps a long history fast.
-  var end = try start.plus_months(months), date = start, count = ledger.grants.size
+  start = @start
+  var end = @end, date = start, count = ledger.grants.size
   spec last = time.month_length(end.year, end.month)
   while count > 0 and is_month_end(date) and not is_month_end(end) {
     invariant end.year * 12 + end.month == start.year * 12 + start.month + months

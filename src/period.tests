@@ -10,7 +10,8 @@ fn period(start: Str, months: Months, previous: Period? = none) -> Period {
     earlier.deliver(last.end.day_number())
   }
 
-  starting(date(start), months, earlier) else panic("it ends before the year 10000")
+  plain = starting(date(start), months) else panic("it ends before the year 10000")
+  plain.on_billing_day(earlier)
 }
 
 test "a short month doesn't move the billing day" {
@@ -30,5 +31,5 @@ test "a year from a leap day ends on February 28" {
 
 test "a period can't end after the calendar does" {
   expect period("9999-11-30", 1).end == date("9999-12-30")
-  expect starting(date("9999-12-01"), 1, Ledger.new()) is none
+  expect starting(date("9999-12-01"), 1) is none
 }
