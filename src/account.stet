@@ -8,7 +8,7 @@ import ./history { Event, ExtensionDays }
 import ./ledger { Days, Grant, Ledger, Source, is_extended }
 import ./period { Period }
 import ./plans { Catalog, Months, Plan }
-import ./timeline { Midnight, Status, calendar_end, calendar_start }
+import ./timeline { Midnight, PastCalendar, Status, calendar_end, calendar_start }
 
 pub type Subscription =
   | never_started
@@ -33,8 +33,6 @@ pub table Refusal   | message: Str {
   no_trial          | "the account has had no trial"
   trial_is_over     | "the trial is over"
 }
-
-pub data PastCalendar {}
 
 pub type Account {
   pub readonly catalog: Catalog,

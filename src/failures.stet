@@ -2,9 +2,8 @@
 part failures_terms
 
 import time
-import ./account { PastCalendar }
 import ./plans { Plan }
-import ./timeline { Midnight, Timeline, calendar_end }
+import ./timeline { Midnight, PastCalendar, Timeline, calendar_end }
 
 pub table Denial | message: Str {
   plan_has_none  | "the plan has none"

@@ -9,7 +9,10 @@ pub spec fn is_payment(record: Record) -> Bool {
   record.outcome is :accepted and record.entry.event is :subscribe(_) | :renew
 }
 
-pub spec fn ends_grace(record: Record) -> Bool {
+// These end any grace, but they aren't all that ends a failure. So does a pause or a `resume` that
+// moves the renewal, which the record alone doesn't show, and an extension. `sets_failures` in
+// account_terms.stet has the whole rule, for one step.
+pub spec fn always_ends_grace(record: Record) -> Bool {
   record.outcome is :accepted and record.entry.event is :subscribe(_) | :renew | :gift(_) | :cancel
 }
 
@@ -52,7 +55,7 @@ pub spec fn grace_is_bounded(records: [Record], failed: Failures, catalog: Catal
             and grace.deadline == grace.start + plan.grace_days))
         and grace.end <= grace.deadline <= grace.start + plan.grace_days
         and every later in at + 1..records.size {
-          not ends_grace(records[later])
+          not always_ends_grace(records[later])
             or grace.end <= max(records[later].entry.date.day_number(), grace.start)
         }
     }

@@ -37,10 +37,6 @@ pub fn Catalog.new(plans: [Plan]) -> Catalog fails RepeatedPlan {
 
 pub data UnknownPlan { id: Text }
 
-UnknownPlan is Shown {
-  fn text(self) -> LogLine { "there's no plan with the id {@id}" }
-}
-
 internal fn Catalog.find(self, id: Str) -> read Plan { @plans.get(id) else fail UnknownPlan { id } }
 
 // Reads a JSON list of plans. An unknown field is refused, since a misspelled `months` would

@@ -1,5 +1,5 @@
-// The terms in which `report.explain` makes its claims. They say what a customer can count on, by
-// the history and what came of it. None of this is run.
+// The terms in which a report and `explain` make their claims. They say what a customer can count
+// on, by the history and what came of it. None of this is run.
 import ./account {
   Account, adds_its_grant, change_of, end_of_pause, has_all_its_days, is_settled_by, source_of,
 }

@@ -11,7 +11,7 @@ import ./ledger { Grant, Ledger }
 import ./overrun { Overrun }
 import ./plans { Catalog, Plan }
 import ./promises
-import ./timeline { Span, Status, calendar_end, days_delivered }
+import ./timeline { PastCalendar, Span, Status, calendar_end, days_delivered }
 
 pub type Outcome = accepted | refused(Refusal) | repeat(of_entry: Size)
 

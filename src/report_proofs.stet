@@ -54,8 +54,9 @@ pub proof fn no_access_while_paused(report: Report, paused: Size, date: Date) {
   claim report.plan_on(date) is none
 }
 
-// Once I cancel, and until I reactivate or subscribe again, I get no days but gifts, and every
-// charge is marked for a refund. `canceled` and `later` are positions in the records.
+// Once I cancel, and until I reactivate or subscribe again, nothing but a gift gets a grant of
+// days, though an extension may still add to my trial's. Every charge is marked for a refund,
+// unless it's an ignored copy. `canceled` and `later` are positions in the records.
 pub proof fn nothing_renews_after_canceling(report: Report, canceled: Size, later: Size) {
   require canceled < later < report.records.size
   require report.records[canceled].entry.event is :cancel

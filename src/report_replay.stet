@@ -91,7 +91,7 @@ pub fn explain(catalog: Catalog, entries: [Entry], date: Date) -> Report fails B
 
   pass_time(edit state, date, proof_only(records))
   overrun.note(:time, state)
-  future = state.left_alone() catch account.PastCalendar(_) {
+  future = state.left_alone() catch PastCalendar(_) {
     number = overrun.culprit else panic("every step was noted")
     fail BadEntry { number, problem: :past_calendar }
   }
@@ -213,7 +213,7 @@ fn play(edit state: Account, number: Size, entry: Entry) -> Outcome {
     match e {
       Refusal(reason) => return :refused(reason)
       plans.UnknownPlan(plan) => fail BadEntry { number, problem: :unknown_plan(plan.id) }
-      account.PastCalendar(_) => fail BadEntry { number, problem: :past_calendar }
+      PastCalendar(_) => fail BadEntry { number, problem: :past_calendar }
     }
   }
 

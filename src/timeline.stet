@@ -5,6 +5,9 @@ import time
 pub const calendar_start = -719_528
 pub const calendar_end = 2_932_897
 
+// Days or a deadline would run past the calendar's end.
+pub data PastCalendar {}
+
 // The midnight that begins a day, or that ends the calendar.
 pub type Midnight = Int where calendar_start <= it <= calendar_end
 
