@@ -282,7 +282,7 @@ internal fn Account.apply(edit self, entry: Size, event: Event) {
     }
     :renew => {
       plan = @renewal_plan() else panic("a renewal with no subscription was refused")
-      @charge(entry, plan, @grace_days_to_pay() else 0)
+      @charge(entry, plan, @grace_days_to_pay(plan) else 0)
       _ = @queue.settle(:switch, :bought(entry))
     }
     :payment_failed => {
@@ -335,18 +335,17 @@ fn Account.end_of_failure(self, entry: Size, event: Event) -> Stage? {
   }
 
   if not ends_it { return none }
-  if event is :renew and @grace_days_to_pay() is not none {
-    :paid_for(entry)
-  } else {
-    :ended(entry)
-  }
+
+  pays_for_grace =
+    event is :renew and @renewal_plan() is some(plan) and @grace_days_to_pay(plan) is not none
+  if pays_for_grace { :paid_for(entry) } else { :ended(entry) }
 }
 
-// Returns how many days of grace a renewal would pay for today, or none if it would pay for no
-// grace.
-internal fn Account.grace_days_to_pay(self) -> Size? {
+// Returns how many days of grace a renewal of this plan would pay for today. It's none if there's
+// no grace that it would pay for.
+internal fn Account.grace_days_to_pay(self, plan: Str) -> Size? {
   grace = try @failures.open_grace()
-  if @renewal_plan() == grace.plan { max(@today() - grace.start, 0) } else { none }
+  if grace.plan == plan { max(@today() - grace.start, 0) } else { none }
 }
 
 // Queues a change, which takes effect at once if the period has already ended.

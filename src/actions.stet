@@ -77,7 +77,7 @@ fn has_room(account: Account, action: Action) -> Bool {
       account.period_end() + (plan_of(account, id).trial_days else 0) < calendar_end
     :subscribe(id) => has_room_for_period(account, id)
     :pay_renewal => account.renewal_plan() is some(id)
-      and has_room_for_period(account, id, account.grace_days_to_pay() else 0)
+      and has_room_for_period(account, id, account.grace_days_to_pay(id) else 0)
     :pause_at_period_end => account.period_end() + 1 < calendar_end
     :change_plan(_) | :pause | :resume | :cancel | :reactivate => true
   }
