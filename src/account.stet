@@ -274,22 +274,28 @@ internal fn Account.apply(edit self, entry: Size, event: Event) {
       @trial = @ledger.grants.size
       @ledger.add(Grant { entry, source: :trial, plan: trial.plan, days })
       @subscription = :live(trial.plan)
+      prove @has_whole_last_grant(event)
     }
     :subscribe(first) => {
       @pause = none
       @queue.settle_all(:replaced(entry))
       @charge(entry, first.plan)
+      prove @has_whole_last_grant(event)
     }
     :renew => {
       plan = @renewal_plan() else panic("a renewal with no subscription was refused")
       @charge(entry, plan, @grace_days_to_pay(plan) else 0)
       _ = @queue.settle(:switch, :bought(entry))
+      prove @has_whole_last_grant(event)
     }
     :payment_failed => {
       plan = @renewal_plan() else panic("a failure with no subscription was refused")
       @failures.add(entry, @catalog.find(plan), @renewal_day(), @today())
     }
-    :gift(gift) => @add_months(entry, :gift, gift.plan, gift.months)
+    :gift(gift) => {
+      @add_months(entry, :gift, gift.plan, gift.months)
+      prove @has_whole_last_grant(event)
+    }
     :pause(pause) => {
       @is_just_back = false
       @pause = Pause { entry, end: pause.end() }

@@ -41,6 +41,10 @@ pub spec fn has_all_its_days(grant: Grant, event: Event, day: Int, catalog: Cata
   }
 }
 
+spec fn Account.has_whole_last_grant(self, event: Event) -> Bool {
+  @ledger.grants.last() is some(grant) and has_all_its_days(grant, event, @today(), @catalog)
+}
+
 // A pause until 9999-12-31 has no end, like one with no date.
 pub spec fn end_of_pause(until: time.Date?) -> Int? {
   date = try until
