@@ -17,7 +17,7 @@ internal fn Account.grace_is_the_same_a_day_early(self, entry: Size) -> Bool {
   early.advance(@today() + 1)
   prove early.failures.verdicts.get(entry) == declined.verdicts.get(entry)
   on_the_day.advance(@today() + 1)
-  prove identical(on_the_day.failures, @failures)
+  prove identical(on_the_day.failures, @failures)  // Waiting a day changed no earlier failure.
   on_the_day.apply(entry, :payment_failed)
   early.failures.grace(entry) == on_the_day.failures.grace(entry)
 }

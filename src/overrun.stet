@@ -1,5 +1,6 @@
 // Which entry is named when an account's days run past the calendar. They may do so for a while and
-// then fit again, as when a long pause is cut short, so a replay only asks at its end.
+// then fit again, as when a long pause is cut short, so a replay only asks at its end. An entry
+// whose own days or deadline can't fit is another matter, since it stops the replay at once.
 import ./account { Account }
 
 // A step of a replay: some days pass, or the entry with this number happens.

@@ -77,7 +77,7 @@ pub fn explain(catalog: Catalog, entries: [Entry], date: Date) -> Report fails B
 
     // A report's claims about its records hold after every entry.
     invariant identical(state.catalog, catalog) and promises.are_kept(records, state)
-    invariant grace_promises.are_kept(records, state)
+    invariant grace_promises.are_kept(records, state)  // So do those about grace.
 
     entry = entries[at]
     number = at + 1
